@@ -1,0 +1,83 @@
+// Stretches of one road, in whole meters from the road's first point.
+
+// The meters from `low` up to, but not including, `high`.
+pub data Span { low: Size, high: Size } where low <= high
+
+pub fn Span.length(self) -> Size { @high - @low }
+
+pub spec fn covers(spans: [Span], meter: Int) -> Bool {
+  any span in spans { span.low <= meter < span.high }
+}
+
+pub spec fn length_of(spans: [Span]) -> Int { spans.sum(span => span.high - span.low) }
+
+pub fn total(spans: [Span]) -> Int {
+  claim result == length_of(spans) and result >= 0
+
+  spans.sum(span => span.high - span.low)
+}
+
+// The parts of `spans` that aren't in any of `cuts`. The cuts may overlap, and be in any order.
+pub fn outside(spans: [Span], cuts: [Span]) -> List<Span> {
+  claim length_of(result) <= length_of(spans)
+  claim every meter: Int {
+    covers(result, meter) == (covers(spans, meter) and not covers(cuts, meter))
+  }
+
+  var left = copy spans
+  for at, cut in cuts {
+    invariant length_of(left) <= length_of(spans)
+    invariant every meter: Int {
+      covers(left, meter) == (covers(spans, meter) and not covers(cuts[..at], meter))
+    }
+
+    left = outside_one(left, cut)
+  }
+
+  left
+}
+
+// The parts of `spans` that are in one of `others`.
+pub fn inside(spans: [Span], others: [Span]) -> List<Span> {
+  outside(spans, outside(spans, others))
+}
+
+fn outside_one(spans: [Span], cut: Span) -> List<Span> {
+  claim length_of(result) <= length_of(spans)
+  claim every meter: Int {
+    covers(result, meter) == (covers(spans, meter) and not cut.low <= meter < cut.high)
+  }
+
+  if cut.length() == 0 { return copy spans }
+  var left = List<Span>()
+  for at, span in spans {
+    invariant length_of(left) <= length_of(spans[..at])
+    invariant every meter: Int {
+      covers(left, meter) == (covers(spans[..at], meter) and not cut.low <= meter < cut.high)
+    }
+
+    if span.low < cut.low {
+      left.push(Span { low: span.low, high: min(span.high, cut.low) })
+    }
+
+    if cut.high < span.high {
+      left.push(Span { low: max(span.low, cut.high), high: span.high })
+    }
+  }
+
+  left
+}
+
+test "lengths agree with counting the meters one by one" (length: u8, ends: List<(u8, u8)>) {
+  road = [Span { low: 0, high: length }]
+  cuts = ends.map(((a, b)) => Span { low: min(a, b), high: max(a, b) })
+  meters = List.filled_by(length, meter => meter)
+  cut_meters = meters.count(meter => cuts.any(cut => cut.low <= meter < cut.high))
+  expect total(inside(road, cuts)) == cut_meters
+  expect total(outside(road, cuts)) == Int(length) - cut_meters
+}
+
+test "an empty cut doesn't split a span" {
+  road = [Span { low: 0, high: 9 }]
+  expect outside(road, [Span { low: 4, high: 4 }]) == road
+}
