@@ -1,0 +1,33 @@
+// A small town for the tests. Places are given in meters east and north of its corner.
+import ./geo { Location }
+import ./network { Centerline, Direction, Network }
+
+pub fn place(east: F64, north: F64) -> Location {
+  Location { lat: 45.0 + north / 111_131.8, lon: -93.0 + east / 78_846.8 }
+}
+
+pub fn line(id: Str, vertices: [(Int, Int)], one_way: Direction? = none) -> Centerline {
+  Centerline {
+    id,
+    one_way,
+    vertices: vertices.map(((east, north)) => place(F64(east), F64(north))),
+  }
+}
+
+//   600 +--------------- north --------------+
+//       |                   | court          |
+//      west                                 east        ----- island -----
+//    30 +------- frontage (one way) -------->+
+//     0 +---------------- main --------------+----------+
+//       0                 1000              2000       3000
+pub fn town() -> Network {
+  Network([
+    line("main", [(0, 0), (2000, 0), (3000, 0)]),
+    line("frontage", [(0, 30), (2000, 30)], :forward),
+    line("north", [(0, 600), (1000, 600), (2000, 600)]),
+    line("west", [(0, 0), (0, 30), (0, 600)]),
+    line("east", [(2000, 0), (2000, 30), (2000, 600)]),
+    line("court", [(1000, 600), (1000, 480)]),
+    line("island", [(3000, 300), (4000, 300)]),
+  ])
+}
