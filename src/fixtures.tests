@@ -1,6 +1,7 @@
 // A small town for the tests. Places are given in meters east and north of its corner.
 import ./geo { Location }
-import ./network { Centerline, Direction, Network }
+import ./network { Centerline, Direction, Network, RoadId }
+import ./route { Step }
 
 pub fn place(east: F64, north: F64) -> Location {
   Location { lat: 45.0 + north / 111_131.8, lon: -93.0 + east / 78_846.8 }
@@ -30,4 +31,17 @@ pub fn town() -> Network {
     line("court", [(1000, 600), (1000, 480)]),
     line("island", [(3000, 300), (4000, 300)]),
   ])
+}
+
+pub fn road_id(id: Str) -> RoadId {
+  RoadId(town().roads.find_where(road => road.id == id) else panic("the town has that road"))
+}
+
+pub fn step(road: Str, start: Size, end: Size) -> Step {
+  Step {
+    road: road_id(road),
+    direction: if start <= end { :forward } else { :backward },
+    start,
+    end,
+  }
 }

@@ -1,0 +1,14 @@
+// A stretch of time that includes both of its ends.
+
+pub data Period { start: Moment, end: Moment }
+
+pub fn Period.duration(self) -> Duration { @end - @start }
+
+// The moment that is `part` out of `whole` of the way through.
+pub fn Period.moment_at(self, part: Int, whole: Int) -> Moment {
+  require 0 <= part <= whole, whole > 0
+
+  elapsed =
+    @duration().micros().mul_div(part, whole, :down) else panic("a part is within the whole")
+  @start + elapsed * 1us
+}

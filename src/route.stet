@@ -1,0 +1,76 @@
+// A drive through the network. Only this module can make a Route, and it refuses one that jumps or
+// goes the wrong way, so the search that proposes routes doesn't have to be trusted on that.
+import ./network { Direction, Network, RoadId }
+import ./period { Period }
+import ./positions { Blade }
+import ./spans { Span }
+
+// Travel along one road, from one offset to another.
+pub data Step { road: RoadId, direction: Direction, start: Size, end: Size }
+
+pub fn Step.span(self) -> Span { Span { low: min(@start, @end), high: max(@start, @end) } }
+
+pub data Move { step: Step, period: Period, blade: Blade }
+
+// `period` runs from the first position that was fitted to the last. It includes time that the
+// truck spent standing, which has no move.
+pub type Route { pub readonly period: Period, pub readonly moves: List<Move> }
+
+pub fn Route.checked(network: Network, period: Period, take moves: List<Move>) -> Route? {
+  claim (result is not none) == is_drivable(network, old moves)
+  claim if result is some(route) { route.moves == old moves }
+
+  if not moves.all(move => allows(network, move.step)) { return none }
+  for at in 1..moves.size {
+    if not connects(network, moves[at - 1].step, moves[at].step) { return none }
+  }
+
+  Route { period, moves }
+}
+
+spec fn is_drivable(network: Network, moves: [Move]) -> Bool {
+  (every move in moves { is_allowed(network, move.step) })
+    and every at in 1..moves.size { is_connected(network, moves[at - 1].step, moves[at].step) }
+}
+
+// The step is on a road, and goes the way that it says, which isn't against a one-way sign.
+spec fn is_allowed(network: Network, step: Step) -> Bool {
+  road = network.roads.get(Int(step.road)) else return false
+  match step.direction {
+    :forward => step.start <= step.end <= road.length and road.one_way is not some(:backward)
+    :backward => step.end <= step.start <= road.length and road.one_way is not some(:forward)
+  }
+}
+
+// The second step starts where the first ended: at one place on a road, or at a shared junction.
+spec fn is_connected(network: Network, first: Step, second: Step) -> Bool {
+  left = network.roads.get(Int(first.road)) else return false
+  entered = network.roads.get(Int(second.road)) else return false
+  if first.road == second.road and first.end == second.start { return true }
+  any exit in left.junctions {
+    any entry in entered.junctions {
+      exit.offset == first.end and entry.offset == second.start and exit.node == entry.node
+    }
+  }
+}
+
+fn allows(network: Network, step: Step) -> Bool {
+  claim result == is_allowed(network, step)
+
+  road = network.roads[step.road]
+  road.allows(step.direction)
+    and step.span().high <= road.length
+    and (step.end - step.start) * step.direction.sign >= 0
+}
+
+fn connects(network: Network, first: Step, second: Step) -> Bool {
+  claim result == is_connected(network, first, second)
+
+  exits = network.roads[first.road].junctions
+  entries = network.roads[second.road].junctions
+  if first.road == second.road and first.end == second.start { return true }
+  exits.any(exit => {
+    exit.offset == first.end
+      and entries.any(entry => entry.offset == second.start and entry.node == exit.node)
+  })
+}
