@@ -19,7 +19,7 @@ pub data Centerline { id: Text, one_way: Direction?, vertices: List<Location> }
 pub data ShapePoint { offset: F64, point: Point }
 
 // An end of a road, or a vertex that it shares. Roads meet where they have the same `node`.
-pub data Junction { offset: Size, node: Size }
+pub data Junction { offset: Size, shape_index: Size, node: Size }
 
 pub type RoadId = index of Network.roads
 pub data Network { roads: List<Road>, node_count: Size }
@@ -51,7 +51,8 @@ pub fn Network.new(lines: [Centerline]) -> Network {
       key = vertex_key(vertex)
       if at == 0 or at == line.vertices.size - 1 or times_used[key] > 1 {
         new_node = nodes.size
-        junctions.push(Junction { offset, node: nodes.get_or_insert(key, new_node) })
+        node = nodes.get_or_insert(key, new_node)
+        junctions.push(Junction { offset, shape_index: shape.size - 1, node })
       }
     }
 
