@@ -1,6 +1,7 @@
 // A small town for the tests. Places are given in meters east and north of its corner.
 import ./geo { Location }
 import ./network { Centerline, Direction, Network, RoadId }
+import ./positions { Blade, Position }
 import ./route { Step }
 
 pub fn place(east: F64, north: F64) -> Location {
@@ -44,4 +45,16 @@ pub fn step(road: Str, start: Size, end: Size) -> Step {
     start,
     end,
   }
+}
+
+// A number of seconds after 2027-01-05T03:00:00Z.
+pub fn at_second(seconds: Int) -> Moment { Moment.from_seconds(1_799_118_000 + seconds) }
+
+// Positions at these places, 30 seconds apart.
+pub fn drive(blade: Blade, places: [(Int, Int)], start: Int = 0) -> List<Position> {
+  List.filled_by(places.size, at => Position {
+    time: at_second(start + 30 * at),
+    point: place(F64(places[at].0), F64(places[at].1)).point(),
+    blade,
+  })
 }

@@ -6,8 +6,9 @@ pub fn Period.duration(self) -> Duration { @end - @start }
 
 // The moment that is `part` out of `whole` of the way through.
 pub fn Period.moment_at(self, part: Int, whole: Int) -> Moment {
-  require 0 <= part <= whole, whole > 0
+  require 0 <= part <= whole
 
+  if part == 0 { return @start }
   elapsed =
     @duration().micros().mul_div(part, whole, :down) else panic("a part is within the whole")
   @start + elapsed * 1us

@@ -1,0 +1,130 @@
+// Chooses a spot on the roads for each of a truck's sightings, by the Viterbi algorithm, after
+// Newson and Krumm's "Hidden Markov Map Matching Through Noise and Sparseness".
+//
+// A cost is minus the logarithm of a likelihood, so a route that costs 5 more than another is about
+// 150 times less likely. A route pays for each position's distance from its road, for detours, for
+// turning around, and for each sighting that it ignores as a stray.
+import graph
+import ./geo { Point }
+import ./period { Period }
+import ./road_graph { Candidate, RoadGraph, Spot }
+import ./tolerances { Tolerances }
+
+const turn_cost = 5.0
+const stray_cost = 10.0
+const max_strays_in_a_row = 2
+
+// A detour costs 1 for each 1.5 meters a second that it adds to the straight line.
+const detour_speed = 1.5
+
+// A longer detour more likely means that the truck took a road that isn't on the map.
+const max_detour_cost = 8.0
+
+// The positions from index `first` to `last`, which all put the truck at about one point.
+pub data Sighting { first: Size, last: Size, point: Point, period: Period }
+
+// The drive from one sighting to a later one, by their indexes.
+pub data Leg { from: Size, to: Size, start: Spot, end: Spot }
+
+// A way to reach a state from an earlier one. `start` is the earlier state's spot, turned around if
+// the truck turned there. `cost` is that of the whole route so far.
+data Arrival { layer: Size, state: Size, start: Spot, cost: F64 }
+
+// The cost is infinite until some route reaches the state. Only the first layer needs no arrival.
+data State { candidate: Candidate, cost: F64, arrival: Arrival? = none }
+
+// A layer of states for each sighting, as far as one connected route can go.
+pub type Lattice { layers: List<List<State>>, tolerances: Tolerances }
+
+pub fn Lattice.new(
+  roads: RoadGraph,
+  edit search: graph.Search,
+  sightings: [Sighting],
+  tolerances: Tolerances,
+) -> Lattice {
+  var lattice = Lattice { layers: [], tolerances }, fitted = 0
+  for at, sighting in sightings {
+    var layer = roads.candidates(sighting.point, tolerances.radius()).map(candidate => State {
+      candidate,
+      cost: if at == 0 { lattice.noise_cost(candidate) } else { F64.infinity() },
+    })
+
+    for from in reverse max(at - 1 - max_strays_in_a_row, 0)..at {
+      elapsed = sighting.period.start - sightings[from].period.end
+      if elapsed > tolerances.max_gap { break }
+      lattice.connect(roads, edit search, from, elapsed, edit layer)
+    }
+
+    layer.retain(state => state.cost < F64.infinity())
+    if not layer.is_empty() { fitted = at + 1 }
+    if fitted == 0 or at - fitted >= max_strays_in_a_row { break }
+    lattice.layers.push(layer)
+  }
+
+  lattice.layers.truncate(fitted)
+  lattice
+}
+
+// How many of the sightings the route runs through. It's 0 if the first is near no road.
+pub fn Lattice.sighting_count(self) -> Size { @layers.size }
+
+fn Lattice.noise_cost(self, candidate: Candidate) -> F64 {
+  0.5 * (candidate.distance / F64(@tolerances.gps_error)).powi(2)
+}
+
+// Tries each way from the layer `from` to the new one.
+fn Lattice.connect(
+  self,
+  roads: RoadGraph,
+  edit search: graph.Search,
+  from: Size,
+  elapsed: Duration,
+  edit layer: [State],
+) {
+  detour_unit = F64(@tolerances.gps_error) + detour_speed * elapsed.float_seconds()
+  strays = @layers.size - from - 1
+  targets = layer.map(state => state.candidate.spot)
+  for index, source in @layers[from] {
+    straight = layer.map(state => source.candidate.point.distance(state.candidate.point))
+    farthest = straight.max() else return
+    limit = min(farthest + max_detour_cost * detour_unit, @tolerances.reach(elapsed))
+    for turns in 0..=1 {
+      spot = source.candidate.spot
+      start = if turns == 0 { spot } else { roads.turned(spot) else continue }
+      so_far = source.cost + F64(strays) * stray_cost + F64(turns) * turn_cost
+      if not layer.any(state => state.would_keep(so_far + @noise_cost(state.candidate))) {
+        continue
+      }
+
+      for at, found in roads.distances(edit search, start, targets, geo.rounded(limit)) {
+        length = found else continue
+        detour_cost = (F64(length) - straight[at]).abs() / detour_unit
+        cost = so_far + detour_cost + @noise_cost(layer[at].candidate)
+        layer[at].offer(Arrival { layer: from, state: index, start, cost })
+      }
+    }
+  }
+}
+
+fn State.would_keep(self, cost: F64) -> Bool { cost < @cost }
+
+fn State.offer(edit self, arrival: Arrival) {
+  if not @would_keep(arrival.cost) { return }
+  @cost = arrival.cost
+  @arrival = arrival
+}
+
+// The legs of the likeliest route, in order.
+pub fn Lattice.best_legs(self) -> List<Leg> {
+  require @layers.size > 0
+
+  var legs = List<Leg>(), to = @layers.size - 1
+  var index = @layers[to].find_min_by(state => state.cost) else panic("the last layer was reached")
+  while @layers[to][index].arrival is some(arrival) {
+    end = @layers[to][index].candidate.spot
+    legs.push(Leg { from: arrival.layer, to, start: arrival.start, end })
+    (to, index) = (arrival.layer, arrival.state)
+  }
+
+  legs.reversed()
+}

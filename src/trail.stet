@@ -1,0 +1,87 @@
+// Fits one truck's positions to the roads.
+import graph
+import ./lattice { Lattice, Leg, Sighting }
+import ./period { Period }
+import ./positions { Blade, Position, blade_throughout }
+import ./road_graph { RoadGraph }
+import ./route { Move, Route }
+import ./tolerances { Tolerances }
+
+// Positions and routes are in order of time. One route ends and another begins at a long gap, and
+// wherever the positions fit no legal drive. Nothing is assumed about the time between them.
+pub data Trail { positions: List<Position> = [], routes: List<Route> = [] }
+
+pub fn fit(roads: RoadGraph, positions: [Position], tolerances: Tolerances) -> Trail {
+  sightings = sightings_of(positions, tolerances)
+  var trail = Trail { positions }, search = roads.new_search(), next = 0
+  while next < sightings.size {
+    rest = sightings[next..]
+    fitted = Lattice(roads, edit search, rest, tolerances)
+    count = fitted.sighting_count()
+    next += max(count, 1)
+    if count == 0 { continue }
+
+    var moves = List<Move>()
+    for leg in fitted.best_legs() {
+      moves.append(moves_of(roads, edit search, positions, rest, leg))
+    }
+
+    period = Period { start: rest[0].period.start, end: rest[count - 1].period.end }
+    trail.routes.push(
+      Route.checked(roads.network, period, moves) else panic("a fitted route is drivable")
+    )
+  }
+
+  trail
+}
+
+// Groups positions that are too close together to show movement. Otherwise the noise around a
+// parked truck would look like driving back and forth.
+fn sightings_of(positions: [Position], tolerances: Tolerances) -> List<Sighting> {
+  var sightings = List<Sighting>()
+  for at, position in positions {
+    if edit sightings.last() is some(open)
+        and position.time - open.period.end <= tolerances.max_gap
+        and position.point.distance(open.point) <= tolerances.radius() {
+      open.last = at
+      open.period.end = position.time
+    } else {
+      period = Period { start: position.time, end: position.time }
+      sightings.push(Sighting { first: at, last: at, point: position.point, period })
+    }
+  }
+
+  sightings
+}
+
+// The moves along a leg, timed as if the truck kept a steady speed. Those of no length are kept,
+// since a connector that rounds to 0 meters may be all that joins two roads.
+fn moves_of(
+  roads: RoadGraph,
+  edit search: graph.Search,
+  positions: [Position],
+  sightings: [Sighting],
+  leg: Leg,
+) -> List<Move> {
+  (from, to) = (sightings[leg.from], sightings[leg.to])
+  whole = Period { start: from.period.end, end: to.period.start }
+
+  // One stray position is noise. With more, the truck may really have been off this road.
+  strays = to.first - from.last - 1
+  blade: Blade = if strays > 1 {
+    :unsure
+  } else {
+    blade_throughout(positions[from.last..=to.first])
+  }
+
+  steps = roads.way(edit search, leg.start, leg.end) else panic("the lattice found this way")
+  length = steps.sum(step => step.span().length())
+  var moves = List<Move>(), driven = 0
+  for step in steps {
+    start = whole.moment_at(driven, length)
+    driven += step.span().length()
+    moves.push(Move { step, period: Period { start, end: whole.moment_at(driven, length) }, blade })
+  }
+
+  moves
+}

@@ -1,0 +1,93 @@
+import ./fixtures { drive, line, town }
+import ./network { Network }
+
+// Describes each route, joining the moves that carry on along one road.
+fn fitted(positions: [Position], map: Network = town()) -> List<Text> {
+  fit(RoadGraph(map), positions, Tolerances {}).routes.map(each => {
+    runs = each.moves.chunks_by(move => (move.step.road, move.step.direction, move.blade))
+    runs
+      .map(run => {
+        id = map.roads[run[0].step.road].id
+        "{id} {run[0].step.start}-{run[run.size - 1].step.end} {run[0].blade.name}"
+      })
+      .join(", ")
+  })
+}
+
+test "a route fills in the corners between sparse positions" {
+  expect fitted(drive(:down, [(1500, -8), (1850, -5), (2007, 200), (1995, 500), (1800, 610)]))
+    == ["main 1500-2000 down, east 0-600 down, north 2000-1800 down"]
+}
+
+test "one position that is nearer a parallel road doesn't move the truck there" {
+  expect fitted(drive(:down, [(300, 2), (600, 22), (900, -3), (1200, 5)])) == ["main 300-1200 down"]
+  expect fitted(drive(:down, [(300, 28), (600, 8), (900, 33), (1200, 25)]))
+    == ["frontage 300-1200 down"]
+}
+
+test "a truck isn't put on the nearer road if it would be going the wrong way" {
+  expect fitted(drive(:down, [(1200, 20), (900, 20), (600, 20)])) == ["main 1200-600 down"]
+}
+
+test "a truck may turn around" {
+  expect fitted(drive(:down, [(2300, 0), (2600, 0), (2900, 0), (2700, 0), (2400, 0)]))
+    == ["main 2300-2900 down, main 2900-2400 down"]
+}
+
+test "the noise around a standing truck isn't driving" {
+  expect fitted(drive(:down, [(300, 0), (600, 0), (585, 9), (620, -7), (590, 4), (900, 0)]))
+    == ["main 300-900 down"]
+}
+
+test "the blade's state is unsure between positions that disagree" {
+  expect fitted(drive(:down, [(300, 0), (600, 0)]) + drive(:up, [(900, 0), (1200, 0)], start: 60))
+    == ["main 300-600 down, main 600-900 unsure, main 900-1200 up"]
+}
+
+test "one stray position is ignored, and two leave the stretch unsure" {
+  stray = each((900, 300), (900, 600), (3500, 300), (900_000, 0))
+  expect fitted(drive(:down, [(300, 0), (600, 0), stray, (1200, 0)])) == ["main 300-1200 down"]
+  expect fitted(drive(:down, [(300, 0), (600, 0), stray, (1200, -200), (1500, 0)]))
+    == ["main 300-600 down, main 600-1500 unsure"]
+}
+
+test "no route crosses a long gap" {
+  before = drive(:down, [(300, 0), (600, 0)])
+  expect fitted(before + drive(:down, [(900, 0), (1200, 0)], start: 210)) == ["main 300-1200 down"]
+  expect fitted(before + drive(:down, [(900, 0), (1200, 0)], start: 211))
+    == ["main 300-600 down", "main 900-1200 down"]
+  expect fitted(before + drive(:down, [(600, 0), (900, 0)], start: 211))
+    == ["main 300-600 down", "main 600-900 down"]
+}
+
+test "a route ends where the map has no way on" {
+  expect fitted(drive(:down, [(2600, 0), (2900, 0), (3100, 300), (3400, 300)]))
+    == ["main 2600-2900 down", "island 100-400 down"]
+}
+
+test "a route can cross a connector that is shorter than a meter" {
+  var lines = [
+    line("a", [(0, 0), (500, 0)]),
+    line("b", [(500, 0), (500, 0)]),
+    line("c", [(500, 0), (900, 0)]),
+  ]
+  lines[1].vertices[1].lon += 0.000002
+  lines[2].vertices[0].lon += 0.000002
+  expect fitted(drive(:down, [(300, 0), (600, 0)]), Network(lines))
+    == ["a 300-500 down, b 0-0 down, c 0-100 down"]
+}
+
+test "positions that are near no road give no route" {
+  expect fitted([]).is_empty()
+  expect fitted(drive(:down, [(500, 300), (800, 300)])).is_empty()
+}
+
+// `fit` panics if a route isn't drivable.
+test "any positions give drivable routes, in order of time" (places: List<(u8, u8)>) {
+  positions = drive(
+    :down,
+    places.map(((east, north)) => (Int(east) % 13 * 170, [0, 20, 300, 590][north % 4])),
+  )
+  moves = fit(RoadGraph(town()), positions, Tolerances {}).routes.flat_map(each => each.moves)
+  expect moves.flat_map(move => [move.period.start, move.period.end]).is_sorted()
+}
