@@ -24,6 +24,15 @@ pub fn Location.point(self) -> Point {
   }
 }
 
+// The inverse of `Location.point`, for a point on the ground.
+pub fn Point.location(self) -> Location {
+  from_axis = (@x * @x + @y * @y).sqrt()
+  Location {
+    lat: @z.atan2((1.0 - eccentricity_squared) * from_axis).to_degrees(),
+    lon: @y.atan2(@x).to_degrees(),
+  }
+}
+
 // The location that is `share` of the way to `other`.
 pub fn Location.toward(self, other: Location, share: F64) -> Location {
   Location { lat: @lat + (other.lat - @lat) * share, lon: @lon + (other.lon - @lon) * share }

@@ -1,4 +1,5 @@
 // A stretch of time that includes both of its ends.
+import time
 
 pub data Period { start: Moment, end: Moment }
 
@@ -13,3 +14,6 @@ pub fn Period.moment_at(self, part: Int, whole: Int) -> Moment {
     @duration().micros().mul_div(part, whole, :down) else panic("a part is within the whole")
   @start + elapsed * 1us
 }
+
+// A time in UTC, to the second, such as 2027-01-05T03:00:00Z.
+pub fn stamp(moment: Moment) -> Text { "{time.format(moment).cut('.').0}Z" }

@@ -10,6 +10,10 @@ pub data Step { road: RoadId, direction: Direction, start: Size, end: Size }
 
 pub fn Step.span(self) -> Span { Span { low: min(@start, @end), high: max(@start, @end) } }
 
+pub fn Step.continues(self, previous: Step) -> Bool {
+  @road == previous.road and @direction == previous.direction and @start == previous.end
+}
+
 pub data Move { step: Step, period: Period, blade: Blade }
 
 // `period` runs from the first position that was fitted to the last. It includes time that the

@@ -1,6 +1,8 @@
-// Fits one truck's positions to the roads.
+// Fits each truck's positions to the roads.
 import graph
+import parallel
 import ./lattice { Lattice, Leg, Sighting }
+import ./network { Network }
 import ./period { Period }
 import ./positions { Blade, Position, blade_throughout }
 import ./road_graph { RoadGraph }
@@ -11,7 +13,18 @@ import ./tolerances { Tolerances }
 // wherever the positions fit no legal drive. Nothing is assumed about the time between them.
 pub data Trail { positions: List<Position> = [], routes: List<Route> = [] }
 
-pub fn fit(roads: RoadGraph, positions: [Position], tolerances: Tolerances) -> Trail {
+// Returns each truck's trail, in order of the trucks' names.
+pub fn fit_all(
+  network: Network,
+  by_truck: Map<Text, List<Position>>,
+  tolerances: Tolerances,
+) -> Map<Text, Trail> {
+  roads = RoadGraph(network)
+  trucks = by_truck.keys().sorted()
+  Map.of_pairs(parallel.map(trucks, truck => (truck, fit(roads, by_truck[truck], tolerances))))
+}
+
+fn fit(roads: RoadGraph, positions: [Position], tolerances: Tolerances) -> Trail {
   sightings = sightings_of(positions, tolerances)
   var trail = Trail { positions }, search = roads.new_search(), next = 0
   while next < sightings.size {

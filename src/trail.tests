@@ -1,5 +1,4 @@
 import ./fixtures { drive, line, town }
-import ./network { Network }
 
 // Describes each route, joining the moves that carry on along one road.
 fn fitted(positions: [Position], map: Network = town()) -> List<Text> {
