@@ -3,6 +3,8 @@ import ./geo { Location }
 import ./network { Centerline, Direction, Network, RoadId }
 import ./positions { Blade, Position }
 import ./route { Step }
+import ./tolerances { Tolerances }
+import ./trail { Trail }
 
 pub fn place(east: F64, north: F64) -> Location {
   Location { lat: 45.0 + north / 111_131.8, lon: -93.0 + east / 78_846.8 }
@@ -57,4 +59,11 @@ pub fn drive(blade: Blade, places: [(Int, Int)], start: Int = 0) -> List<Positio
     point: place(F64(places[at].0), F64(places[at].1)).point(),
     blade,
   })
+}
+
+// The trails of a fleet whose only truck is T1.
+pub fn trails_of(positions: [Position]) -> Map<Text, Trail> {
+  var by_truck = Map<Text, List<Position>>()
+  by_truck["T1"] = positions
+  trail.fit_all(town(), by_truck, Tolerances {})
 }

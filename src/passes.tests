@@ -1,0 +1,39 @@
+import ./fixtures { at_second, drive, town, trails_of }
+import ./positions { Position }
+
+fn found(positions: [Position]) -> List<Text> {
+  find_all(trails_of(positions)).map(pass => {
+    plowed = pass.plowed.map(span => "{span.low}-{span.high}").join(" ")
+    "{town().roads[pass.road].id} {pass.direction.name} {plowed}"
+  })
+}
+
+test "each road and each direction is a pass of its own" {
+  expect found(drive(:down, [(2300, 0), (2600, 0), (2900, 0), (2600, 0), (2200, 0), (2000, 200)]))
+    == ["main forward 2300-2900", "main backward 2000-2900", "east forward 0-200"]
+}
+
+test "a pass carries on through a junction, and is timed" {
+  positions = drive(:down, [(1500, 0), (1800, 0), (2100, 0)])
+  expect found(positions) == ["main forward 1500-2100"]
+  expect find_all(trails_of(positions))[0].period
+    == Period { start: at_second(0), end: at_second(60) }
+}
+
+test "only the way between two blade-down positions is plowed" {
+  var positions = drive(:down, [(300, 0), (600, 0), (900, 0), (1200, 0), (1500, 0)])
+  positions[2].blade = each(:up, :unsure)
+  expect found(positions) == ["main forward 300-600 1200-1500"]
+  expect found(drive(:up, [(300, 0), (600, 0)])).is_empty()
+}
+
+test "a long gap isn't plowed" {
+  expect found(drive(:down, [(300, 0), (600, 0)]) + drive(:down, [(900, 0), (1200, 0)], start: 600))
+    == ["main forward 300-600", "main forward 900-1200"]
+}
+
+test "a stop of over half an hour starts a new pass" {
+  for (stop, count) in [(61, 1), (62, 2)] {
+    expect found(drive(:down, [(300, 0)] + List.filled(stop, (600, 0)) + [(900, 0)])).size == count
+  }
+}
