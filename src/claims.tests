@@ -1,0 +1,54 @@
+import ./fixtures { line, road_id, town }
+
+const header = "claim,contractor,truck,start,end,road,direction,from_km,to_km\n"
+const first_cells = "C1,Acme,T1,2027-01-05T03:00:00Z,2027-01-05T03:10:00Z,"
+
+fn one_claim(cells: Str) -> Claim { parse("{header}{first_cells}{cells}", town())[0] }
+
+fn refusal(rows: Str) -> Text {
+  _ = parse("{header}{rows}", town()) catch e { return "{e}" }
+  "accepted"
+}
+
+test "a claim is for the whole road, either way, unless it says otherwise" {
+  short = parse("claim,contractor,truck,start,end,road\n{first_cells}main", town())[0]
+  expect short == one_claim("main,,,")
+  expect short.span == Span { low: 0, high: 3000 }
+  expect short.place == :mapped(Site { road: road_id("main"), direction: none })
+  expect one_claim("main,,2.5,0.25").span == Span { low: 250, high: 2500 }
+}
+
+test "a compass heading is turned into a direction along the road" {
+  (road, heading, direction) = each(
+    ("main", "Eastbound", Direction.forward),
+    ("main", "west", Direction.backward),
+    ("west", "north", Direction.forward),
+    ("court", "north", Direction.backward),
+    ("court", "south", Direction.forward),
+    ("court", "backward", Direction.backward),
+  )
+  expect one_claim("{road},{heading},,").place == :mapped(Site { road: road_id(road), direction })
+}
+
+test "a claim that doesn't fit the map is kept, with the reason" {
+  expect one_claim("elm,,,").place == :unmapped(:unknown_road)
+  expect one_claim("main,north,,").place == :unmapped(:no_such_heading)
+  expect one_claim("main,,0,3.101").place == :unmapped(:past_the_end)
+  expect one_claim("main,,3,3.05").place == :unmapped(:past_the_end)
+  expect one_claim("main,,0,3.1").place is :mapped(_)
+
+  ring = Network([line("ring", [(0, 0), (300, 0), (300, 300), (0, 0)])])
+  expect parse("{header}{first_cells}ring,east,,", ring)[0].place == :unmapped(:no_such_heading)
+}
+
+test "a malformed row is refused" {
+  expect refusal("{first_cells}main,,,\n{first_cells}north,,,")
+    == "claim: is the id of an earlier claim, on line 3"
+  expect refusal("{first_cells}main,up,,").contains("direction: must be")
+  expect refusal("{first_cells}main,,1,").contains("must be given with to_km")
+  expect refusal("{first_cells}main,,1,1").contains("must differ")
+  expect refusal("{first_cells}main,,-1,1").contains("from_km")
+  expect refusal("{first_cells}main,,0,1e300").contains("to_km")
+  expect refusal("C1,Acme,T1,2027-01-05T03:00:00Z,2027-01-05T02:59:59Z,main,,,")
+    == "end: is before the start, on line 2"
+}
