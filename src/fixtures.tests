@@ -1,8 +1,11 @@
 // A small town for the tests. Places are given in meters east and north of its corner.
+import ./claims { Claim, Site }
 import ./geo { Location }
 import ./network { Centerline, Direction, Network, RoadId }
+import ./period { Period }
 import ./positions { Blade, Position }
 import ./route { Step }
+import ./spans { Span }
 import ./tolerances { Tolerances }
 import ./trail { Trail }
 
@@ -50,7 +53,7 @@ pub fn step(road: Str, start: Size, end: Size) -> Step {
 }
 
 // A number of seconds after 2027-01-05T03:00:00Z.
-pub fn at_second(seconds: Int) -> Moment { Moment.from_seconds(1_799_118_000 + seconds) }
+pub fn at_second(second: Int) -> Moment { Moment.from_seconds(1_799_118_000 + second) }
 
 // Positions at these places, 30 seconds apart.
 pub fn drive(blade: Blade, places: [(Int, Int)], start: Int = 0) -> List<Position> {
@@ -66,4 +69,29 @@ pub fn trails_of(positions: [Position]) -> Map<Text, Trail> {
   var by_truck = Map<Text, List<Position>>()
   by_truck["T1"] = positions
   trail.fit_all(town(), by_truck, Tolerances {})
+}
+
+pub fn seconds(start: Int, end: Int) -> Period {
+  Period { start: at_second(start), end: at_second(end) }
+}
+
+// A claim that T1 plowed a stretch of one of the town's roads.
+pub fn claim_on(
+  road: Str,
+  low: Size,
+  high: Size,
+  period: Period,
+  direction: Direction? = :forward,
+  id: Str = "C1",
+) -> Claim {
+  Claim {
+    id,
+    contractor: "Acme",
+    truck: "T1",
+    road,
+    direction: direction?.name else "either",
+    place: :mapped(Site { road: road_id(road), direction }),
+    span: Span { low, high },
+    period,
+  }
 }

@@ -5,6 +5,12 @@ pub data Period { start: Moment, end: Moment }
 
 pub fn Period.duration(self) -> Duration { @end - @start }
 
+pub fn Period.overlaps(self, other: Period) -> Bool { @start <= other.end and other.start <= @end }
+
+pub fn Period.widened(self, margin: Duration) -> Period {
+  Period { start: @start - margin, end: @end + margin }
+}
+
 // The moment that is `part` out of `whole` of the way through.
 pub fn Period.moment_at(self, part: Int, whole: Int) -> Moment {
   require 0 <= part <= whole

@@ -5,6 +5,8 @@ pub data Tolerances {
   gps_error: Int = 10,
   // Two positions that are further apart in time than this have a long gap between them.
   max_gap: Duration = 3m,
+  // How far a claim sheet's times may be from the tracker's.
+  slack: Duration = 5m,
 }
 
 // A position is taken to be within this many meters of where the truck really was.

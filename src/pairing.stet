@@ -1,0 +1,147 @@
+// Decides which claim each observed pass supports.
+//
+// A claim may have several passes, since a detour or a gap breaks one trip along a road into
+// pieces. So pairing goes in rounds. Each gives a claim at most one more pass, and chooses the
+// pairs that add the most supported length in all.
+import graph
+import ./claims { Claim }
+import ./network { RoadId }
+import ./passes { Pass }
+import ./spans { Span }
+import ./tolerances { Tolerances }
+
+// Claims and passes go by their indexes in the lists that were paired.
+pub type Pairing { pub readonly passes_of: List<List<Size>>, pub readonly claim_of: List<Size?> }
+  // A claim only holds passes that belong to it, so no two claims hold the same one.
+  claim every holder, held in @passes_of {
+    every pass in held { pass < @claim_of.size and @claim_of[pass] == holder }
+  }
+
+fn Pairing.give(edit self, pass: Size, holder: Size) {
+  require @claim_of[pass] is none
+
+  @claim_of[pass] = holder
+  @passes_of[holder].push(pass)
+}
+
+pub fn can_support(pass: Pass, billed: Claim, tolerances: Tolerances) -> Bool {
+  pass.period.overlaps(billed.period.widened(tolerances.slack))
+    and billed.place is :mapped(site)
+    and site.includes(pass.road, pass.direction)
+    and pass.truck == billed.truck
+}
+
+// The parts of a claim's stretch that none of these passes plowed.
+pub fn unsupported(billed: Claim, passes: [Pass], held: [Size]) -> List<Span> {
+  spans.outside([billed.span], held.flat_map(pass => passes[pass].plowed))
+}
+
+// The claims and passes of one truck on one road. Only these compete with each other.
+data Group { claims: List<Size> = [], passes: List<Size> = [] }
+
+pub fn pair(claims: [Claim], passes: [Pass], tolerances: Tolerances) -> Pairing {
+  var groups = Map<(Text, RoadId), Group>()
+  for at, billed in claims {
+    if billed.place is :mapped(site) {
+      groups.get_or_insert((billed.truck, site.road), Group {}).claims.push(at)
+    }
+  }
+
+  for at, pass in passes {
+    groups.get_or_insert((pass.truck, pass.road), Group {}).passes.push(at)
+  }
+
+  var pairing = Pairing {
+    passes_of: List.filled(claims.size, List<Size>()),
+    claim_of: List.filled(passes.size, none),
+  }
+
+  for _, group in groups {
+    loop {
+      chosen = choose(pairing.offers(group, claims, passes, tolerances))
+      if chosen.is_empty() { break }
+      for offer in chosen { pairing.give(offer.pass, offer.holder) }
+    }
+  }
+
+  pairing
+}
+
+// A free pass would add `gain` meters to a claim. Its middle is `mistimed` outside the claim's
+// times.
+data Offer { holder: Size, pass: Size, gain: Int, mistimed: Duration }
+
+fn Pairing.offers(
+  self,
+  group: Group,
+  claims: [Claim],
+  passes: [Pass],
+  tolerances: Tolerances,
+) -> List<Offer> {
+  free = group.passes.filter(pass => @claim_of[pass] is none)
+  var offers = List<Offer>()
+  for holder in group.claims {
+    billed = claims[holder]
+    wanted = unsupported(billed, passes, @passes_of[holder])
+
+    // Noise at a junction can put a truck a little way down a road that it never drove.
+    noise = min(tolerances.radius(), F64(billed.span.length()) / 2.0)
+    for pass in free {
+      if not can_support(passes[pass], billed, tolerances) { continue }
+      gain = spans.total(spans.inside(wanted, passes[pass].plowed))
+      middle = passes[pass].period.moment_at(1, 2)
+      mistimed = max(max(billed.period.start - middle, middle - billed.period.end), 0s)
+      if F64(gain) > noise { offers.push(Offer { holder, pass, gain, mistimed }) }
+    }
+  }
+
+  offers
+}
+
+// A score has three digits, in these bases. Length counts first, then how well the times agree, and
+// then the earlier row of the sheet.
+const gain_steps = 10_000
+const timing_steps = 100
+const row_steps = 1000
+const top_score = (gain_steps + 1) * timing_steps * row_steps
+
+// Returns the offers with the best total score that use no claim or pass twice.
+fn choose(offers: [Offer]) -> List<Offer> {
+  best_gain = offers.map(offer => offer.gain).max() else return []
+  rows = numbered(offers.map(offer => offer.holder))
+  columns = numbered(offers.map(offer => offer.pass))
+  var costs = List.filled(rows.size * columns.size, u32(top_score))
+  for offer in offers {
+    row = rows[offer.holder]
+    gain = (offer.gain * gain_steps).ceil_div(best_gain)
+    timing = 10m * (timing_steps - 1) / (10m + offer.mistimed)
+    order = (rows.size - 1 - row) * row_steps / rows.size
+    score = (gain * timing_steps + timing) * row_steps + order
+    costs[row * columns.size + columns[offer.pass]] = u32(top_score - score)
+  }
+
+  assigned = graph.min_cost_assignment(rows.size, columns.size, costs)
+  offers.filter(offer => assigned[rows[offer.holder]] == u32(columns[offer.pass]))
+}
+
+// Numbers the different ids from 0, in the order that they first appear.
+fn numbered(ids: [Size]) -> Map<Size, Size> {
+  var numbers = Map<Size, Size>()
+  for id in ids {
+    if not numbers.has(id) { numbers[id] = numbers.size }
+  }
+
+  numbers
+}
+
+// For each pass, the stretches that it plowed and that count toward no claim.
+pub fn Pairing.spare(self, claims: [Claim], passes: [Pass]) -> List<List<Span>> {
+  var spare = passes.map(pass => pass.plowed)
+  for holder, held in @passes_of {
+    for at, pass in held {
+      spare[pass] = spans.outside(spare[pass], unsupported(claims[holder], passes, held[..at]))
+    }
+  }
+
+  spare
+}
