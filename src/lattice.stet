@@ -20,6 +20,9 @@ const detour_speed = 1.5
 // A longer detour more likely means that the truck took a road that isn't on the map.
 const max_detour_cost = 8.0
 
+// A route that costs at most this much more than the best one can't be ruled out.
+const rival_margin = 5.0
+
 // The positions from index `first` to `last`, which all put the truck at about one point.
 pub data Sighting { first: Size, last: Size, point: Point, period: Period }
 
@@ -30,8 +33,9 @@ pub data Leg { from: Size, to: Size, start: Spot, end: Spot }
 // the truck turned there. `cost` is that of the whole route so far.
 data Arrival { layer: Size, state: Size, start: Spot, cost: F64 }
 
-// The cost is infinite until some route reaches the state. Only the first layer needs no arrival.
-data State { candidate: Candidate, cost: F64, arrival: Arrival? = none }
+// The cost is that of the best arrival, and is infinite until there is one, except in the first
+// layer. Arrivals that are nearly as good are kept too.
+data State { candidate: Candidate, cost: F64, arrivals: List<Arrival> = [] }
 
 // A layer of states for each sighting, as far as one connected route can go.
 pub type Lattice { layers: List<List<State>>, tolerances: Tolerances }
@@ -106,12 +110,14 @@ fn Lattice.connect(
   }
 }
 
-fn State.would_keep(self, cost: F64) -> Bool { cost < @cost }
+fn State.would_keep(self, cost: F64) -> Bool { cost <= @cost + rival_margin }
 
 fn State.offer(edit self, arrival: Arrival) {
   if not @would_keep(arrival.cost) { return }
-  @cost = arrival.cost
-  @arrival = arrival
+  best = min(@cost, arrival.cost)
+  @cost = best
+  @arrivals.retain(each => each.cost <= best + rival_margin)
+  @arrivals.push(arrival)
 }
 
 // The legs of the likeliest route, in order.
@@ -120,11 +126,37 @@ pub fn Lattice.best_legs(self) -> List<Leg> {
 
   var legs = List<Leg>(), to = @layers.size - 1
   var index = @layers[to].find_min_by(state => state.cost) else panic("the last layer was reached")
-  while @layers[to][index].arrival is some(arrival) {
+  while @layers[to][index].arrivals.min_by(each => each.cost) is some(arrival) {
     end = @layers[to][index].candidate.spot
     legs.push(Leg { from: arrival.layer, to, start: arrival.start, end })
     (to, index) = (arrival.layer, arrival.state)
   }
 
   legs.reversed()
+}
+
+// The legs of every route that can't be ruled out, including the likeliest.
+pub fn Lattice.plausible_legs(self) -> List<Leg> {
+  require @layers.size > 0
+
+  // A state's regret is how much more the best route through it costs than the best of all.
+  var regrets = @layers.map(layer => List.filled(layer.size, F64.infinity()))
+  last_costs = @layers[@layers.size - 1].map(state => state.cost)
+  best = last_costs.min() else panic("the last layer was reached")
+  regrets[@layers.size - 1] = last_costs.map(cost => cost - best)
+
+  var legs = List<Leg>()
+  for to, layer in reverse @layers {
+    for index, state in layer {
+      for arrival in state.arrivals {
+        regret = regrets[to][index] + arrival.cost - state.cost
+        if regret > rival_margin { continue }
+        edit earlier = regrets[arrival.layer][arrival.state]
+        earlier = min(earlier, regret)
+        legs.push(Leg { from: arrival.layer, to, start: arrival.start, end: state.candidate.spot })
+      }
+    }
+  }
+
+  legs
 }

@@ -32,6 +32,11 @@ pub fn Route.checked(network: Network, period: Period, take moves: List<Move>) -
   Route { period, moves }
 }
 
+pub fn Route.moves_during(self, period: Period) -> [Move] {
+  later = @moves[@moves.partition_point(move => move.period.end < period.start)..]
+  later[..later.partition_point(move => move.period.start <= period.end)]
+}
+
 spec fn is_drivable(network: Network, moves: [Move]) -> Bool {
   (every move in moves { is_allowed(network, move.step) })
     and every at in 1..moves.size { is_connected(network, moves[at - 1].step, moves[at].step) }

@@ -2,16 +2,25 @@
 import graph
 import parallel
 import ./lattice { Lattice, Leg, Sighting }
-import ./network { Network }
+import ./network { Direction, Network, RoadId }
 import ./period { Period }
 import ./positions { Blade, Position, blade_throughout }
 import ./road_graph { RoadGraph }
 import ./route { Move, Route }
+import ./spans { Span }
 import ./tolerances { Tolerances }
 
 // Positions and routes are in order of time. One route ends and another begins at a long gap, and
 // wherever the positions fit no legal drive. Nothing is assumed about the time between them.
-pub data Trail { positions: List<Position> = [], routes: List<Route> = [] }
+pub data Trail {
+  positions: List<Position> = [],
+  routes: List<Route> = [],
+  rivals: List<Rival> = [],
+}
+
+// A stretch that isn't on the likeliest route, but may have been plowed on one that fits nearly as
+// well, as when two roads are too close to tell apart.
+pub data Rival { road: RoadId, direction: Direction, span: Span, period: Period }
 
 // Returns each truck's trail, in order of the trucks' names.
 pub fn fit_all(
@@ -40,12 +49,26 @@ fn fit(roads: RoadGraph, positions: [Position], tolerances: Tolerances) -> Trail
     }
 
     period = Period { start: rest[0].period.start, end: rest[count - 1].period.end }
-    trail.routes.push(
-      Route.checked(roads.network, period, moves) else panic("a fitted route is drivable")
-    )
+    best = Route.checked(roads.network, period, moves) else panic("a fitted route is drivable")
+    for leg in fitted.plausible_legs() {
+      for move in moves_of(roads, edit search, positions, rest, leg) {
+        if move.blade is not :up { trail.rivals.append(departures(move, best)) }
+      }
+    }
+
+    trail.routes.push(best)
   }
 
   trail
+}
+
+// The parts of a move that the best route doesn't also drive at that time.
+fn departures(move: Move, best: Route) -> List<Rival> {
+  (road, direction) = (move.step.road, move.step.direction)
+  same_way = best.moves_during(move.period)
+    .filter(each => each.step.road == road and each.step.direction == direction)
+  left = spans.outside([move.step.span()], same_way.map(each => each.step.span()))
+  left.map(span => Rival { road, direction, span, period: move.period })
 }
 
 // Groups positions that are too close together to show movement. Otherwise the noise around a

@@ -1,4 +1,4 @@
-import ./fixtures { drive, line, town }
+import ./fixtures { drive, line, road_id, town }
 
 // Describes each route, joining the moves that carry on along one road.
 fn fitted(positions: [Position], map: Network = town()) -> List<Text> {
@@ -89,4 +89,17 @@ test "any positions give drivable routes, in order of time" (places: List<(u8, u
   )
   moves = fit(RoadGraph(town()), positions, Tolerances {}).routes.flat_map(each => each.moves)
   expect moves.flat_map(move => [move.period.start, move.period.end]).is_sorted()
+}
+
+fn rival_meters(road: Str, north: Int, blade: Blade) -> Int {
+  positions = drive(blade, [(300, north), (600, north), (900, north)])
+  rivals = fit(RoadGraph(town()), positions, Tolerances {}).rivals
+  rivals.filter(rival => rival.road == road_id(road)).sum(rival => rival.span.length())
+}
+
+test "a parallel road is a rival only if plowing it can't be ruled out" {
+  expect rival_meters("frontage", 13, :down) == 600
+  expect rival_meters("main", 13, :down) == 0
+  expect rival_meters("frontage", 13, :up) == 0
+  expect rival_meters("frontage", 3, :down) == 0
 }
