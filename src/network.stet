@@ -1,5 +1,6 @@
 // The county's roads: their shapes, where they meet, and which ways they may be driven.
 import ./geo { Location, Point }
+import ./spans { Span }
 
 // Forward is the order in which a road's points are listed.
 pub table Direction | sign: Int {
@@ -85,4 +86,15 @@ pub fn Road.point_at(self, offset: Size) -> Point {
   start = @shape[next - 1]
   end = @shape.get(next) else return start.point
   start.point.toward(end.point, (F64(offset) - start.offset) / (end.offset - start.offset))
+}
+
+// The shape of a stretch, in the forward direction.
+pub fn Road.points_of(self, span: Span) -> List<Point> {
+  var points: List<Point> = [@point_at(span.low)]
+  for each in @shape {
+    if F64(span.low) < each.offset < F64(span.high) { points.push(each.point) }
+  }
+
+  points.push(@point_at(span.high))
+  points
 }

@@ -3,7 +3,7 @@ import json { Json }
 import ./geo { Point }
 import ./network { Network }
 import ./period { stamp }
-import ./route { Move, Step }
+import ./route { Move }
 import ./trail { Trail }
 
 data Feature { kind: Text, properties: Properties, geometry: Geometry }
@@ -68,21 +68,10 @@ fn feature(network: Network, truck: Str, route_number: Int, move: Move) -> Featu
     end: stamp(move.period.end),
   }
 
-  geometry = Geometry { kind: "LineString", coordinates: points_of(network, step).map(coordinates) }
-  Feature { kind: "Feature", properties, geometry }
-}
-
-fn points_of(network: Network, step: Step) -> List<Point> {
-  road = network.roads[step.road]
-  span = step.span()
-  var points: List<Point> = [road.point_at(span.low)]
-  for each in road.shape {
-    if F64(span.low) < each.offset < F64(span.high) { points.push(each.point) }
-  }
-
-  points.push(road.point_at(span.high))
+  var points = network.roads[step.road].points_of(step.span())
   if step.direction is :backward { points.reverse() }
-  points
+  geometry = Geometry { kind: "LineString", coordinates: points.map(coordinates) }
+  Feature { kind: "Feature", properties, geometry }
 }
 
 fn coordinates(point: Point) -> (F64, F64) {

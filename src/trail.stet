@@ -16,7 +16,12 @@ pub data Trail {
   positions: List<Position> = [],
   routes: List<Route> = [],
   rivals: List<Rival> = [],
+  breaks: List<Break> = [],
+  strays: List<Sighting> = [],  // These were ignored in the middle of a route.
 }
+
+// Two sightings in a row that no route joins.
+pub data Break { from: Sighting, to: Sighting }
 
 // A stretch that isn't on the likeliest route, but may have been plowed on one that fits nearly as
 // well, as when two roads are too close to tell apart.
@@ -38,6 +43,10 @@ fn fit(roads: RoadGraph, positions: [Position], tolerances: Tolerances) -> Trail
   var trail = Trail { positions }, search = roads.new_search(), next = 0
   while next < sightings.size {
     rest = sightings[next..]
+    if next > 0 {
+      trail.breaks.push(Break { from: sightings[next - 1], to: rest[0] })
+    }
+
     fitted = Lattice(roads, edit search, rest, tolerances)
     count = fitted.sighting_count()
     next += max(count, 1)
@@ -46,6 +55,7 @@ fn fit(roads: RoadGraph, positions: [Position], tolerances: Tolerances) -> Trail
     var moves = List<Move>()
     for leg in fitted.best_legs() {
       moves.append(moves_of(roads, edit search, positions, rest, leg))
+      trail.strays.extend(rest[leg.from + 1..leg.to])
     }
 
     period = Period { start: rest[0].period.start, end: rest[count - 1].period.end }

@@ -1,0 +1,56 @@
+import ./fixtures { drive, road_id, seconds, town, trails_of }
+import ./positions { Position }
+
+fn is_lost_near(id: Str, positions: [Position], window: Period = seconds(0, 600)) -> Bool {
+  road = town().roads[road_id(id)]
+  lost_near(
+    trails_of(positions)["T1"],
+    road,
+    Span { low: 0, high: road.length },
+    window,
+    Tolerances {},
+  ) is not none
+}
+
+fn could_hide(id: Str, low: Size, high: Size, places: [(Int, Int)]) -> Bool {
+  trail = trails_of(drive(:up, places))["T1"]
+  fits_between_positions(
+    trail,
+    town().roads[road_id(id)],
+    Span { low, high },
+    none,
+    seconds(0, 600),
+    Tolerances {},
+  )
+}
+
+test "a truck that is off the map is lost only to the roads nearby" {
+  expect is_lost_near("main", drive(:down, [(300, -80), (600, -80), (900, -80)]))
+  expect not is_lost_near("main", drive(:down, [(300, -5000), (600, -5000), (900, -5000)]))
+  expect not is_lost_near("main", drive(:down, [(300, -80), (600, -80)]), seconds(31, 600))
+}
+
+test "a truck that is parked in a yard isn't lost" {
+  expect not is_lost_near("main", drive(:up, List.filled(20, (300, -80))))
+}
+
+test "a tracker that sticks and then jumps was lost all along" {
+  expect is_lost_near("north", drive(:down, List.filled(60, (300, 0)) + [(2900, 0)]))
+}
+
+test "a stray position casts doubt only on the road that it is on" {
+  positions = drive(:down, [(300, 0), (600, 0), (3500, 300), (1200, 0)])
+  expect is_lost_near("island", positions)
+  expect not is_lost_near("north", positions)
+}
+
+test "a cul-de-sac or the tip of a dead end can hide between positions" {
+  expect could_hide("court", 0, 120, [(600, 600), (950, 600), (1050, 600)])
+  expect could_hide("main", 2850, 3000, [(2550, 0), (2850, 0), (2850, 0), (2550, 0)])
+}
+
+test "a long road, a distant one or one beside a parked truck can't" {
+  expect not could_hide("frontage", 0, 2000, [(600, 0), (900, 0), (1200, 0)])
+  expect not could_hide("court", 0, 120, [(600, 0), (900, 0), (1200, 0)])
+  expect not could_hide("court", 0, 120, [(950, 600), (950, 600)])
+}
