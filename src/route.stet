@@ -14,7 +14,8 @@ pub fn Step.continues(self, previous: Step) -> Bool {
   @road == previous.road and @direction == previous.direction and @start == previous.end
 }
 
-pub data Move { step: Step, period: Period, blade: Blade }
+// `is_seen_on_road` says that the positions before and after the move are both on its road.
+pub data Move { step: Step, period: Period, blade: Blade, is_seen_on_road: Bool = false }
 
 // `period` runs from the first position that was fitted to the last. It includes time that the
 // truck spent standing, which has no move.

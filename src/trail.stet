@@ -122,11 +122,13 @@ fn moves_of(
 
   steps = roads.way(edit search, leg.start, leg.end) else panic("the lattice found this way")
   length = steps.sum(step => step.span().length())
+  is_seen_on_road = steps.all(step => step.road == steps[0].road)
   var moves = List<Move>(), driven = 0
   for step in steps {
     start = whole.moment_at(driven, length)
     driven += step.span().length()
-    moves.push(Move { step, period: Period { start, end: whole.moment_at(driven, length) }, blade })
+    period = Period { start, end: whole.moment_at(driven, length) }
+    moves.push(Move { step, period, blade, is_seen_on_road })
   }
 
   moves

@@ -1,0 +1,124 @@
+// Accounts for the part of a claim that its own passes don't cover.
+import ./blind_spots
+import ./claims { Site, Unmapped }
+import ./gaps { Gap }
+import ./network { Road }
+import ./period { Period }
+import ./positions { Blade }
+import ./route { Move }
+import ./spans { Span, length_of }
+import ./tolerances { Tolerances }
+import ./trail { Trail }
+
+// Why some of a claim isn't supported. A Text is the id of another claim.
+pub type Reason =
+  // The positions can't speak for the claim.
+  | unmapped(Unmapped)
+  | gap(Gap)
+  | lost(Moment)
+  // A stretch may have been plowed.
+  | shared_pass(Text)
+  | too_short
+  | blade_unsure
+  | rival_route
+  | between_positions
+  // A stretch wasn't plowed for this claim.
+  | already_billed(Text)
+  | blade_up
+  | other_direction
+  | elsewhere
+
+// A pass that suits the claim but isn't its own. `spare` is what it plowed for no claim.
+pub data OtherPass { holder: Text?, plowed: List<Span>, spare: List<Span> }
+
+// What's known of a claim's truck, on its road and at its time.
+pub data Evidence {
+  trail: read Trail,
+  road: read Road,
+  site: Site,
+  window: Period,
+  other_passes: List<OtherPass>,
+  tolerances: Tolerances,
+}
+
+// `undone` is the length that the route leaves no room for, and `faults` say what the truck did
+// instead. `doubts` explain the rest.
+pub data Shortfall { undone: Int, faults: List<Reason>, doubts: List<Reason> }
+
+pub fn Evidence.explain(self, missing: [Span]) -> Shortfall {
+  claim 0 <= result.undone <= length_of(missing)
+
+  moves = @trail.routes.flat_map(
+    each => each.moves_during(@window).filter(move => move.step.road == @site.road)
+  )
+  doubted = @remove_doubts(missing, moves)
+  Shortfall {
+    undone: spans.total(doubted.left),
+    faults: @faults(doubted.left, moves),
+    doubts: doubted.reasons,
+  }
+}
+
+// The stretches that have no explanation yet, and the reasons that explained the others.
+data Tally { left: List<Span>, reasons: List<Reason> = [] }
+
+fn Evidence.account(self, edit tally: Tally, reason: Reason, stretches: [Span]) {
+  claim length_of(tally.left) <= length_of(old tally.left)
+
+  before = spans.total(tally.left)
+  tally.left = spans.outside(tally.left, stretches)
+  explained = before - spans.total(tally.left)
+
+  // A few meters of noise aren't worth a mention, unless they're most of what there was to explain.
+  if F64(explained) > @tolerances.radius() or explained > before / 2 {
+    tally.reasons.push_unique(reason)
+  }
+}
+
+fn Evidence.remove_doubts(self, missing: [Span], moves: [Move]) -> Tally {
+  claim length_of(result.left) <= length_of(missing)
+
+  var tally = Tally { left: missing }
+  for pass in @other_passes {
+    @account(
+      edit tally,
+      if pass.holder is some(id) { :shared_pass(id) } else { :too_short },
+      pass.spare,
+    )
+  }
+
+  @account(edit tally, :blade_unsure, @driven(moves, :unsure))
+  rivals = @trail.rivals.filter(
+    each => @site.includes(each.road, each.direction) and each.period.overlaps(@window)
+  )
+  @account(edit tally, :rival_route, rivals.map(each => each.span))
+
+  hidden = tally.left.filter(span => {
+    blind_spots.fits_between_positions(@trail, @road, span, @site.direction, @window, @tolerances)
+  })
+
+  seen_up = @driven(moves.filter(move => move.is_seen_on_road), :up)
+  @account(edit tally, :between_positions, spans.outside(hidden, seen_up))
+  tally
+}
+
+fn Evidence.faults(self, undone: [Span], moves: [Move]) -> List<Reason> {
+  var tally = Tally { left: undone }
+  for pass in @other_passes {
+    if pass.holder is some(id) { @account(edit tally, :already_billed(id), pass.plowed) }
+  }
+
+  @account(edit tally, :blade_up, @driven(moves, :up))
+  other_way = moves.filter(move => move.blade is :down and not @is_claimed_way(move))
+  @account(edit tally, :other_direction, other_way.map(move => move.step.span()))
+  @account(edit tally, :elsewhere, undone)
+  tally.reasons
+}
+
+fn Evidence.is_claimed_way(self, move: Move) -> Bool {
+  @site.includes(move.step.road, move.step.direction)
+}
+
+fn Evidence.driven(self, moves: [Move], blade: Blade) -> List<Span> {
+  moves.filter(move => move.blade == blade and @is_claimed_way(move)).map(move => move.step.span())
+}
