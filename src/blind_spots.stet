@@ -84,7 +84,7 @@ pub fn fits_between_positions(
 
   (low, high) = (road.point_at(span.low), road.point_at(span.high))
   hops.any(hop => {
-    budget = winding * max(pace * hop.seconds, hop.length()) + 2.0 * tolerances.radius()
+    budget = winding * max(pace * hop.seconds, hop.length()) + tolerances.length_error()
     spare = budget - F64(span.length())
     (direction != :backward and hop.from.distance(low) + high.distance(hop.to) <= spare)
       or (direction != :forward and hop.from.distance(high) + low.distance(hop.to) <= spare)

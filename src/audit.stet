@@ -1,0 +1,232 @@
+// Gives each claim its verdict, and lists the work that nobody claimed.
+import ./blind_spots
+import ./claims { Claim, Site }
+import ./gaps { Gap, has_long_gap }
+import ./network { Network, RoadId }
+import ./pairing { Pairing, can_support, pair, unsupported }
+import ./passes { Pass, find_all }
+import ./period { Period }
+import ./shortfall { Evidence, OtherPass, Reason }
+import ./spans { Span }
+import ./tolerances { Tolerances }
+import ./trail { Trail }
+
+pub table Verdict | label: Str {
+  supported       | "supported"
+  partial         | "partial"
+  contradicted    | "contradicted"
+  uncheckable     | "impossible to check"
+}
+
+// The three lengths are in meters, and add up to the claimed length.
+pub data Finding {
+  verdict: Verdict,
+  supported: Int,
+  contradicted: Int,
+  unchecked: Int,
+  passes: List<Size>,
+  reasons: List<Reason>,
+}
+
+pub data Unclaimed { pass: Size, plowed: List<Span> }
+
+// There's a finding for each claim, in the same order. A pass goes by its index in `passes`.
+pub data Audit { passes: List<Pass>, findings: List<Finding>, unclaimed: List<Unclaimed> }
+
+pub fn audit(
+  network: Network,
+  trails: Map<Text, Trail>,
+  claims: [Claim],
+  tolerances: Tolerances,
+) -> Audit {
+  claim result.findings.size == claims.size
+
+  // One observed pass supports at most one claim.
+  claim every at, finding in result.findings {
+    every other_at, other in result.findings {
+      every pass in finding.passes { at == other_at or not other.passes.has(pass) }
+    }
+  }
+
+  // Supported length never exceeds claimed length.
+  claim every at, finding in result.findings { adds_up(finding, claims[at]) }
+
+  // A long gap in positions is never treated as proof that work was skipped.
+  claim every at, finding in result.findings {
+    if is_unwatched(claims[at], trails, tolerances) { accuses_nobody(finding) }
+  }
+
+  passes = find_all(trails)
+  pairing = pair(claims, passes, tolerances)
+  var passes_on = Map<(Text, RoadId), List<Size>>()
+  for at, pass in passes {
+    passes_on.get_or_insert((pass.truck, pass.road), []).push(at)
+  }
+
+  storm = Storm {
+    network,
+    trails,
+    claims,
+    passes,
+    passes_on,
+    spare: pairing.spare(claims, passes),
+    pairing,
+    tolerances,
+  }
+
+  findings = List.filled_by(claims.size, at => storm.judge(claims[at], storm.pairing.passes_of[at]))
+  Audit { findings, unclaimed: storm.unclaimed(), passes }
+}
+
+spec fn adds_up(finding: Finding, billed: Claim) -> Bool {
+  claimed = billed.span.high - billed.span.low
+  0 <= finding.supported <= claimed
+    and finding.contradicted >= 0
+    and finding.unchecked >= 0
+    and finding.supported + finding.contradicted + finding.unchecked == claimed
+}
+
+spec fn accuses_nobody(finding: Finding) -> Bool {
+  finding.contradicted == 0 and finding.verdict is not :contradicted
+}
+
+spec fn is_unwatched(billed: Claim, trails: Map<Text, Trail>, tolerances: Tolerances) -> Bool {
+  trail = trails.get(billed.truck) else return true
+  has_long_gap(trail.positions, billed.period.widened(tolerances.slack), tolerances.max_gap)
+}
+
+// All that is known once the passes are paired.
+data Storm {
+  network: read Network,
+  trails: read Map<Text, Trail>,
+  claims: [Claim],
+  passes: [Pass],
+  passes_on: Map<(Text, RoadId), List<Size>>,  // by truck and road
+  spare: List<List<Span>>,
+  pairing: Pairing,
+  tolerances: Tolerances,
+}
+
+fn Storm.judge(self, billed: Claim, held: [Size]) -> Finding {
+  claim every pass in result.passes { held.has(pass) }
+  claim adds_up(result, billed)
+  claim if is_unwatched(billed, @trails, @tolerances) { accuses_nobody(result) }
+
+  site = match billed.place {
+    :mapped(found) => found
+    :unmapped(why) => return uncheckable(billed, :unmapped(why))
+  }
+
+  trail = @trails.get(billed.truck)
+    else return uncheckable(billed, :gap(Gap { after: none, before: none }))
+  evidence = Evidence {
+    trail,
+    road: @network.roads[site.road],
+    site,
+    window: @window(billed, held),
+    other_passes: @other_passes(billed, site, held),
+    tolerances: @tolerances,
+  }
+
+  weigh(evidence, billed, @passes, held)
+}
+
+fn uncheckable(billed: Claim, reason: Reason) -> Finding {
+  Finding {
+    verdict: :uncheckable,
+    supported: 0,
+    contradicted: 0,
+    unchecked: billed.span.length(),
+    passes: [],
+    reasons: [reason],
+  }
+}
+
+fn weigh(evidence: Evidence, billed: Claim, passes: [Pass], held: [Size]) -> Finding {
+  claim result.passes == held
+  claim adds_up(result, billed)
+  claim if has_long_gap(evidence.trail.positions, evidence.window, evidence.tolerances.max_gap) {
+    accuses_nobody(result)
+  }
+
+  claimed = billed.span.length()
+  missing = unsupported(billed, passes, held)
+  supported = claimed - spans.total(missing)
+  shortfall = evidence.explain(missing)
+  falls_short =
+    shortfall.undone == claimed or F64(shortfall.undone) > evidence.tolerances.length_error()
+
+  var contradicted = 0, reasons = copy shortfall.doubts
+  if falls_short {
+    if blindness(evidence, billed.span) is some(reason) {
+      reasons = shortfall.faults.filter(fault => fault is not :elsewhere) + reasons + [reason]
+    } else {
+      contradicted = shortfall.undone
+      reasons = shortfall.faults + reasons
+    }
+  }
+
+  is_enough = not falls_short and supported * 100 >= claimed * evidence.tolerances.enough
+  Finding {
+    verdict: verdict(is_enough, supported > 0, contradicted > 0),
+    supported,
+    contradicted,
+    unchecked: claimed - supported - contradicted,
+    passes: held,
+    reasons,
+  }
+}
+
+table verdict(is_enough: Bool, is_any_supported: Bool, is_any_contradicted: Bool) -> Verdict {
+  true | true  | false => :supported
+  _    | true  | _     => :partial
+  _    | false | true  => :contradicted
+  _    | false | false => :uncheckable
+}
+
+// Returns why the positions can't show that any of the claim was skipped, if they can't.
+fn blindness(evidence: Evidence, span: Span) -> Reason? {
+  (trail, window, tolerances) = (evidence.trail, evidence.window, evidence.tolerances)
+  if gaps.first_gap(trail.positions, window, tolerances.max_gap) is some(gap) { return :gap(gap) }
+  :lost(try blind_spots.lost_near(trail, evidence.road, span, window, tolerances))
+}
+
+// The time in which work would count for a claim. Its own passes may run past its times, and a gap
+// that cuts one of them short mustn't count against it either.
+fn Storm.window(self, billed: Claim, held: [Size]) -> Period {
+  claim result.start <= billed.period.start - @tolerances.slack
+  claim result.end >= billed.period.end + @tolerances.slack
+
+  var period = billed.period
+  for pass in held {
+    period.start = min(period.start, @passes[pass].period.start)
+    period.end = max(period.end, @passes[pass].period.end)
+  }
+
+  period.widened(@tolerances.slack)
+}
+
+fn Storm.other_passes(self, billed: Claim, site: Site, held: [Size]) -> List<OtherPass> {
+  on_road = @passes_on.get((billed.truck, site.road)) else return []
+  others =
+    on_road.filter(pass => can_support(@passes[pass], billed, @tolerances) and not held.has(pass))
+  others.map(pass => OtherPass {
+    holder: @pairing.claim_of[pass].map(holder => @claims[holder].id),
+    plowed: @passes[pass].plowed,
+    spare: @spare[pass],
+  })
+}
+
+// Scraps that noise could account for are left out, unless they're most of a short road.
+fn Storm.unclaimed(self) -> List<Unclaimed> {
+  var found = List<Unclaimed>()
+  for pass, plowed in @spare {
+    length = spans.total(plowed)
+    if F64(length) > @tolerances.length_error()
+        or length > @network.roads[@passes[pass].road].length / 2 {
+      found.push(Unclaimed { pass, plowed })
+    }
+  }
+
+  found
+}

@@ -1,0 +1,119 @@
+import ./fixtures { at_second, claim_on, drive, seconds, town, trails_of }
+import ./positions { Blade, Position }
+
+// Drives east along Main from 0 to 2400, in four minutes.
+fn along_main(blade: Blade = :down) -> List<Position> {
+  drive(blade, List.filled_by(9, at => (300 * at, 0)))
+}
+
+// Has the truck stand, with its tracker on, for 20 minutes before and after a drive.
+fn watched(positions: [Position]) -> List<Position> {
+  (first, last) = (positions[0], positions[positions.size - 1])
+  List.filled_by(20, at => Position { ..first, time: first.time - 1m * (20 - at) })
+    + positions
+    + List.filled_by(20, at => Position { ..last, time: last.time + 1m * (at + 1) })
+}
+
+fn main_claim(id: Str = "C1") -> Claim { claim_on("main", 0, 2400, seconds(0, 240), id: id) }
+
+fn audited(positions: [Position], claims: [Claim] = [main_claim()]) -> Audit {
+  audit(town(), trails_of(positions), claims, Tolerances {})
+}
+
+fn Finding.outcome(self) -> (Verdict, Int, Int, Int) {
+  (@verdict, @supported, @contradicted, @unchecked)
+}
+
+test "a pass supports its claim, and a second claim for it is contradicted" {
+  result = audited(watched(along_main()), [main_claim(), main_claim("C2")])
+  expect result.findings[0].outcome() == (:supported, 2400, 0, 0)
+  expect result.findings[1].outcome() == (:contradicted, 0, 2400, 0)
+  expect result.findings[1].reasons == [:already_billed("C1")]
+  expect result.unclaimed.is_empty()
+}
+
+test "a blade that is lifted halfway makes a claim partial" {
+  positions = along_main()[..5] + along_main(:up)[5..]
+  expect audited(watched(positions)).findings[0].outcome() == (:partial, 1200, 900, 300)
+}
+
+test "a claim is supported if enough is seen and the rest may have been plowed" {
+  positions = watched(along_main()[..8] + along_main(:up)[8..])
+  for (low, expected) in [(900, Verdict.supported), (901, Verdict.partial)] {
+    finding = audited(positions, [claim_on("main", low, 2400, seconds(0, 240))]).findings[0]
+    expect finding.outcome() == (expected, 2100 - low, 0, 300)
+  }
+}
+
+test "a stretch that is left out makes a claim partial, unless noise could account for it" {
+  claims = [2500, 2501].map(high => claim_on("main", 0, high, seconds(0, 240)))
+  positions = watched(along_main() + drive(:up, [(2400, 0), (2700, 0)], start: 270))
+  expect audited(positions, claims[..1]).findings[0].outcome() == (:supported, 2400, 0, 100)
+  expect audited(positions, claims[1..]).findings[0].outcome() == (:partial, 2400, 101, 0)
+}
+
+test "stopping short is contradicted, unless there was time to finish and come back" {
+  claims = [2600, 3000].map(high => claim_on("main", 0, high, seconds(0, 240)))
+  positions = watched(along_main())
+  expect audited(positions, claims[..1]).findings[0].outcome() == (:supported, 2400, 0, 200)
+  expect audited(positions, claims[1..]).findings[0].outcome() == (:partial, 2400, 600, 0)
+}
+
+test "a claim for the wrong road, direction or time is contradicted, and the work is unclaimed" {
+  billed = each(
+    claim_on("frontage", 0, 2000, seconds(0, 240)),
+    claim_on("main", 0, 2000, seconds(0, 240), :backward),
+    claim_on("main", 0, 2000, seconds(600, 840)),
+  )
+  result = audited(watched(along_main()), [billed])
+  expect result.findings[0].outcome() == (:contradicted, 0, 2000, 0)
+  expect result.unclaimed == [Unclaimed { pass: 0, plowed: [Span { low: 0, high: 2400 }] }]
+}
+
+test "work beyond a claim's stretch is unclaimed, and adds nothing to the claim" {
+  result = audited(along_main(), [claim_on("main", 500, 1500, seconds(0, 240))])
+  expect result.findings[0].outcome() == (:supported, 1000, 0, 0)
+  expect result.unclaimed[0].plowed == [Span { low: 0, high: 500 }, Span { low: 1500, high: 2400 }]
+}
+
+test "the second half of a pass that is billed in two rows is neither supported nor contradicted" {
+  halves = [
+    claim_on("main", 0, 1200, seconds(0, 120)),
+    claim_on("main", 1200, 2400, seconds(120, 240), id: "C2"),
+  ]
+  finding = audited(watched(along_main()), halves).findings[1]
+  expect finding.outcome() == (:uncheckable, 0, 0, 1200)
+  expect finding.reasons == [:shared_pass("C1")]
+}
+
+test "a long gap in a pass is neither support nor contradiction" {
+  positions = along_main()[..3] + drive(:down, [(1800, 0), (2100, 0), (2400, 0)], start: 300)
+  finding = audited(watched(positions)).findings[0]
+  expect finding.outcome() == (:partial, 1200, 0, 1200)
+  expect finding.reasons == [:gap(Gap { after: at_second(60), before: at_second(300) })]
+}
+
+test "a blade-up drive contradicts nothing if the truck could have come back unseen" {
+  expect audited(watched(along_main(:up))).findings[0].outcome() == (:contradicted, 0, 2400, 0)
+  expect audited(along_main(:up)).findings[0].outcome() == (:uncheckable, 0, 0, 2400)
+}
+
+test "a gap that cuts a slow pass short, after the claim's times, isn't held against it" {
+  slow = drive(:down, List.filled_by(31, at => (60 * at, 0)))
+  expect audited(watched(slow)[..20] + slow).findings[0].outcome() == (:partial, 1800, 0, 600)
+}
+
+test "a truck that drives beside the mapped road isn't accused" {
+  finding = audited(watched(drive(:down, List.filled_by(9, at => (300 * at, -90))))).findings[0]
+  expect finding.outcome() == (:uncheckable, 0, 0, 2400)
+  expect finding.reasons == [:lost(at_second(0))]
+}
+
+test "a claim with no trail or no road is impossible to check" {
+  billed = each(
+    Claim { ..main_claim(), truck: "T9" },
+    Claim { ..main_claim(), place: :unmapped(:unknown_road) },
+  )
+  expect audited(watched(along_main()), [billed]).findings[0].outcome()
+    == (:uncheckable, 0, 0, 2400)
+}
