@@ -166,6 +166,8 @@ fn weigh(evidence: Evidence, billed: Claim, passes: [Pass], held: [Size]) -> Fin
     }
   }
 
+  if reasons.is_empty() and supported < claimed { reasons.push(:too_short) }
+
   is_enough = not falls_short and supported * 100 >= claimed * evidence.tolerances.enough
   Finding {
     verdict: verdict(is_enough, supported > 0, contradicted > 0),

@@ -2,11 +2,14 @@
 import cli
 import io
 import system
+import ./audit
+import ./claims
 import ./positions
+import ./report
 import ./road_file
 import ./route_file
-import ./tolerances { Tolerances }
-import ./trail { Trail }
+import ./tolerances { Percent, Tolerances }
+import ./trail
 
 const defaults = Tolerances {}
 
@@ -14,16 +17,23 @@ const defaults = Tolerances {}
 data Options {
   gps_error: GpsError = defaults.gps_error,  // a position's typical error
   max_gap: MaxGap = defaults.max_gap,        // more time than this between positions is a long gap
+  slack: Slack = defaults.slack,             // how far off a claim's times may be
+  enough: Percent = defaults.enough,         // how much of a supported claim must be seen plowed
   command: Command,
 }
 
 type Command =
+  // give each claim a verdict, and list unclaimed work
+  | audit(roads: cli.File, positions: cli.File, claims: cli.File)
   | routes(roads: cli.File, positions: cli.File)  // print the fitted routes as GeoJSON
 
 type GpsError = Int where 1 <= it <= 100
 type MaxGap = Duration where it > 0s, "must be more than 0s"
+type Slack = Duration where it >= 0s, "can't be negative"
 
-Options is cli.Cli { gps_error as "--gps-error METERS", command as "COMMAND" }
+Options is cli.Cli {
+  gps_error as "--gps-error METERS", enough as "--enough PERCENT", command as "COMMAND"
+}
 
 data BadInput { message: Text }
 
@@ -33,8 +43,21 @@ fn load<T: Owned, E: Shown>(file: cli.File, parse: fn(Str) -> T fails E) -> T {
 }
 
 fn run(options: Options) -> Text {
-  tolerances = Tolerances { gps_error: options.gps_error, max_gap: options.max_gap }
+  tolerances = Tolerances {
+    gps_error: options.gps_error,
+    max_gap: options.max_gap,
+    slack: options.slack,
+    enough: options.enough,
+  }
+
   match options.command {
+    :audit(roads_file, positions_file, claims_file) => {
+      network = load(roads_file, road_file.parse)
+      by_truck = load(positions_file, positions.parse)
+      billed = load(claims_file, text => claims.parse(text, network))
+      trails = trail.fit_all(network, by_truck, tolerances)
+      report.as_text(network, billed, audit.audit(network, trails, billed, tolerances))
+    }
     :routes(roads_file, positions_file) => {
       network = load(roads_file, road_file.parse)
       by_truck = load(positions_file, positions.parse)

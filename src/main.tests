@@ -4,14 +4,66 @@ import server/scenarios { CommandResult, run_command, start_command, write_file 
 
 const example_roads: Str = embed "../example/roads.geojson"
 const example_positions: Str = embed "../example/positions.csv"
+const example_claims: Str = embed "../example/claims.csv"
+const example_report: Str = embed "../example/report.txt"
 
 fn with_tool(scene: fn()) {
   scenarios.run(
     main,
     autostart: false,
-    files: [("roads", example_roads), ("positions", example_positions)],
+    files: [("roads", example_roads), ("positions", example_positions), ("claims", example_claims)],
     scene,
   )
+}
+
+test "audit prints the example's report, whatever order the positions are in" with scenarios {
+  with_tool(() => {
+    expect run_command("audit roads positions claims") == CommandResult { stdout: example_report }
+    var lines = example_positions.lines()
+    lines[1..].reverse()
+    write_file("positions", lines.join("\r\n"))
+    expect run_command("audit roads positions claims") == CommandResult { stdout: example_report }
+  })
+}
+
+test "each option changes the verdicts" with scenarios {
+  (option, counts) = each(
+    ("--max-gap 1m", "2 supported, 1 partial, 0 contradicted, 4 impossible"),
+    ("--slack 1h", "2 supported, 1 partial, 0 contradicted, 4 impossible"),
+    ("--enough 100", "1 supported, 2 partial, 3 contradicted, 1 impossible"),
+    ("--gps-error 40", "2 supported, 1 partial, 2 contradicted, 2 impossible"),
+  )
+  with_tool(() => {
+    expect run_command("audit roads positions claims {option}").stdout.contains(counts)
+  })
+}
+
+test "with no claims, all the work is unclaimed" with scenarios {
+  with_tool(() => {
+    write_file("claims", example_claims.lines()[0])
+    expect run_command("audit roads positions claims").stdout
+      .ends_with("5 passes have unclaimed work.\n")
+  })
+}
+
+test "a damaged file is audited or refused, and never crashes the tool" (
+  which: u8,
+  at: u16,
+  byte: u8?,
+) with scenarios {
+  (name, text) = [
+    ("roads", example_roads),
+    ("positions", example_positions),
+    ("claims", example_claims),
+  ][which % 3]
+  var damaged = copy text.bytes
+  index = Int(at) % damaged.size
+  if byte is some(new_byte) { damaged[index] = new_byte } else { damaged.truncate(index) }
+  with_tool(() => {
+    write_file(name, damaged)
+    result = run_command("audit roads positions claims")
+    expect result.exit_code == if result.stderr.starts_with("plowcheck: {name}: ") { 2 } else { 0 }
+  })
 }
 
 test "routes prints where each truck drove" with scenarios {

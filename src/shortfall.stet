@@ -69,8 +69,9 @@ fn Evidence.account(self, edit tally: Tally, reason: Reason, stretches: [Span]) 
   tally.left = spans.outside(tally.left, stretches)
   explained = before - spans.total(tally.left)
 
-  // A few meters of noise aren't worth a mention, unless they're most of what there was to explain.
-  if F64(explained) > @tolerances.radius() or explained > before / 2 {
+  // A few meters of noise aren't worth a mention, unless there is little else to explain.
+  if F64(explained) > @tolerances.radius()
+      or (tally.reasons.is_empty() and explained > before / 2) {
     tally.reasons.push_unique(reason)
   }
 }

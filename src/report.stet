@@ -1,0 +1,139 @@
+// Words an audit for the dispatcher.
+import unicode { Align }
+import ./audit { Audit, Finding, Unclaimed, Verdict }
+import ./claims { Claim }
+import ./gaps { Gap }
+import ./network { Network }
+import ./period { stamp }
+import ./shortfall { Reason }
+import ./spans
+
+pub fn as_text(network: Network, claims: [Claim], audit: Audit) -> Text {
+  sections: List<Text> = [
+    claims_section(claims, audit),
+    reasons_section(claims, audit),
+    unclaimed_section(network, audit),
+    contractors_section(claims, audit),
+    summary(audit),
+  ]
+  sections.filter(each => not each.is_empty()).join("\n")
+}
+
+const length_headings: List<Text> = ["Claimed", "Supported", "Contradicted", "Unchecked"]
+
+fn lengths(billed: Claim, finding: Finding) -> [Int; 4] {
+  [billed.span.length(), finding.supported, finding.contradicted, finding.unchecked]
+}
+
+fn claims_section(claims: [Claim], audit: Audit) -> Text {
+  var rows = List<List<Text>>()
+  for at, billed in claims {
+    finding = audit.findings[at]
+    words: List<Text> = [
+      billed.id,
+      billed.truck,
+      billed.road,
+      billed.direction,
+      finding.verdict.label,
+    ]
+    rows.push(words + lengths(billed, finding).map(km))
+  }
+
+  section("Claims (km)", ["Claim", "Truck", "Road", "Direction", "Verdict"], length_headings, rows)
+}
+
+fn reasons_section(claims: [Claim], audit: Audit) -> Text {
+  var rows = List<List<Text>>()
+  for at, finding in audit.findings {
+    if finding.verdict is :supported { continue }
+    for reason in finding.reasons { rows.push([claims[at].id, describe(reason)]) }
+  }
+
+  section("Where claims fall short", ["Claim", "Reason"], [], rows)
+}
+
+fn unclaimed_section(network: Network, audit: Audit) -> Text {
+  var rows = List<List<Text>>()
+  for work in audit.unclaimed {
+    pass = audit.passes[work.pass]
+    rows.push([
+      pass.truck,
+      network.roads[pass.road].id,
+      pass.direction.name,
+      stamp(pass.period.start),
+      stamp(pass.period.end),
+      stretches(work),
+      km(spans.total(work.plowed)),
+    ])
+  }
+
+  section(
+    "Unclaimed work (km)",
+    ["Truck", "Road", "Direction", "Start", "End", "Stretch"],
+    ["Plowed"],
+    rows,
+  )
+}
+
+fn contractors_section(claims: [Claim], audit: Audit) -> Text {
+  var totals = Map<Text, [Int; 4]>()
+  for at, billed in claims {
+    edit sums = totals.get_or_insert(billed.contractor, [0; 4])
+    for column, length in lengths(billed, audit.findings[at]) { sums[column] += length }
+  }
+
+  var rows = List<List<Text>>()
+  for contractor, sums in totals { rows.push([contractor] + sums.map(km)) }
+
+  section("Totals (km)", ["Contractor"], length_headings, rows)
+}
+
+fn summary(audit: Audit) -> Text {
+  counts = Verdict.all.map(
+    verdict => "{audit.findings.count(each => each.verdict == verdict)} {verdict.label}"
+  )
+  unclaimed = audit.unclaimed.size.with_noun("pass has", "passes have")
+  "{audit.findings.size.with_noun("claim", "claims")}: {counts.join(", ")}. {unclaimed} unclaimed work.\n"
+}
+
+// A table whose columns of words come before its columns of numbers. It's left out if it has no
+// rows.
+fn section(title: Str, words: [Text], numbers: [Text], rows: [List<Text>]) -> Text {
+  if rows.is_empty() { return "" }
+  alignments = List.filled(words.size, Align.left) + List.filled(numbers.size, Align.right)
+  "{title}\n{unicode.format_table([words + numbers] + rows, alignments)}"
+}
+
+fn km(meters: Int) -> Text { "{meters / 1000}.{(meters % 1000).zero_pad(3)}" }
+
+fn stretches(work: Unclaimed) -> Text {
+  work.plowed.sorted_by(span => span.low).map(span => "{km(span.low)}-{km(span.high)}").join(" ")
+}
+
+fn describe(reason: Reason) -> Text {
+  match reason {
+    :unmapped(why) => why.message
+    :gap(gap) => describe_gap(gap)
+    :lost(time) => "the truck's positions fit no route on the map at {stamp(time)}"
+    :shared_pass(id) => "a stretch was plowed, but in the pass that supports {id}"
+    :too_short => "a stretch is too short to tell from GPS noise"
+    :blade_unsure => "a stretch was driven, but the positions don't show whether it was plowed"
+    :rival_route => "a stretch may have been plowed, but another route fits slightly better"
+    :between_positions => "a stretch is short enough to have been plowed between two positions"
+    :already_billed(id) => "the pass at that time already supports {id}"
+    :blade_up => "the blade was up"
+    :other_direction => "the truck plowed in the other direction"
+    :elsewhere => "the truck's route leaves out a claimed stretch"
+  }
+}
+
+fn describe_gap(gap: Gap) -> Text {
+  match (gap.after, gap.before) {
+    (some(after), some(before)) => "no positions from {stamp(after)} to {stamp(before)}"
+    (some(after), none) => "no positions after {stamp(after)}"
+    (none, some(before)) => "no positions before {stamp(before)}"
+    (none, none) => "the truck has no positions"
+  }
+}
+
+expect km(0) == "0.000" and km(12_045) == "12.045"
