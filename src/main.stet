@@ -24,8 +24,12 @@ data Options {
 
 type Command =
   // give each claim a verdict, and list unclaimed work
-  | audit(roads: cli.File, positions: cli.File, claims: cli.File)
+  | audit(roads: cli.File, positions: cli.File, claims: cli.File, Output)
   | routes(roads: cli.File, positions: cli.File)  // print the fitted routes as GeoJSON
+
+data Output {
+  csv: Bool,  // print one sheet, as CSV
+}
 
 type GpsError = Int where 1 <= it <= 100
 type MaxGap = Duration where it > 0s, "must be more than 0s"
@@ -51,12 +55,17 @@ fn run(options: Options) -> Text {
   }
 
   match options.command {
-    :audit(roads_file, positions_file, claims_file) => {
+    :audit(roads_file, positions_file, claims_file, output) => {
       network = load(roads_file, road_file.parse)
       by_truck = load(positions_file, positions.parse)
       billed = load(claims_file, text => claims.parse(text, network))
       trails = trail.fit_all(network, by_truck, tolerances)
-      report.as_text(network, billed, audit.audit(network, trails, billed, tolerances))
+      result = audit.audit(network, trails, billed, tolerances)
+      if output.csv {
+        report.as_csv(network, billed, result)
+      } else {
+        report.as_text(network, billed, result)
+      }
     }
     :routes(roads_file, positions_file) => {
       network = load(roads_file, road_file.parse)

@@ -1,4 +1,5 @@
 // These tests run the real main on a simulated machine, which has the files in example/.
+import csv
 import json
 import server/scenarios { CommandResult, run_command, start_command, write_file }
 
@@ -23,6 +24,27 @@ test "audit prints the example's report, whatever order the positions are in" wi
     lines[1..].reverse()
     write_file("positions", lines.join("\r\n"))
     expect run_command("audit roads positions claims") == CommandResult { stdout: example_report }
+  })
+}
+
+test "--csv prints a row for each claim and for each unclaimed pass" with scenarios {
+  with_tool(() => {
+    sheet = run_command("audit roads positions claims --csv").stdout
+    expect csv.rows(sheet, ',').map(row => row.size) == List.filled(10, 16)
+    expect sheet.lines()[6]
+      == "C6,Birch,T2,Frontage Rd,east,2027-01-05T03:30:00Z,2027-01-05T03:35:00Z,"
+        + "0.000-2.000,supported,2.000,2.000,0.000,0.000,,P6 at 2027-01-05T03:30:00Z,"
+    expect sheet.lines()[8]
+      == ",,T1,East Ave,forward,2027-01-05T03:07:00Z,2027-01-05T03:07:40Z,"
+        + "0.198-0.600,unclaimed,,,,,0.402,P3 at 2027-01-05T03:07:00Z,"
+  })
+}
+
+test "a contractor's text can't run as a formula or control the terminal" with scenarios {
+  with_tool(() => {
+    write_file("claims", example_claims.replace("Birch", "=1+1").replace("C5", "\u{1b}[2J"))
+    expect run_command("audit roads positions claims --csv").stdout.contains("'=1+1")
+    expect run_command("audit roads positions claims").stdout.contains("\u{fffd}[2J")
   })
 }
 

@@ -1,4 +1,5 @@
-// Words an audit for the dispatcher.
+// Words an audit for the dispatcher, as tables to read or as a sheet.
+import csv
 import unicode { Align }
 import ./audit { Audit, Finding, Unclaimed, Verdict }
 import ./claims { Claim }
@@ -6,7 +7,7 @@ import ./gaps { Gap }
 import ./network { Network }
 import ./period { stamp }
 import ./shortfall { Reason }
-import ./spans
+import ./spans { Span }
 
 pub fn as_text(network: Network, claims: [Claim], audit: Audit) -> Text {
   sections: List<Text> = [
@@ -62,7 +63,7 @@ fn unclaimed_section(network: Network, audit: Audit) -> Text {
       pass.direction.name,
       stamp(pass.period.start),
       stamp(pass.period.end),
-      stretches(work),
+      stretches(work.plowed),
       km(spans.total(work.plowed)),
     ])
   }
@@ -104,10 +105,54 @@ fn section(title: Str, words: [Text], numbers: [Text], rows: [List<Text>]) -> Te
   "{title}\n{unicode.format_table([words + numbers] + rows, alignments)}"
 }
 
+const sheet_columns: List<Text> = [
+  "claim", "contractor", "truck", "road", "direction", "start", "end", "stretch_km", "verdict",
+  "claimed_km", "supported_km", "contradicted_km", "unchecked_km", "unclaimed_km", "passes",
+  "reasons",
+]
+
+// A row for each claim, and then one for each pass with unclaimed work.
+pub fn as_csv(network: Network, claims: [Claim], audit: Audit) -> Text {
+  var sheet = csv.Writer.for_people(',', line_ending: :lf)
+  sheet.write_row(sheet_columns)
+  for at, billed in claims {
+    sheet.write_row(claim_row(billed, audit.findings[at], audit))
+  }
+
+  for work in audit.unclaimed { sheet.write_row(unclaimed_row(network, work, audit)) }
+  sheet.take_text()
+}
+
+fn claim_row(billed: Claim, finding: Finding, audit: Audit) -> List<Text> {
+  var row: List<Text> = [billed.id, billed.contractor, billed.truck, billed.road, billed.direction]
+  row += [
+    stamp(billed.period.start),
+    stamp(billed.period.end),
+    stretches([billed.span]),
+    finding.verdict.label,
+  ]
+  row += lengths(billed, finding).map(km)
+  row += ["", cite(finding.passes, audit), finding.reasons.map(describe).join("; ")]
+  row
+}
+
+fn unclaimed_row(network: Network, work: Unclaimed, audit: Audit) -> List<Text> {
+  pass = audit.passes[work.pass]
+  var row: List<Text> = ["", "", pass.truck, network.roads[pass.road].id, pass.direction.name]
+  row += [stamp(pass.period.start), stamp(pass.period.end), stretches(work.plowed), "unclaimed"]
+  row += ["", "", "", "", km(spans.total(work.plowed)), cite([work.pass], audit), ""]
+  row
+}
+
+// Numbers each pass, and says when it began, so that it can be found in the fitted routes.
+fn cite(passes: [Size], audit: Audit) -> Text {
+  passes.sorted().map(pass => "P{pass + 1} at {stamp(audit.passes[pass].period.start)}").join("; ")
+}
+
 fn km(meters: Int) -> Text { "{meters / 1000}.{(meters % 1000).zero_pad(3)}" }
 
-fn stretches(work: Unclaimed) -> Text {
-  work.plowed.sorted_by(span => span.low).map(span => "{km(span.low)}-{km(span.high)}").join(" ")
+fn stretches(parts: [Span]) -> Text {
+  parts.sorted_by(span => span.low).map(span => "{km(span.low)}-{km(span.high)}").join(" ")
 }
 
 fn describe(reason: Reason) -> Text {
