@@ -47,7 +47,10 @@ test "a claim is supported if enough is seen and the rest may have been plowed" 
 
 test "a stretch that is left out makes a claim partial, unless noise could account for it" {
   claims = [2500, 2501].map(high => claim_on("main", 0, high, seconds(0, 240)))
-  positions = watched(along_main() + drive(:up, [(2400, 0), (2700, 0)], start: 270))
+
+  // The truck is too slow to have plowed the rest between two positions.
+  slow = drive(:down, List.filled_by(41, at => (60 * at, 0)))
+  positions = watched(slow + drive(:up, [(2400, 0), (2460, 0), (2520, 0)], start: 1230))
   expect audited(positions, claims[..1]).findings[0].outcome() == (:supported, 2400, 0, 100)
   expect audited(positions, claims[1..]).findings[0].outcome() == (:partial, 2400, 101, 0)
 }
@@ -57,6 +60,13 @@ test "stopping short is contradicted, unless there was time to finish and come b
   positions = watched(along_main())
   expect audited(positions, claims[..1]).findings[0].outcome() == (:supported, 2400, 0, 200)
   expect audited(positions, claims[1..]).findings[0].outcome() == (:partial, 2400, 600, 0)
+}
+
+test "the unseen tip of a pass isn't contradicted by a later drive with the blade up" {
+  back = drive(:up, [(2400, 0), (2100, 0), (1800, 0), (2100, 0), (2400, 0), (2700, 0)], start: 270)
+  billed = claim_on("main", 0, 2550, seconds(0, 240))
+  expect audited(watched(along_main() + back), [billed]).findings[0].outcome()
+    == (:supported, 2400, 0, 150)
 }
 
 test "a claim for the wrong road, direction or time is contradicted, and the work is unclaimed" {

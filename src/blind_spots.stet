@@ -4,6 +4,7 @@ import ./gaps
 import ./geo { Point }
 import ./network { Direction, Road }
 import ./period { Period }
+import ./positions { Blade, blade_throughout }
 import ./spans { Span }
 import ./tolerances { Tolerances }
 import ./trail { Trail }
@@ -63,7 +64,8 @@ fn distance_to(stretch: [Point], point: Point) -> F64 {
 }
 
 // Whether the truck had time to drive the whole stretch between two positions in a row, as it can
-// with a cul-de-sac, the tip of a dead end or the other way around a block.
+// with a cul-de-sac, the tip of a dead end or the other way around a block. Only pairs whose
+// blade state passes `counts` are tried.
 pub fn fits_between_positions(
   trail: Trail,
   road: Road,
@@ -71,6 +73,7 @@ pub fn fits_between_positions(
   direction: Direction?,
   window: Period,
   tolerances: Tolerances,
+  counts: fn(Blade) -> Bool,
 ) -> Bool {
   positions = gaps.around(trail.positions, window)
   var hops = List<Hop>(), pace = 0.0
@@ -78,7 +81,7 @@ pub fn fits_between_positions(
     (from, to) = (positions[at - 1], positions[at])
     if not 0s < to.time - from.time <= tolerances.max_gap { continue }
     hop = Hop { from: from.point, to: to.point, seconds: (to.time - from.time).float_seconds() }
-    hops.push(hop)
+    if counts(blade_throughout([from, to])) { hops.push(hop) }
     pace = max(pace, min(hop.length() / hop.seconds, plowing_speed))
   }
 

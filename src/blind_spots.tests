@@ -21,6 +21,7 @@ fn could_hide(id: Str, low: Size, high: Size, places: [(Int, Int)]) -> Bool {
     none,
     seconds(0, 600),
     Tolerances {},
+    _ => true,
   )
 }
 

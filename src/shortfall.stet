@@ -94,13 +94,24 @@ fn Evidence.remove_doubts(self, missing: [Span], moves: [Move]) -> Tally {
   )
   @account(edit tally, :rival_route, rivals.map(each => each.span))
 
-  hidden = tally.left.filter(span => {
-    blind_spots.fits_between_positions(@trail, @road, span, @site.direction, @window, @tolerances)
-  })
-
-  seen_up = @driven(moves.filter(move => move.is_seen_on_road), :up)
-  @account(edit tally, :between_positions, spans.outside(hidden, seen_up))
+  @account(edit tally, :between_positions, @hidden(tally.left, moves))
   tally
+}
+
+// The stretches that could have been plowed between two positions. A blade can go down and up again
+// between two blade-up positions too, but that doesn't excuse a stretch that was seen driven with
+// the blade up.
+fn Evidence.hidden(self, stretches: [Span], moves: [Move]) -> List<Span> {
+  while_up = stretches.filter(span => @could_hide(span, blade => blade is :up))
+  seen_up = @driven(moves.filter(move => move.is_seen_on_road), :up)
+  stretches.filter(span => @could_hide(span, blade => blade is not :up))
+    + spans.outside(while_up, seen_up)
+}
+
+fn Evidence.could_hide(self, span: Span, counts: fn(Blade) -> Bool) -> Bool {
+  blind_spots.fits_between_positions(
+    @trail, @road, span, @site.direction, @window, @tolerances, counts,
+  )
 }
 
 fn Evidence.faults(self, undone: [Span], moves: [Move]) -> List<Reason> {
