@@ -85,7 +85,7 @@ fn Pairing.offers(
     wanted = unsupported(billed, passes, @passes_of[holder])
 
     // Noise at a junction can put a truck a little way down a road that it never drove.
-    noise = min(tolerances.radius(), F64(billed.span.length()) / 2.0)
+    noise = min(tolerances.length_error(), F64(billed.span.length()) / 2.0)
     for pass in free {
       if not can_support(passes[pass], billed, tolerances) { continue }
       gain = spans.total(spans.inside(wanted, passes[pass].plowed))
@@ -99,7 +99,7 @@ fn Pairing.offers(
 }
 
 // A score has three digits, in these bases. Length counts first, then how well the times agree, and
-// then the earlier row of the sheet.
+// then that the earlier row of the sheet gets the longer pass.
 const gain_steps = 10_000
 const timing_steps = 100
 const row_steps = 1000
@@ -115,7 +115,7 @@ fn choose(offers: [Offer]) -> List<Offer> {
     row = rows[offer.holder]
     gain = (offer.gain * gain_steps).ceil_div(best_gain)
     timing = 10m * (timing_steps - 1) / (10m + offer.mistimed)
-    order = (rows.size - 1 - row) * row_steps / rows.size
+    order = (rows.size - 1 - row) * row_steps * gain / (rows.size * gain_steps)
     score = (gain * timing_steps + timing) * row_steps + order
     costs[row * columns.size + columns[offer.pass]] = u32(top_score - score)
   }

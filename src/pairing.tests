@@ -22,6 +22,8 @@ fn held(claims: [Claim], passes: [Pass]) -> Text {
 
 test "a pass that is billed twice goes to the earlier row" {
   expect held([claim_at(0), claim_at(0)], [pass_at(0)]) == "[[0], []]"
+  expect held([claim_at(0), claim_at(0)], [pass_at(0, 0, 200), pass_at(0)]) == "[[1], [0]]"
+  expect held([claim_at(0), claim_at(0)], [pass_at(0), pass_at(0, 0, 200)]) == "[[0], [1]]"
 }
 
 test "a pass goes to the claim whose times fit it better" {
@@ -45,7 +47,9 @@ test "the pieces of a broken pass add up, and what they repeat is spare" {
 
 test "a pass that adds nothing, or only noise, is left free" {
   expect held([claim_at(0)], [pass_at(0), pass_at(4)]) == "[[0]]"
-  expect held([claim_at(0)], [pass_at(0, 0, 50)]) == "[[]]"
+  expect held([claim_at(0)], [pass_at(0, 0, each(50, 100))]) == "[[]]"
+  expect held([claim_at(0)], [pass_at(0, 0, 101)]) == "[[0]]"
+  expect held([claim_at(0, 0, 80)], [pass_at(0, 0, 41)]) == "[[0]]"
 }
 
 test "another truck, road, direction or time is no support" {
