@@ -4,7 +4,7 @@ import ./gaps
 import ./geo { Point }
 import ./network { Direction, Road }
 import ./period { Period }
-import ./positions { Blade, blade_throughout }
+import ./positions { Blade, Position, blade_throughout }
 import ./spans { Span }
 import ./tolerances { Tolerances }
 import ./trail { Trail }
@@ -75,25 +75,39 @@ pub fn fits_between_positions(
   tolerances: Tolerances,
   counts: fn(Blade) -> Bool,
 ) -> Bool {
-  positions = gaps.around(trail.positions, window)
-  var hops = List<Hop>(), pace = 0.0
-  for at in 1..positions.size {
-    (from, to) = (positions[at - 1], positions[at])
-    if not 0s < to.time - from.time <= tolerances.max_gap { continue }
-    hop = Hop { from: from.point, to: to.point, seconds: (to.time - from.time).float_seconds() }
-    if counts(blade_throughout([from, to])) { hops.push(hop) }
-    pace = max(pace, min(hop.length() / hop.seconds, plowing_speed))
-  }
-
+  hops = hops_during(trail, window).filter(hop => 0s < hop.elapsed() <= tolerances.max_gap)
+  fastest = hops.map(hop => hop.length() / hop.elapsed().float_seconds()).max() else return false
+  pace = min(fastest, plowing_speed)
   (low, high) = (road.point_at(span.low), road.point_at(span.high))
   hops.any(hop => {
-    budget = winding * max(pace * hop.seconds, hop.length()) + tolerances.length_error()
+    if not counts(blade_throughout([hop.from, hop.to])) { return false }
+    budget =
+      winding * max(pace * hop.elapsed().float_seconds(), hop.length()) + tolerances.length_error()
     spare = budget - F64(span.length())
-    (direction != :backward and hop.from.distance(low) + high.distance(hop.to) <= spare)
-      or (direction != :forward and hop.from.distance(high) + low.distance(hop.to) <= spare)
+    (from, to) = (hop.from.point, hop.to.point)
+    (direction != :backward and from.distance(low) + high.distance(to) <= spare)
+      or (direction != :forward and from.distance(high) + low.distance(to) <= spare)
   })
 }
 
-data Hop { from: Point, to: Point, seconds: F64 }
+data Hop { from: Position, to: Position }
 
-fn Hop.length(self) -> F64 { @from.distance(@to) }
+fn Hop.length(self) -> F64 { @from.point.distance(@to.point) }
+
+fn Hop.elapsed(self) -> Duration { @to.time - @from.time }
+
+// Each pair of positions in a row, and the pair around each stray, since a stray says nothing.
+fn hops_during(trail: Trail, window: Period) -> List<Hop> {
+  positions = gaps.around(trail.positions, window)
+  var hops = List<Hop>()
+  for at in 1..positions.size {
+    hops.push(Hop { from: positions[at - 1], to: positions[at] })
+  }
+
+  for stray in trail.strays {
+    if not window.overlaps(stray.period) { continue }
+    hops.push(Hop { from: trail.positions[stray.first - 1], to: trail.positions[stray.last + 1] })
+  }
+
+  hops
+}

@@ -55,3 +55,7 @@ test "a long road, a distant one or one beside a parked truck can't" {
   expect not could_hide("court", 0, 120, [(600, 0), (900, 0), (1200, 0)])
   expect not could_hide("court", 0, 120, [(950, 600), (950, 600)])
 }
+
+test "a stray position doesn't rule out a trip to the end of the road" {
+  expect could_hide("main", 2700, 3000, [(2400, 0), (2700, 0), (2700, -400), (2700, 0), (2400, 0)])
+}
