@@ -55,6 +55,16 @@ pub fn Point.share_along(self, start: Point, end: Point) -> F64 {
   (@minus(start).dot(line) / line.dot(line)).clamp(0.0, 1.0)
 }
 
+// The way that a straight piece of road runs.
+pub type Bearing { step: Point }
+
+pub fn Point.bearing_to(self, other: Point) -> Bearing { Bearing { step: other.minus(self) } }
+
+// Whether the two bearings are more than 45 degrees apart.
+pub fn Bearing.makes_corner_with(self, other: Bearing) -> Bool {
+  @step.dot(other.step) < (0.5 * @step.dot(@step) * other.step.dot(other.step)).sqrt()
+}
+
 fn Point.minus(self, other: Point) -> Point {
   Point { x: @x - other.x, y: @y - other.y, z: @z - other.z }
 }

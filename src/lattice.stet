@@ -3,14 +3,15 @@
 //
 // A cost is minus the logarithm of a likelihood, so a route that costs 5 more than another is about
 // 150 times less likely. A route pays for each position's distance from its road, for detours, for
-// turning around, and for each sighting that it ignores as a stray.
+// corners, for turning around, and for each sighting that it ignores as a stray.
 import graph
 import ./geo { Point }
 import ./period { Period }
 import ./road_graph { Candidate, RoadGraph, Spot }
 import ./tolerances { Tolerances }
 
-const turn_cost = 5.0
+const corner_cost = 1.0
+const u_turn_cost = 5.0
 const stray_cost = 10.0
 const max_strays_in_a_row = 2
 
@@ -95,15 +96,18 @@ fn Lattice.connect(
     for turns in 0..=1 {
       spot = source.candidate.spot
       start = if turns == 0 { spot } else { roads.turned(spot) else continue }
-      so_far = source.cost + F64(strays) * stray_cost + F64(turns) * turn_cost
+      so_far = source.cost + F64(strays) * stray_cost + F64(turns) * u_turn_cost
       if not layer.any(state => state.would_keep(so_far + @noise_cost(state.candidate))) {
         continue
       }
 
       for at, found in roads.distances(edit search, start, targets, geo.rounded(limit)) {
-        length = found else continue
-        detour_cost = (F64(length) - straight[at]).abs() / detour_unit
-        cost = so_far + detour_cost + @noise_cost(layer[at].candidate)
+        distance = found else continue
+        detour_cost = (F64(distance.length) - straight[at]).abs() / detour_unit
+        cost = so_far
+          + detour_cost
+          + F64(distance.corners) * corner_cost
+          + @noise_cost(layer[at].candidate)
         layer[at].offer(Arrival { layer: from, state: index, start, cost })
       }
     }

@@ -33,10 +33,10 @@ test "--csv prints a row for each claim and for each unclaimed pass" with scenar
     expect csv.rows(sheet, ',').map(row => row.size) == List.filled(10, 16)
     expect sheet.lines()[6]
       == "C6,Birch,T2,Frontage Rd,east,2027-01-05T03:30:00Z,2027-01-05T03:35:00Z,"
-        + "0.000-2.000,supported,2.000,2.000,0.000,0.000,,P6 at 2027-01-05T03:30:00Z,"
+        + "0.000-2.000,supported,2.000,1.999,0.000,0.001,,P4 at 2027-01-05T03:30:00Z,"
     expect sheet.lines()[8]
       == ",,T1,East Ave,forward,2027-01-05T03:07:00Z,2027-01-05T03:07:40Z,"
-        + "0.198-0.600,unclaimed,,,,,0.402,P3 at 2027-01-05T03:07:00Z,"
+        + "0.198-0.600,unclaimed,,,,,0.402,P2 at 2027-01-05T03:07:00Z,"
   })
 }
 
@@ -52,7 +52,7 @@ test "each option changes the verdicts" with scenarios {
   (option, counts) = each(
     ("--max-gap 1m", "2 supported, 1 partial, 0 contradicted, 4 impossible"),
     ("--slack 1h", "2 supported, 1 partial, 0 contradicted, 4 impossible"),
-    ("--enough 100", "1 supported, 2 partial, 3 contradicted, 1 impossible"),
+    ("--enough 100", "0 supported, 3 partial, 3 contradicted, 1 impossible"),
     ("--gps-error 40", "2 supported, 1 partial, 2 contradicted, 2 impossible"),
   )
   with_tool(() => {

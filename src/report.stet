@@ -46,8 +46,7 @@ fn claims_section(claims: [Claim], audit: Audit) -> Text {
 fn reasons_section(claims: [Claim], audit: Audit) -> Text {
   var rows = List<List<Text>>()
   for at, finding in audit.findings {
-    if finding.verdict is :supported { continue }
-    for reason in finding.reasons { rows.push([claims[at].id, describe(reason)]) }
+    for reason in reasons(finding) { rows.push([claims[at].id, reason]) }
   }
 
   section("Where claims fall short", ["Claim", "Reason"], [], rows)
@@ -132,7 +131,7 @@ fn claim_row(billed: Claim, finding: Finding, audit: Audit) -> List<Text> {
     finding.verdict.label,
   ]
   row += lengths(billed, finding).map(km)
-  row += ["", cite(finding.passes, audit), finding.reasons.map(describe).join("; ")]
+  row += ["", cite(finding.passes, audit), reasons(finding).join("; ")]
   row
 }
 
@@ -153,6 +152,10 @@ fn km(meters: Int) -> Text { "{meters / 1000}.{(meters % 1000).zero_pad(3)}" }
 
 fn stretches(parts: [Span]) -> Text {
   parts.sorted_by(span => span.low).map(span => "{km(span.low)}-{km(span.high)}").join(" ")
+}
+
+fn reasons(finding: Finding) -> List<Text> {
+  if finding.verdict is :supported { [] } else { finding.reasons.map(describe) }
 }
 
 fn describe(reason: Reason) -> Text {

@@ -1,12 +1,19 @@
 // Finds the roads near a point, and the shortest legal way between two places on them.
 import graph
-import ./geo { Point }
+import ./geo { Bearing, Point }
 import ./network { Direction, Junction, Network, RoadId }
 import ./route { Step }
 
 // One allowed direction of a road, from one junction to the next. `reverse` is the link that goes
 // back, unless the road is one-way.
-data Link { step: Step, end_node: Size, reverse: Size? }
+data Link {
+  step: Step,
+  end_node: Size,
+  reverse: Size?,
+  start_point: Point,
+  first_bearing: Bearing,
+  last_bearing: Bearing,
+}
 
 // A place and a heading: `along` meters from the start of a link.
 pub data Spot { link: Size, along: Size }
@@ -56,10 +63,20 @@ fn RoadGraph.add_link(
   (start, end) = if direction is :forward { (low, high) } else { (high, low) }
   link = @links.size
   step = Step { road, direction, start: start.offset, end: end.offset }
-  @links.push(Link { step, end_node: end.node, reverse })
+  shape = @network.roads[road].shape
+  (first, last) = (start.shape_index, end.shape_index)
+  ahead = (last - first).sign()
+  @links.push(Link {
+    step,
+    end_node: end.node,
+    reverse,
+    start_point: shape[first].point,
+    first_bearing: shape[first].point.bearing_to(shape[first + ahead].point),
+    last_bearing: shape[last - ahead].point.bearing_to(shape[last].point),
+  })
+
   @links_from_node[start.node].push(link)
 
-  shape = @network.roads[road].shape
   for shape_index in low.shape_index..high.shape_index {
     for cell in cells_around(shape[shape_index].point, shape[shape_index + 1].point, 0.0) {
       @pieces_in_cell.get_or_insert(cell, []).push(Piece { link, shape_index })
@@ -129,7 +146,15 @@ pub fn RoadGraph.turned(self, spot: Spot) -> Spot? {
 // Working memory for `distances` and `way`, which can be reused from one call to the next.
 pub fn RoadGraph.new_search(self) -> graph.Search { graph.Search.new(@links.size) }
 
-// The length of the shortest way to each target, or none if there's no way within `limit` meters.
+pub data Distance { length: Int, corners: Int }
+
+// The search counts a corner as this many meters, so that it doesn't zigzag through a grid.
+const corner_meters = 20
+
+// Offsets are whole meters, so a way can measure this much less than the straight line.
+const rounding = 2
+
+// Measures the shortest way to each target, or gives none if there's no way within `limit` meters.
 // A way never turns around, so the search's nodes are links, each reached at its start.
 pub fn RoadGraph.distances(
   self,
@@ -137,38 +162,77 @@ pub fn RoadGraph.distances(
   start: Spot,
   targets: [Spot],
   limit: Int,
-) -> List<Int?> {
-  var lengths: List<Int?> = targets.map(target => distance_ahead(start, target))
-  var missing = lengths.count(length => length is none)
-  first = @links[start.link]
-  rest_of_first = first.step.span().length() - start.along
-  onward = @links_from_node[first.end_node].filter(link => link != first.reverse)
-  search.start(onward.map(link => graph.Step { to: link, cost: u32(rest_of_first) }))
+) -> List<Distance?> {
+  var found: List<Distance?> = targets.map(target => distance_ahead(start, target))
+  var missing = found.count(each => each is none)
 
-  while missing > 0 and search.next() is some((reached, length)) and length <= limit {
+  // The targets are close together, so A* can steer toward the first and still find the others
+  // soon.
+  points = targets.map(target => @point_of(target))
+  goal = points.first() else return []
+  spread = geo.rounded(points.map(point => point.distance(goal)).max() else 0.0) + rounding
+
+  first = @links[start.link]
+  onward = @links_from_node[first.end_node].filter(link => link != first.reverse)
+
+  // allow(slow-guard): a junction has only a few links
+  search.start(onward.map(next => @search_step(first, start.along, 0, next, goal)))
+
+  while missing > 0 and search.next() is some((reached, cost)) {
+    link = @links[reached]
+    corners = match search.paths.last_step(reached) {
+      some((_, count)) => Int(count)
+      none => first.corners_to(link)
+    }
+
+    length = cost - corners * corner_meters
+    if length + geo.rounded(link.start_point.distance(goal)) - spread > limit { continue }
+
     for at, target in targets {
-      if target.link == reached and lengths[at] is none {
-        lengths[at] = length + target.along
+      if target.link == reached and found[at] is none {
+        found[at] = Distance { length: length + target.along, corners }
         missing -= 1
       }
     }
 
-    link = @links[reached]
     for next in @links_from_node[link.end_node] {
-      if next == link.reverse { continue }
-      _ = search.relax(graph.Step { to: next, cost: u32(link.step.span().length()) })
+      if next != link.reverse { _ = search.relax(@search_step(link, 0, corners, next, goal)) }
     }
   }
 
-  lengths.map(length => if (try length) <= limit { length } else { none })
+  found.map(each => if (try each).length <= limit { each } else { none })
 }
 
-fn distance_ahead(start: Spot, target: Spot) -> Int? {
-  if start.link == target.link and start.along <= target.along {
-    target.along - start.along
-  } else {
-    none
+// The step from `along` a link to the start of the next. Its `edge` carries the count of corners.
+fn RoadGraph.search_step(
+  self,
+  link: Link,
+  along: Size,
+  corners: Int,
+  next: Size,
+  goal: Point,
+) -> graph.Step {
+  added = link.corners_to(@links[next])
+  graph.Step {
+    to: next,
+    cost: u32(link.step.span().length() - along + added * corner_meters),
+    edge: u32(corners + added),
+    heuristic: u32(geo.rounded(@links[next].start_point.distance(goal))),
   }
+}
+
+fn Link.corners_to(self, next: Link) -> Int {
+  Int(@last_bearing.makes_corner_with(next.first_bearing))
+}
+
+fn RoadGraph.point_of(self, spot: Spot) -> Point {
+  step = @links[spot.link].step
+  @network.roads[step.road].point_at(step.start + spot.along * step.direction.sign)
+}
+
+fn distance_ahead(start: Spot, target: Spot) -> Distance? {
+  if start.link != target.link or target.along < start.along { return none }
+  Distance { length: target.along - start.along, corners: 0 }
 }
 
 // The steps of the shortest way, or none if there is no way.

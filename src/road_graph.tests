@@ -48,8 +48,9 @@ test "the way back along a one-way road goes around the block" {
     step("west", 0, 30),
     step("frontage", 0, 800),
   ]
-  expect roads.distances(edit search, start, [target, start], 3960) == [3960, 0]
-  expect roads.distances(edit search, start, [target, start], 3959) == [none, 0]
+  (around, here) = (Distance { length: 3960, corners: 4 }, Distance { length: 0, corners: 0 })
+  expect roads.distances(edit search, start, [target, start], 3960) == [around, here]
+  expect roads.distances(edit search, start, [target, start], 3959) == [none, here]
 }
 
 test "there is no way to a road that isn't connected" {

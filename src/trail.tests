@@ -103,3 +103,12 @@ test "a parallel road is a rival only if plowing it can't be ruled out" {
   expect rival_meters("frontage", 13, :up) == 0
   expect rival_meters("frontage", 3, :down) == 0
 }
+
+test "noise at junctions doesn't send a route around by a parallel road" {
+  map = Network([
+    line("main", [(-500, 0), (0, 0), (300, 0), (800, 0)]),
+    line("loop", [(0, 0), (0, 40), (300, 40), (300, 0)]),
+  ])
+  expect fitted(drive(:down, [(-300, 0), (0, 15), (300, 15), (600, 0)]), map)
+    == ["main 200-1100 down"]
+}
