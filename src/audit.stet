@@ -3,7 +3,7 @@ import ./blind_spots
 import ./claims { Claim, Site }
 import ./gaps { Gap, has_long_gap }
 import ./network { Network, RoadId }
-import ./pairing { Pairing, can_support, pair, unsupported }
+import ./pairing { Pairing, can_support, is_as_claimed, pair, unsupported }
 import ./passes { Pass, find_all }
 import ./period { Period }
 import ./shortfall { Evidence, OtherPass, Reason }
@@ -45,6 +45,14 @@ pub fn audit(
   claim every at, finding in result.findings {
     every other_at, other in result.findings {
       every pass in finding.passes { at == other_at or not other.passes.has(pass) }
+    }
+  }
+
+  // Nothing is supported without a pass, and only a pass that is as claimed will do.
+  claim every finding in result.findings { finding.supported == 0 or finding.passes.size > 0 }
+  claim every at, finding in result.findings {
+    every pass in finding.passes {
+      pass < result.passes.size and is_as_claimed(result.passes[pass], claims[at], tolerances.slack)
     }
   }
 
@@ -109,6 +117,7 @@ data Storm {
 
 fn Storm.judge(self, billed: Claim, held: [Size]) -> Finding {
   claim every pass in result.passes { held.has(pass) }
+  claim result.supported == 0 or result.passes.size > 0
   claim adds_up(result, billed)
   claim if is_unwatched(billed, @trails, @tolerances) { accuses_nobody(result) }
 
@@ -144,6 +153,7 @@ fn uncheckable(billed: Claim, reason: Reason) -> Finding {
 
 fn weigh(evidence: Evidence, billed: Claim, passes: [Pass], held: [Size]) -> Finding {
   claim result.passes == held
+  claim result.supported == 0 or result.passes.size > 0
   claim adds_up(result, billed)
   claim if has_long_gap(evidence.trail.positions, evidence.window, evidence.tolerances.max_gap) {
     accuses_nobody(result)

@@ -24,7 +24,20 @@ fn Pairing.give(edit self, pass: Size, holder: Size) {
   @passes_of[holder].push(pass)
 }
 
+// The pass was made by the claimed truck, on the claimed road, in the claimed direction and within
+// `slack` of the claimed times.
+pub spec fn is_as_claimed(pass: Pass, billed: Claim, slack: Duration) -> Bool {
+  :mapped(site) = billed.place else return false
+  pass.truck == billed.truck
+    and pass.road == site.road
+    and (site.direction is none or site.direction == pass.direction)
+    and pass.period.start <= billed.period.end + slack
+    and pass.period.end >= billed.period.start - slack
+}
+
 pub fn can_support(pass: Pass, billed: Claim, tolerances: Tolerances) -> Bool {
+  claim result == is_as_claimed(pass, billed, tolerances.slack)
+
   pass.period.overlaps(billed.period.widened(tolerances.slack))
     and billed.place is :mapped(site)
     and site.includes(pass.road, pass.direction)
@@ -36,10 +49,20 @@ pub fn unsupported(billed: Claim, passes: [Pass], held: [Size]) -> List<Span> {
   spans.outside([billed.span], held.flat_map(pass => passes[pass].plowed))
 }
 
+pub spec fn Pairing.is_fitting(self, claims: [Claim], passes: [Pass], slack: Duration) -> Bool {
+  @passes_of.size == claims.size and every holder, held in @passes_of {
+    every pass in held {
+      pass < passes.size and is_as_claimed(passes[pass], claims[holder], slack)
+    }
+  }
+}
+
 // The claims and passes of one truck on one road. Only these compete with each other.
 data Group { claims: List<Size> = [], passes: List<Size> = [] }
 
 pub fn pair(claims: [Claim], passes: [Pass], tolerances: Tolerances) -> Pairing {
+  claim result.is_fitting(claims, passes, tolerances.slack)
+
   var groups = Map<(Text, RoadId), Group>()
   for at, billed in claims {
     if billed.place is :mapped(site) {
@@ -57,10 +80,18 @@ pub fn pair(claims: [Claim], passes: [Pass], tolerances: Tolerances) -> Pairing 
   }
 
   for _, group in groups {
+    invariant pairing.is_fitting(claims, passes, tolerances.slack)
+
     loop {
+      invariant pairing.is_fitting(claims, passes, tolerances.slack)
+
       chosen = choose(pairing.offers(group, claims, passes, tolerances))
       if chosen.is_empty() { break }
-      for offer in chosen { pairing.give(offer.pass, offer.holder) }
+      for offer in chosen {
+        invariant pairing.is_fitting(claims, passes, tolerances.slack)
+
+        pairing.give(offer.pass, offer.holder)
+      }
     }
   }
 
@@ -78,6 +109,12 @@ fn Pairing.offers(
   passes: [Pass],
   tolerances: Tolerances,
 ) -> List<Offer> {
+  claim every offer in result {
+    offer.pass < passes.size
+      and offer.holder < claims.size
+      and is_as_claimed(passes[offer.pass], claims[offer.holder], tolerances.slack)
+  }
+
   free = group.passes.filter(pass => @claim_of[pass] is none)
   var offers = List<Offer>()
   for holder in group.claims {
@@ -107,6 +144,8 @@ const top_score = (gain_steps + 1) * timing_steps * row_steps
 
 // Returns the offers with the best total score that use no claim or pass twice.
 fn choose(offers: [Offer]) -> List<Offer> {
+  claim every offer in result { offers.has(offer) }
+
   best_gain = offers.map(offer => offer.gain).max() else return []
   rows = numbered(offers.map(offer => offer.holder))
   columns = numbered(offers.map(offer => offer.pass))
