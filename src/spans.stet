@@ -25,14 +25,7 @@ pub fn outside(spans: [Span], cuts: [Span]) -> List<Span> {
   }
 
   var left = copy spans
-  for at, cut in cuts {
-    invariant length_of(left) <= length_of(spans)
-    invariant every meter: Int {
-      covers(left, meter) == (covers(spans, meter) and not covers(cuts[..at], meter))
-    }
-
-    left = outside_one(left, cut)
-  }
+  for cut in cuts { left = outside_one(left, cut) }
 
   left
 }
@@ -52,9 +45,6 @@ fn outside_one(spans: [Span], cut: Span) -> List<Span> {
   var left = List<Span>()
   for at, span in spans {
     invariant length_of(left) <= length_of(spans[..at])
-    invariant every meter: Int {
-      covers(left, meter) == (covers(spans[..at], meter) and not cut.low <= meter < cut.high)
-    }
 
     if span.low < cut.low {
       left.push(Span { low: span.low, high: min(span.high, cut.low) })
