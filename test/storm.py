@@ -1,10 +1,10 @@
 #!/usr/bin/env python3
 """Simulates storms whose truth is known, and compares the built program's verdicts with it.
 
-The county is a grid of two-way roads, and each east-west road has a one-way frontage road beside
-it. Trucks wander it, and bill what they plowed along with several kinds of lie.
+Trucks wander each of the counties in counties.py, and bill what they plowed along with several
+kinds of lie.
 
-With the arguments TRUCKS HOURS SECONDS, it audits one storm of that size instead.
+With the arguments COUNTY TRUCKS HOURS SECONDS, it audits one storm of that size instead.
 """
 import collections
 import csv
@@ -17,23 +17,16 @@ import subprocess
 import sys
 import time
 
-BLOCK = 800
-BLOCKS = 40
-FRONTAGE_OFFSET = 45
+import counties
+
 START = datetime.datetime(2027, 1, 5, tzinfo=datetime.timezone.utc)
 
-# `first` and `last` are indexes into the road's vertices, and `start` and `end` are seconds.
-Drive = collections.namedtuple("Drive", "road first last start end is_down")
 
+class Drive(collections.namedtuple("Drive", "road first last start end is_down")):
+    """`first` and `last` are meters along the road, and `start` and `end` are seconds."""
 
-def county():
-    roads = {}
-    marks = [BLOCK * n for n in range(BLOCKS + 1)]
-    for at in marks:
-        roads[f"street {at}"] = [(x, at) for x in marks]
-        roads[f"frontage {at}"] = [(x, at + FRONTAGE_OFFSET) for x in marks]
-        roads[f"avenue {at}"] = [(at, y + side) for y in marks for side in (0, FRONTAGE_OFFSET)]
-    return roads
+    def is_forward(self):
+        return self.first < self.last
 
 
 def lon_lat(place):
@@ -45,30 +38,29 @@ def stamp(seconds):
     return (START + datetime.timedelta(seconds=round(seconds))).isoformat()
 
 
-ROADS = county()
-ROADS_AT = collections.defaultdict(list)
-for road_name, road_vertices in ROADS.items():
-    for vertex_index, vertex in enumerate(road_vertices):
-        ROADS_AT[vertex].append((road_name, vertex_index))
-
-
-def wander(rng, hours):
-    """Returns a truck's drives, each of which starts by turning off or turning around."""
-    drives, place, now = [], rng.choice(list(ROADS_AT)), 0
+def wander(rng, county, hours):
+    """Returns a truck's drives. Each is a lap of a ring, or starts by turning off or around."""
+    drives, place, now = [], rng.choice(list(county.roads_at)), 0
     while now < hours * 3600:
-        road, first = rng.choice(ROADS_AT[place])
-        last = first + rng.randint(-8, 8)
-        if not 0 <= last < len(ROADS[road]):
+        road, stop = rng.choice(county.roads_at[place])
+        stops, passed = county.stops[road], rng.randint(-county.max_stops, county.max_stops)
+        if passed == 0 or not road.allows(passed > 0):
             continue
-        if drives and road == drives[-1].road and (drives[-1].first < first) == (first < last):
+        first = road.offsets[stops[stop]]
+        if road.is_ring:
+            last, goal = first + math.copysign(road.length, passed), place
+        elif not 0 <= stop + passed < len(stops):
             continue
-        length = math.dist(place, ROADS[road][last])
-        if length < 2 * BLOCK or road.startswith("frontage") and last < first:
+        elif drives and road is drives[-1].road and drives[-1].is_forward() == (passed > 0):
+            continue
+        else:
+            last, goal = road.offsets[stops[stop + passed]], road.vertices[stops[stop + passed]]
+        if abs(last - first) < county.shortest_drive:
             continue
         start = now + rng.choice([0, 0, 0, 20, 300])
-        now = start + length / rng.uniform(7, 13)
+        now = start + abs(last - first) / rng.uniform(7, 13)
         drives.append(Drive(road, first, last, start, now, rng.random() < 0.8))
-        place = ROADS[road][last]
+        place = goal
     return drives
 
 
@@ -76,11 +68,11 @@ def track(rng, drives, interval):
     """Returns noisy positions, with a few wild ones, and the times when the tracker was off."""
     positions, outages, now = [], [], 0
     for drive in drives:
-        ends = list(zip(ROADS[drive.road][drive.first], ROADS[drive.road][drive.last]))
         while now < drive.end:
             share = max(now - drive.start, 0) / (drive.end - drive.start)
             noise = 300 if rng.random() < 0.005 else 10
-            place = [a + (b - a) * share + rng.gauss(0, noise) for a, b in ends]
+            true_place = drive.road.place_at(drive.first + (drive.last - drive.first) * share)
+            place = [each + rng.gauss(0, noise) for each in true_place]
             positions.append([stamp(now), *lon_lat(place), "down" if drive.is_down else "up"])
             silence = rng.randint(200, 1200) if rng.random() < interval / 15_000 else interval
             if silence > interval:
@@ -89,7 +81,7 @@ def track(rng, drives, interval):
     return positions, outages
 
 
-def bill(rng, drives):
+def bill(rng, county, drives):
     """Yields each claim's kind, and the drive that it describes."""
     for drive in drives:
         if drive.is_down:
@@ -97,8 +89,9 @@ def bill(rng, drives):
         lies = [("blade up", drive)]
         if drive.is_down:
             lies = [("twice", drive), ("reversed", drive._replace(first=drive.last, last=drive.first))]
-            if drive.road.startswith("street"):
-                lies.append(("parallel", drive._replace(road=drive.road.replace("street", "frontage"))))
+            if drive.road.name.startswith("street"):
+                frontage = county.roads[drive.road.name.replace("street", "frontage")]
+                lies.append(("parallel", drive._replace(road=frontage)))
         kind, lie = rng.choice(lies)
 
         # Another drive on that road at about that time could make the lie true.
@@ -107,14 +100,14 @@ def bill(rng, drives):
             yield kind, lie
 
 
-def write_roads():
+def write_roads(county):
     features = [
         {
             "type": "Feature",
-            "properties": {"id": name, "oneway": name.startswith("frontage")},
-            "geometry": {"type": "LineString", "coordinates": [lon_lat(each) for each in vertices]},
+            "properties": {"id": road.name, "oneway": road.oneway},
+            "geometry": {"type": "LineString", "coordinates": [lon_lat(each) for each in road.vertices]},
         }
-        for name, vertices in ROADS.items()
+        for road in county.roads.values()
     ]
     with open("roads.geojson", "w") as file:
         json.dump({"type": "FeatureCollection", "features": features}, file)
@@ -125,33 +118,34 @@ def write_sheet(name, columns, rows):
         csv.writer(file).writerows([columns.split(), *rows])
 
 
-def write_storm(trucks, hours, interval):
+def write_storm(county, trucks, hours, interval):
     """Returns each claim's kind, and whether an outage touches its times."""
     rng = random.Random(interval)
     positions, claims, truths = [], [], []
     for truck in range(trucks):
-        drives = wander(rng, hours)
+        drives = wander(rng, county, hours)
         reported, outages = track(rng, drives, interval)
         positions += [[truck, *each] for each in reported]
-        for kind, drive in bill(rng, drives):
-            vertices = ROADS[drive.road]
-            ends = [math.dist(vertices[0], vertices[at]) / 1000 for at in (drive.first, drive.last)]
-            direction = "forward" if drive.first < drive.last else "backward"
+        for kind, drive in bill(rng, county, drives):
+            ends = ["", ""] if drive.road.is_ring else [drive.first / 1000, drive.last / 1000]
+            direction = "forward" if drive.is_forward() else "backward"
             times = [stamp(drive.start), stamp(drive.end)]
-            claims.append([len(claims), "Acme", truck, drive.road, direction, *ends, *times])
+            claims.append([len(claims), "Acme", truck, drive.road.name, direction, *ends, *times])
             truths.append((kind, any(a <= drive.end and drive.start <= b for a, b in outages)))
     write_sheet("positions.csv", "truck time lon lat blade", positions)
     write_sheet("claims.csv", "claim contractor truck road direction from_km to_km start end", claims)
     return truths
 
 
-def audit(trucks, hours, interval):
+def audit(county, trucks, hours, interval):
     """Checks the rules that always hold, and returns the share of each verdict for each kind."""
-    truths = write_storm(trucks, hours, interval)
+    write_roads(county)
+    truths = write_storm(county, trucks, hours, interval)
     command = [os.environ["PROGRAM"], "audit", "roads.geojson", "positions.csv", "claims.csv", "--csv"]
     started = time.monotonic()
     rows = list(csv.DictReader(subprocess.check_output(command, text=True).splitlines()))
-    print(f"A position every {interval} s: {len(truths)} claims in {time.monotonic() - started:.1f} s")
+    took = time.monotonic() - started
+    print(f"In the {county.name}, a position every {interval} s: {len(truths)} claims in {took:.1f} s")
 
     rows = [row for row in rows if row["verdict"] != "unclaimed"]
     assert len(rows) == len(truths)
@@ -172,14 +166,13 @@ def audit(trucks, hours, interval):
 
 
 def main():
-    write_roads()
     if len(sys.argv) > 1:
-        audit(*map(int, sys.argv[1:]))
+        audit(getattr(counties, sys.argv[1])(), *map(int, sys.argv[2:]))
         return
 
     # The sparser the positions, the more of each end of a pass goes unseen.
     for interval, least_supported in [(2, 0.9), (15, 0.9), (30, 0.9), (60, 0.8), (120, 0.55)]:
-        shares = audit(20, 6, interval)
+        shares = audit(counties.grid(), 20, 6, interval)
         assert shares["honest", "supported"] >= least_supported
         assert shares["honest", "contradicted"] == 0
 
@@ -188,6 +181,8 @@ def main():
         for lie in ["blade up", "twice", "reversed", "parallel"]:
             assert shares[lie, "supported"] == 0, lie
             assert shares[lie, "contradicted"] >= 0.5, lie
+
+        audit(counties.hills(), 20, 6, interval)
 
 
 main()
