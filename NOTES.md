@@ -31,8 +31,9 @@ The 50 m and 100 m below are 5 and 10 times `--gps-error`.
 - The time before a truck's first position and after its last is a long gap.
 - Nothing is contradicted if, at the claim's times, the positions fit no route near the claimed road,
   or the trail breaks with an impossible jump.
-- A pass ends when the truck leaves the road, turns around, or doesn't plow for over 30 minutes. A
-  brief lift of the blade doesn't end it.
+- A pass ends when the truck leaves the road, turns around, completes a lap, or doesn't plow for
+  over 30 minutes. A brief lift of the blade doesn't end it, and nor does the point where a ring's
+  line starts.
 - A pass counts in full if any of it falls within the claim's times and their slack.
 - A claim may add up several passes, as after a detour. A stretch counts once, however many cover it.
 - Claims compete for a pass by the length that it would support, then by how well the times agree,

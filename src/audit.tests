@@ -1,4 +1,4 @@
-import ./fixtures { at_second, claim_on, drive, seconds, town, trails_of }
+import ./fixtures { around_ring, at_second, claim_on, drive, seconds, town, trails_of }
 import ./positions { Blade, Position }
 
 // Drives east along Main from 0 to 2400, in four minutes.
@@ -94,6 +94,14 @@ test "the second half of a pass that is billed in two rows is neither supported 
   finding = audited(watched(along_main()), halves).findings[1]
   expect finding.outcome() == (:uncheckable, 0, 0, 1200)
   expect finding.reasons == [:shared_pass("C1")]
+}
+
+test "two laps of a ring support two claims, and no third" {
+  laps = [seconds(0, 240), seconds(240, 480), seconds(240, 480)]
+  result = audited(watched(around_ring(:down, 2)), laps.map(lap => claim_on("ring", 0, 2400, lap)))
+  expect result.findings.map(each => each.outcome())
+    == [(:supported, 2400, 0, 0), (:supported, 2400, 0, 0), (:contradicted, 0, 2400, 0)]
+  expect result.unclaimed.is_empty()
 }
 
 test "a long gap in a pass is neither support nor contradiction" {

@@ -21,6 +21,8 @@ pub fn line(id: Str, vertices: [(Int, Int)], one_way: Direction? = none) -> Cent
   }
 }
 
+// The ring is a square of 600 m a side, well north of the rest.
+//
 //   600 +--------------- north --------------+
 //       |                   | court          |
 //      west                                 east        ----- island -----
@@ -36,6 +38,7 @@ pub fn town() -> Network {
     line("east", [(2000, 0), (2000, 30), (2000, 600)]),
     line("court", [(1000, 600), (1000, 480)]),
     line("island", [(3000, 300), (4000, 300)]),
+    line("ring", [(0, 2000), (600, 2000), (600, 2600), (0, 2600), (0, 2000)]),
   ])
 }
 
@@ -62,6 +65,21 @@ pub fn drive(blade: Blade, places: [(Int, Int)], start: Int = 0) -> List<Positio
     point: place(F64(places[at].0), F64(places[at].1)).point(),
     blade,
   })
+}
+
+// Drives forward around the ring from its far corner, with a position every 300 m.
+pub fn around_ring(blade: Blade, laps: Size) -> List<Position> {
+  lap = [
+    (600, 2600),
+    (300, 2600),
+    (0, 2600),
+    (0, 2300),
+    (0, 2000),
+    (300, 2000),
+    (600, 2000),
+    (600, 2300),
+  ]
+  drive(blade, List.filled_by(8 * laps + 1, at => lap[at % 8]))
 }
 
 // The trails of a fleet whose only truck is T1.

@@ -1,7 +1,7 @@
 import ./fixtures { line, place, town }
 
 test "roads are measured in meters" {
-  expect town().roads.map(road => road.length) == [3000, 2000, 2000, 600, 600, 120, 1000]
+  expect town().roads.map(road => road.length) == [3000, 2000, 2000, 600, 600, 120, 1000, 2400]
   expect town().roads[0].point_at(1234).distance(place(1234.0, 0.0).point()) < 0.1
   expect town().roads[0].point_at(3050).distance(place(3000.0, 0.0).point()) < 0.1
 }

@@ -1,7 +1,7 @@
 // Finds the blade-down passes in the trucks' routes.
 import ./network { Direction, RoadId }
 import ./period { Period }
-import ./route { Move }
+import ./route { Move, Step }
 import ./spans { Span }
 import ./trail { Trail }
 
@@ -29,9 +29,9 @@ pub fn find_all(trails: Map<Text, Trail>) -> List<Pass> {
 
 fn find(truck: Str, moves: [Move]) -> List<Pass> {
   var found = List<Pass>(), is_open = false
-  for at, move in moves {
+  for move in moves {
     step = move.step
-    if at > 0 and not step.continues(moves[at - 1].step) { is_open = false }
+    if found.last() is some(open) and open.is_ended_by(step) { is_open = false }
     if move.blade is not :down or step.start == step.end { continue }
 
     if is_open
@@ -52,6 +52,13 @@ fn find(truck: Str, moves: [Move]) -> List<Pass> {
   }
 
   found
+}
+
+// On a ring, a pass carries on where the road's line ends and begins again, and ends after a lap.
+fn Pass.is_ended_by(self, step: Step) -> Bool {
+  step.road != @road
+    or step.direction != @direction
+    or @plowed.any(span => span.overlaps(step.span()))
 }
 
 fn Pass.extend(edit self, move: Move) {

@@ -1,4 +1,4 @@
-import ./fixtures { at_second, drive, town, trails_of }
+import ./fixtures { around_ring, at_second, drive, town, trails_of }
 import ./positions { Position }
 
 fn found(positions: [Position]) -> List<Text> {
@@ -18,6 +18,11 @@ test "a pass carries on through a junction, and is timed" {
   expect found(positions) == ["main forward 1500-2100"]
   expect find_all(trails_of(positions))[0].period
     == Period { start: at_second(0), end: at_second(60) }
+}
+
+test "each lap of a ring is one pass, wherever the truck joined it" {
+  laps = each(1, 3)
+  expect found(around_ring(:down, laps)) == List.filled(laps, "ring forward 1200-2400 0-1200")
 }
 
 test "only the way between two blade-down positions is plowed" {

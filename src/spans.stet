@@ -5,6 +5,8 @@ pub data Span { low: Size, high: Size } where low <= high
 
 pub fn Span.length(self) -> Size { @high - @low }
 
+pub fn Span.overlaps(self, other: Span) -> Bool { max(@low, other.low) < min(@high, other.high) }
+
 pub spec fn covers(spans: [Span], meter: Int) -> Bool {
   any span in spans { span.low <= meter < span.high }
 }
