@@ -38,6 +38,8 @@ The 50 m and 100 m below are 5 and 10 times `--gps-error`.
 - A claim may add up several passes, as after a detour. A stretch counts once, however many cover it.
 - Claims compete for a pass by the length that it would support, then by how well the times agree,
   then by row. A broken pass that is billed twice may be shared out, leaving both rows partial.
+- A pass that went to another claim doesn't contradict this one if that claim's own drive may be in
+  a long gap, or may in turn have gone to such a claim.
 - Up to 100 m is noise: it isn't paired, contradicted or listed as unclaimed, unless the claim or the
   road is about that short itself.
 - Where two routes fit almost equally, the likelier one gives support, and the other can't be

@@ -82,7 +82,9 @@ pub fn audit(
     tolerances,
   }
 
-  findings = List.filled_by(claims.size, at => storm.judge(claims[at], storm.pairing.passes_of[at]))
+  excused = storm.excused()
+  findings =
+    List.filled_by(claims.size, at => storm.judge(claims[at], storm.pairing.passes_of[at], excused))
   Audit { findings, unclaimed: storm.unclaimed(), passes }
 }
 
@@ -115,7 +117,7 @@ data Storm {
   tolerances: Tolerances,
 }
 
-fn Storm.judge(self, billed: Claim, held: [Size]) -> Finding {
+fn Storm.judge(self, billed: Claim, held: [Size], excused: [Bool]) -> Finding {
   claim every pass in result.passes { held.has(pass) }
   claim result.supported == 0 or result.passes.size > 0
   claim adds_up(result, billed)
@@ -133,7 +135,7 @@ fn Storm.judge(self, billed: Claim, held: [Size]) -> Finding {
     road: @network.roads[site.road],
     site,
     window: @window(billed, held),
-    other_passes: @other_passes(billed, site, held),
+    other_passes: @other_passes(billed, held, excused),
     tolerances: @tolerances,
   }
 
@@ -218,15 +220,48 @@ fn Storm.window(self, billed: Claim, held: [Size]) -> Period {
   period.widened(@tolerances.slack)
 }
 
-fn Storm.other_passes(self, billed: Claim, site: Site, held: [Size]) -> List<OtherPass> {
+// The passes that are as claimed, but aren't the claim's own.
+fn Storm.suited(self, billed: Claim, held: [Size]) -> List<Size> {
+  :mapped(site) = billed.place else return []
   on_road = @passes_on.get((billed.truck, site.road)) else return []
-  others =
-    on_road.filter(pass => can_support(@passes[pass], billed, @tolerances) and not held.has(pass))
-  others.map(pass => OtherPass {
+  on_road.filter(pass => can_support(@passes[pass], billed, @tolerances) and not held.has(pass))
+}
+
+fn Storm.other_passes(self, billed: Claim, held: [Size], excused: [Bool]) -> List<OtherPass> {
+  @suited(billed, held).map(pass => OtherPass {
     holder: @pairing.claim_of[pass].map(holder => @claims[holder].id),
     plowed: @passes[pass].plowed,
-    spare: @spare[pass],
+    spare: if @is_held_by(excused, pass) { @passes[pass].plowed } else { @spare[pass] },
   })
+}
+
+// For each claim, whether a long gap may be why it has the passes that it has. Its own drive may be
+// in the gap, or may have gone to another claim that is excused. Either way its passes may really
+// be another row's, so they don't show that the other row bills them twice.
+fn Storm.excused(self) -> List<Bool> {
+  var excused = List.filled_by(@claims.size, at => @has_gap(@claims[at], @pairing.passes_of[at]))
+  loop {
+    var is_settled = true
+    for at, billed in @claims {
+      if excused[at] { continue }
+      excused[at] = @suited(billed, @pairing.passes_of[at]).any(pass => {
+        @is_held_by(excused, pass) and @passes[pass].plowed.any(span => span.overlaps(billed.span))
+      })
+
+      if excused[at] { is_settled = false }
+    }
+
+    if is_settled { return excused }
+  }
+}
+
+fn Storm.has_gap(self, billed: Claim, held: [Size]) -> Bool {
+  trail = @trails.get(billed.truck) else return true
+  gaps.first_gap(trail.positions, @window(billed, held), @tolerances.max_gap) is not none
+}
+
+fn Storm.is_held_by(self, holders: [Bool], pass: Size) -> Bool {
+  @pairing.claim_of[pass] is some(holder) and holders[holder]
 }
 
 // Scraps that noise could account for are left out, unless they're most of a short road.

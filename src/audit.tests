@@ -111,6 +111,32 @@ test "a long gap in a pass is neither support nor contradiction" {
   expect finding.reasons == [:gap(Gap { after: at_second(60), before: at_second(300) })]
 }
 
+// Drives along Main twice, 20 minutes apart, and back with the blade up in between.
+fn twice_along_main() -> List<Position> {
+  back = drive(:up, List.filled_by(31, at => (2400 - 80 * at, 0)), start: 270)
+  watched(
+    along_main() + back + along_main().map(each => Position { ..each, time: each.time + 20m })
+  )
+}
+
+test "a claim isn't contradicted for losing its pass to one whose own drive may be in a gap" {
+  claims = [
+    claim_on("main", 0, 2400, seconds(-3600, 240)),
+    claim_on("main", 0, 2400, seconds(0, 240), id: "C2"),
+  ]
+  findings = audited(watched(along_main()), claims).findings
+  expect findings.map(each => each.outcome())
+    == [(:supported, 2400, 0, 0), (:uncheckable, 0, 0, 2400)]
+  expect findings[1].reasons == [:shared_pass("C1")]
+}
+
+test "nor for losing it to a claim that lost its own in that way" {
+  (first_start, last_verdict) = each((-3600, Verdict.uncheckable), (0, Verdict.contradicted))
+  times = [seconds(first_start, 240), seconds(0, 1440), seconds(1200, 1440)]
+  result = audited(twice_along_main(), times.map(period => claim_on("main", 0, 2400, period)))
+  expect result.findings.map(each => each.verdict) == [:supported, :supported, last_verdict]
+}
+
 test "a blade-up drive contradicts nothing if the truck could have come back unseen" {
   expect audited(watched(along_main(:up))).findings[0].outcome() == (:contradicted, 0, 2400, 0)
   expect audited(along_main(:up)).findings[0].outcome() == (:uncheckable, 0, 0, 2400)

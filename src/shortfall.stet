@@ -28,7 +28,7 @@ pub type Reason =
   | other_direction
   | elsewhere
 
-// A pass that suits the claim but isn't its own. `spare` is what it plowed for no claim.
+// A pass that suits the claim but isn't its own. `spare` is what it may have plowed for no claim.
 pub data OtherPass { holder: Text?, plowed: List<Span>, spare: List<Span> }
 
 // What's known of a claim's truck, on its road and at its time.
