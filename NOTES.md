@@ -7,6 +7,11 @@
   Such a claim gains no support from it.
 - **May one drive be billed as two rows, for two halves of a road?** Today it may not, since one pass
   supports one claim. The other row is impossible to check, and its stretch is listed as unclaimed.
+- **Should a claim be contradicted if its whole drive could fit between two positions?** Today it can
+  be, unless it's on a ring, or the truck's pace between its positions left time for it. A truck
+  that shuttles up and down a dead end seems slower than it is, so with a position every 2 minutes
+  some honest claims are contradicted. Assuming 50 km/h instead would spare them, but would leave
+  false claims of up to 1.7 km unchecked too.
 - **Are the thresholds the county's?** SPEC.md gives none, and no file formats. A long gap is over
   3 minutes, a sheet's times may be 5 minutes off, and a supported claim is at least 80% seen.
 - **Do two contractors ever share a truck id?** Ids are taken to be unique across the county.
@@ -31,6 +36,8 @@ The 50 m and 100 m below are 5 and 10 times `--gps-error`.
 - The time before a truck's first position and after its last is a long gap.
 - Nothing is contradicted if, at the claim's times, the positions fit no route near the claimed road,
   or the trail breaks with an impossible jump.
+- Nothing on a ring is contradicted if the truck moved on it, with its blade not known to be up, and
+  at 50 km/h could have gone over halfway around between two positions.
 - A pass ends when the truck leaves the road, turns around, completes a lap, or doesn't plow for
   over 30 minutes. A brief lift of the blade doesn't end it, and nor does the point where a ring's
   line starts.

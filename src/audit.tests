@@ -104,6 +104,18 @@ test "two laps of a ring support two claims, and no third" {
   expect result.unclaimed.is_empty()
 }
 
+test "sparse positions on a ring don't show that it was plowed the other way" {
+  (blade, expected) = each((Blade.down, Verdict.uncheckable), (Blade.up, Verdict.contradicted))
+
+  // Each is 1500 m on from the last, which looks like 900 m back.
+  sparse = List.filled_by(4, at => {
+    Position { ..around_ring(blade, 2)[5 * at], time: at_second(120 * at) }
+  })
+
+  billed = claim_on("ring", 0, 2400, seconds(0, 192))
+  expect audited(watched(sparse), [billed]).findings[0].verdict == expected
+}
+
 test "a long gap in a pass is neither support nor contradiction" {
   positions = along_main()[..3] + drive(:down, [(1800, 0), (2100, 0), (2400, 0)], start: 300)
   finding = audited(watched(positions)).findings[0]

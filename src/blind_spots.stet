@@ -75,12 +75,12 @@ pub fn fits_between_positions(
   tolerances: Tolerances,
   counts: fn(Blade) -> Bool,
 ) -> Bool {
-  hops = hops_during(trail, window).filter(hop => 0s < hop.elapsed() <= tolerances.max_gap)
+  hops = hops_during(trail, window, tolerances)
   fastest = hops.map(hop => hop.length() / hop.elapsed().float_seconds()).max() else return false
   pace = min(fastest, plowing_speed)
   (low, high) = (road.point_at(span.low), road.point_at(span.high))
   hops.any(hop => {
-    if not counts(blade_throughout([hop.from, hop.to])) { return false }
+    if not counts(hop.blade()) { return false }
     budget =
       winding * max(pace * hop.elapsed().float_seconds(), hop.length()) + tolerances.length_error()
     spare = budget - F64(span.length())
@@ -90,14 +90,30 @@ pub fn fits_between_positions(
   })
 }
 
+// Whether the truck could have plowed over halfway around a ring between two positions. Those look
+// like a shorter drive the other way, so the route can't say which way it went, or how often.
+pub fn could_circle(trail: Trail, road: Road, window: Period, tolerances: Tolerances) -> Bool {
+  if not road.is_ring() { return false }
+  ring = road.points_of(Span { low: 0, high: road.length })
+  hops_during(trail, window, tolerances).any(hop => {
+    hop.blade() is not :up
+      and hop.length() > tolerances.radius()
+      and 2.0 * plowing_speed * hop.elapsed().float_seconds() > F64(road.length)
+      and [hop.from, hop.to].any(each => distance_to(ring, each.point) <= tolerances.radius())
+  })
+}
+
 data Hop { from: Position, to: Position }
 
 fn Hop.length(self) -> F64 { @from.point.distance(@to.point) }
 
 fn Hop.elapsed(self) -> Duration { @to.time - @from.time }
 
-// Each pair of positions in a row, and the pair around each stray, since a stray says nothing.
-fn hops_during(trail: Trail, window: Period) -> List<Hop> {
+fn Hop.blade(self) -> Blade { blade_throughout([@from, @to]) }
+
+// Each pair of positions in a row, and the pair around each stray, since a stray says nothing. Long
+// gaps are left out.
+fn hops_during(trail: Trail, window: Period, tolerances: Tolerances) -> List<Hop> {
   positions = gaps.around(trail.positions, window)
   var hops = List<Hop>()
   for at in 1..positions.size {
@@ -109,5 +125,5 @@ fn hops_during(trail: Trail, window: Period) -> List<Hop> {
     hops.push(Hop { from: trail.positions[stray.first - 1], to: trail.positions[stray.last + 1] })
   }
 
-  hops
+  hops.filter(hop => 0s < hop.elapsed() <= tolerances.max_gap)
 }

@@ -80,6 +80,8 @@ fn extend_shape(edit shape: List<ShapePoint>, start: Location, end: Location) {
 
 pub fn Road.allows(self, direction: Direction) -> Bool { (@one_way else direction) == direction }
 
+pub fn Road.is_ring(self) -> Bool { @junctions[0].node == @junctions[@junctions.size - 1].node }
+
 // An offset past the end of the road gives its last point.
 pub fn Road.point_at(self, offset: Size) -> Point {
   next = @shape.partition_point(each => each.offset <= F64(offset))

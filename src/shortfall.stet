@@ -102,6 +102,7 @@ fn Evidence.remove_doubts(self, missing: [Span], moves: [Move]) -> Tally {
 // between two blade-up positions too, but that doesn't excuse a stretch that was seen driven with
 // the blade up.
 fn Evidence.hidden(self, stretches: [Span], moves: [Move]) -> List<Span> {
+  if blind_spots.could_circle(@trail, @road, @window, @tolerances) { return copy stretches }
   while_up = stretches.filter(span => @could_hide(span, blade => blade is :up))
   seen_up = @driven(moves.filter(move => move.is_seen_on_road), :up)
   stretches.filter(span => @could_hide(span, blade => blade is not :up))

@@ -165,6 +165,17 @@ def audit(county, trucks, hours, interval):
     return collections.Counter({key: n / totals[key[0]] for key, n in counts.items()})
 
 
+def expect_right(shares, least_supported):
+    assert shares["honest", "supported"] >= least_supported
+    assert shares["honest", "contradicted"] == 0
+
+    # A broken pass that is billed twice may be shared, which leaves both claims partial.
+    assert shares["honest", "accused"] <= 0.002
+    for lie in {kind for kind, _ in shares} - {"honest"}:
+        assert shares[lie, "supported"] == 0, lie
+        assert shares[lie, "contradicted"] >= 0.5, lie
+
+
 def main():
     if len(sys.argv) > 1:
         audit(getattr(counties, sys.argv[1])(), *map(int, sys.argv[2:]))
@@ -172,17 +183,15 @@ def main():
 
     # The sparser the positions, the more of each end of a pass goes unseen.
     for interval, least_supported in [(2, 0.9), (15, 0.9), (30, 0.9), (60, 0.8), (120, 0.55)]:
-        shares = audit(counties.grid(), 20, 6, interval)
-        assert shares["honest", "supported"] >= least_supported
-        assert shares["honest", "contradicted"] == 0
+        expect_right(audit(counties.grid(), 20, 6, interval), least_supported)
 
-        # A broken pass that is billed twice may be shared, which leaves both claims partial.
-        assert shares["honest", "accused"] <= 0.002
-        for lie in ["blade up", "twice", "reversed", "parallel"]:
-            assert shares[lie, "supported"] == 0, lie
-            assert shares[lie, "contradicted"] >= 0.5, lie
+    # Drives in the hills are shorter, so their ends are more of them.
+    for interval, least_supported in [(2, 0.9), (15, 0.9), (30, 0.85), (60, 0.75)]:
+        expect_right(audit(counties.hills(), 20, 6, interval), least_supported)
 
-        audit(counties.hills(), 20, 6, interval)
+    # Here a truck can go up a dead end and back between two positions, so some verdicts are wrong.
+    shares = audit(counties.hills(), 20, 6, 120)
+    assert shares["honest", "supported"] >= 0.5 and shares["honest", "accused"] <= 0.01
 
 
 main()
