@@ -81,6 +81,12 @@ def track(rng, drives, interval):
     return positions, outages
 
 
+def is_alone(drive, road, drives):
+    """Whether the truck made no other drive on this road at about that time."""
+    nearby = (each for each in drives if each.start - 900 < drive.end and drive.start < each.end + 900)
+    return not any(each.road is road and each is not drive for each in nearby)
+
+
 def bill(rng, county, drives):
     """Yields each claim's kind, and the drive that it describes."""
     for drive in drives:
@@ -95,9 +101,26 @@ def bill(rng, county, drives):
         kind, lie = rng.choice(lies)
 
         # Another drive on that road at about that time could make the lie true.
-        nearby = (each for each in drives if each.start - 900 < lie.end and lie.start < each.end + 900)
-        if not any(each.road == lie.road and each is not drive for each in nearby):
+        if is_alone(drive, lie.road, drives):
             yield kind, lie
+
+
+def exact_cells(drive):
+    return ["forward" if drive.is_forward() else "backward", stamp(drive.start), stamp(drive.end)]
+
+
+def handwritten_cells(drive):
+    """A compass heading if the road has one, and times in minutes that are up to 4.5 off."""
+    (x, y), (last_x, last_y) = drive.road.vertices[0], drive.road.vertices[-1]
+    sign = 1 if drive.is_forward() else -1
+    east, north = sign * (last_x - x), sign * (last_y - y)
+    toward = {"Eastbound": east, "west": -east, "North": north, "southbound": -north}
+    heading = exact_cells(drive)[0] if drive.road.is_ring else max(toward, key=toward.get)
+
+    # A drive that is billed twice gets the same times twice, or nothing would say which is the lie.
+    rng = random.Random(drive.start)
+    times = sorted(round(each / 60 + rng.uniform(-4, 4)) * 60 for each in (drive.start, drive.end))
+    return [heading, *map(stamp, times)]
 
 
 def write_roads(county):
@@ -118,7 +141,7 @@ def write_sheet(name, columns, rows):
         csv.writer(file).writerows([columns.split(), *rows])
 
 
-def write_storm(county, trucks, hours, interval):
+def write_storm(county, trucks, hours, interval, cells):
     """Returns each claim's kind, and whether an outage touches its times."""
     rng = random.Random(interval)
     positions, claims, truths = [], [], []
@@ -128,19 +151,17 @@ def write_storm(county, trucks, hours, interval):
         positions += [[truck, *each] for each in reported]
         for kind, drive in bill(rng, county, drives):
             ends = ["", ""] if drive.road.is_ring else [drive.first / 1000, drive.last / 1000]
-            direction = "forward" if drive.is_forward() else "backward"
-            times = [stamp(drive.start), stamp(drive.end)]
-            claims.append([len(claims), "Acme", truck, drive.road.name, direction, *ends, *times])
+            claims.append([len(claims), "Acme", truck, drive.road.name, *ends, *cells(drive)])
             truths.append((kind, any(a <= drive.end and drive.start <= b for a, b in outages)))
     write_sheet("positions.csv", "truck time lon lat blade", positions)
-    write_sheet("claims.csv", "claim contractor truck road direction from_km to_km start end", claims)
+    write_sheet("claims.csv", "claim contractor truck road from_km to_km direction start end", claims)
     return truths
 
 
-def audit(county, trucks, hours, interval):
+def audit(county, trucks, hours, interval, cells=exact_cells):
     """Checks the rules that always hold, and returns the share of each verdict for each kind."""
     write_roads(county)
-    truths = write_storm(county, trucks, hours, interval)
+    truths = write_storm(county, trucks, hours, interval, cells)
     command = [os.environ["PROGRAM"], "audit", "roads.geojson", "positions.csv", "claims.csv", "--csv"]
     started = time.monotonic()
     rows = list(csv.DictReader(subprocess.check_output(command, text=True).splitlines()))
@@ -183,11 +204,13 @@ def main():
 
     # The sparser the positions, the more of each end of a pass goes unseen.
     for interval, least_supported in [(2, 0.9), (15, 0.9), (30, 0.9), (60, 0.8), (120, 0.55)]:
-        expect_right(audit(counties.grid(), 20, 6, interval), least_supported)
+        for cells in [exact_cells, handwritten_cells]:
+            expect_right(audit(counties.grid(), 20, 6, interval, cells), least_supported)
 
     # Drives in the hills are shorter, so their ends are more of them.
     for interval, least_supported in [(2, 0.9), (15, 0.9), (30, 0.85), (60, 0.75)]:
-        expect_right(audit(counties.hills(), 20, 6, interval), least_supported)
+        for cells in [exact_cells, handwritten_cells]:
+            expect_right(audit(counties.hills(), 20, 6, interval, cells), least_supported)
 
     # Here a truck can go up a dead end and back between two positions, so some verdicts are wrong.
     shares = audit(counties.hills(), 20, 6, 120)
