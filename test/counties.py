@@ -40,6 +40,10 @@ class County:
             for number, at in enumerate(stops):
                 self.roads_at[road.vertices[at]].append((road, number))
 
+    def stop_places(self, name):
+        road = self.roads[name]
+        return {road.vertices[at] for at in self.stops[road]}
+
 
 def grid():
     """Straight two-way roads. Each street has a one-way frontage road 45 m from it."""

@@ -20,6 +20,7 @@ import time
 import counties
 
 START = datetime.datetime(2027, 1, 5, tzinfo=datetime.timezone.utc)
+ONE_METER = 1e-5  # in degrees, roughly
 
 
 class Drive(collections.namedtuple("Drive", "road first last start end is_down")):
@@ -158,17 +159,48 @@ def write_storm(county, trucks, hours, interval, cells):
     return truths
 
 
+def run(*arguments):
+    return subprocess.check_output([os.environ["PROGRAM"], *arguments], text=True)
+
+
+def fitted_stretches():
+    """What `routes` prints, with the two ends of each stretch beside its properties."""
+    features = json.loads(run("routes", "roads.geojson", "positions.csv"))["features"]
+    lines = [each["geometry"]["coordinates"] for each in features]
+    return [dict(each["properties"], ends=(line[0], line[-1])) for each, line in zip(features, lines)]
+
+
+def expect_drivable(county, stretches):
+    """Checks the routes against the county as it was made up, and not as the program read it."""
+    for stretch in stretches:
+        is_forward = stretch["from_m"] < stretch["to_m"]
+        assert county.roads[stretch["road"]].allows(is_forward), stretch
+
+    for left, entered in zip(stretches, stretches[1:]):
+        if (left["truck"], left["route"]) != (entered["truck"], entered["route"]):
+            continue
+        if (left["road"], left["to_m"]) == (entered["road"], entered["from_m"]):
+            continue
+        junctions = county.stop_places(left["road"]) & county.stop_places(entered["road"])
+        ends = left["ends"][1], entered["ends"][0]
+        assert any(
+            all(math.dist(lon_lat(junction), end) < ONE_METER for end in ends) for junction in junctions
+        ), (left, entered)
+
+
 def audit(county, trucks, hours, interval, cells=exact_cells):
     """Checks the rules that always hold, and returns the share of each verdict for each kind."""
     write_roads(county)
     truths = write_storm(county, trucks, hours, interval, cells)
-    command = [os.environ["PROGRAM"], "audit", "roads.geojson", "positions.csv", "claims.csv", "--csv"]
     started = time.monotonic()
-    rows = list(csv.DictReader(subprocess.check_output(command, text=True).splitlines()))
+    sheet = run("audit", "roads.geojson", "positions.csv", "claims.csv", "--csv")
     took = time.monotonic() - started
     print(f"In the {county.name}, a position every {interval} s: {len(truths)} claims in {took:.1f} s")
 
-    rows = [row for row in rows if row["verdict"] != "unclaimed"]
+    stretches = fitted_stretches()
+    expect_drivable(county, stretches)
+
+    rows = [row for row in csv.DictReader(sheet.splitlines()) if row["verdict"] != "unclaimed"]
     assert len(rows) == len(truths)
     used = [each for row in rows if row["passes"] for each in row["passes"].split("; ")]
     assert len(used) == len(set(used)), "a pass supports two claims"
