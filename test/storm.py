@@ -20,6 +20,7 @@ import time
 import counties
 
 START = datetime.datetime(2027, 1, 5, tzinfo=datetime.timezone.utc)
+TOP_SPEED = 13  # in meters a second
 ONE_METER = 1e-5  # in degrees, roughly
 
 
@@ -28,6 +29,13 @@ class Drive(collections.namedtuple("Drive", "road first last start end is_down")
 
     def is_forward(self):
         return self.first < self.last
+
+    def direction(self):
+        return "forward" if self.is_forward() else "backward"
+
+
+# A claim, and what's really so. `has_outage` says that one touches its times.
+Truth = collections.namedtuple("Truth", "kind truck drive has_outage is_alone")
 
 
 def lon_lat(place):
@@ -59,7 +67,7 @@ def wander(rng, county, hours):
         if abs(last - first) < county.shortest_drive:
             continue
         start = now + rng.choice([0, 0, 0, 20, 300])
-        now = start + abs(last - first) / rng.uniform(7, 13)
+        now = start + abs(last - first) / rng.uniform(7, TOP_SPEED)
         drives.append(Drive(road, first, last, start, now, rng.random() < 0.8))
         place = goal
     return drives
@@ -107,7 +115,7 @@ def bill(rng, county, drives):
 
 
 def exact_cells(drive):
-    return ["forward" if drive.is_forward() else "backward", stamp(drive.start), stamp(drive.end)]
+    return [drive.direction(), stamp(drive.start), stamp(drive.end)]
 
 
 def handwritten_cells(drive):
@@ -116,7 +124,7 @@ def handwritten_cells(drive):
     sign = 1 if drive.is_forward() else -1
     east, north = sign * (last_x - x), sign * (last_y - y)
     toward = {"Eastbound": east, "west": -east, "North": north, "southbound": -north}
-    heading = exact_cells(drive)[0] if drive.road.is_ring else max(toward, key=toward.get)
+    heading = drive.direction() if drive.road.is_ring else max(toward, key=toward.get)
 
     # A drive that is billed twice gets the same times twice, or nothing would say which is the lie.
     rng = random.Random(drive.start)
@@ -142,21 +150,29 @@ def write_sheet(name, columns, rows):
         csv.writer(file).writerows([columns.split(), *rows])
 
 
-def write_storm(county, trucks, hours, interval, cells):
-    """Returns each claim's kind, and whether an outage touches its times."""
+def write_storm(county, trucks, hours, interval):
+    """Writes the roads and positions, and returns the truth of each claim."""
     rng = random.Random(interval)
-    positions, claims, truths = [], [], []
+    positions, truths = [], []
     for truck in range(trucks):
         drives = wander(rng, county, hours)
         reported, outages = track(rng, drives, interval)
         positions += [[truck, *each] for each in reported]
         for kind, drive in bill(rng, county, drives):
-            ends = ["", ""] if drive.road.is_ring else [drive.first / 1000, drive.last / 1000]
-            claims.append([len(claims), "Acme", truck, drive.road.name, *ends, *cells(drive)])
-            truths.append((kind, any(a <= drive.end and drive.start <= b for a, b in outages)))
+            has_outage = any(a <= drive.end and drive.start <= b for a, b in outages)
+            alone = is_alone(drive, drive.road, drives)
+            truths.append(Truth(kind, str(truck), drive, has_outage, alone))
+    write_roads(county)
     write_sheet("positions.csv", "truck time lon lat blade", positions)
-    write_sheet("claims.csv", "claim contractor truck road from_km to_km direction start end", claims)
     return truths
+
+
+def write_claims(truths, cells):
+    rows = []
+    for _, truck, drive, *_ in truths:
+        ends = ["", ""] if drive.road.is_ring else [drive.first / 1000, drive.last / 1000]
+        rows.append([len(rows), "Acme", truck, drive.road.name, *ends, *cells(drive)])
+    write_sheet("claims.csv", "claim contractor truck road from_km to_km direction start end", rows)
 
 
 def run(*arguments):
@@ -188,25 +204,77 @@ def expect_drivable(county, stretches):
         ), (left, entered)
 
 
-def audit(county, trucks, hours, interval, cells=exact_cells):
-    """Checks the rules that always hold, and returns the share of each verdict for each kind."""
-    write_roads(county)
-    truths = write_storm(county, trucks, hours, interval, cells)
+def audit(truths, cells):
+    """Returns the rows that are printed for the claims, and those for unclaimed work."""
+    write_claims(truths, cells)
     started = time.monotonic()
     sheet = run("audit", "roads.geojson", "positions.csv", "claims.csv", "--csv")
-    took = time.monotonic() - started
-    print(f"In the {county.name}, a position every {interval} s: {len(truths)} claims in {took:.1f} s")
+    print(f"  {len(truths)} claims, with {cells.__name__}, in {time.monotonic() - started:.1f} s")
+    rows = list(csv.DictReader(sheet.splitlines()))
+    judged = [row for row in rows if row["verdict"] != "unclaimed"]
+    assert len(judged) == len(truths)
+    return judged, [row for row in rows if row["verdict"] == "unclaimed"]
 
-    stretches = fitted_stretches()
-    expect_drivable(county, stretches)
 
-    rows = [row for row in csv.DictReader(sheet.splitlines()) if row["verdict"] != "unclaimed"]
-    assert len(rows) == len(truths)
+def meters(kilometers):
+    return round(float(kilometers or 0) * 1000)
+
+
+def expect_balanced(rows, stretches):
+    """What a truck plowed on a road is supported or unclaimed, once, but for 100 m of each pass."""
+    left, noise = collections.Counter(), collections.Counter()
+    for stretch in stretches:
+        if stretch["blade"] == "down":
+            left[stretch["truck"], stretch["road"]] += abs(stretch["to_m"] - stretch["from_m"])
+            noise[stretch["truck"], stretch["road"]] += 100
+    for row in rows:
+        left[row["truck"], row["road"]] -= meters(row["supported_km"]) + meters(row["unclaimed_km"])
+    for key, length in left.items():
+        assert 0 <= length <= noise[key], (key, length)
+
+
+def is_about(row, truth):
+    drive = truth.drive
+    return (
+        (row["truck"], row["road"]) == (truth.truck, drive.road.name)
+        and row["direction"] == drive.direction()
+        and row["start"][:19] <= stamp(drive.end)[:19]
+        and stamp(drive.start)[:19] <= row["end"][:19]
+    )
+
+
+def expect_unbilled_listed(truths, interval):
+    """Bills nothing that's false, and leaves out some drives, which have to come back unclaimed."""
+    billed, unbilled = [], []
+    for at, truth in enumerate(each for each in truths if each.kind == "honest"):
+        (unbilled if truth.is_alone and at % 3 == 0 else billed).append(truth)
+    _, unclaimed = audit(billed, exact_cells)
+
+    # Each end of a drive may be hidden by noise, and by what is driven between two positions.
+    hidden = 2 * (50 + TOP_SPEED * interval)
+    plowed, found = 0, 0
+    for truth in unbilled:
+        length = abs(truth.drive.last - truth.drive.first)
+        listed = sum(meters(row["unclaimed_km"]) for row in unclaimed if is_about(row, truth))
+        assert truth.has_outage or listed >= length - hidden, (truth, listed)
+        plowed, found = plowed + length, found + listed
+
+    # A wild position that lands on a road looks like a trip there, and sparse ones can fit the wrong
+    # road. So a little is listed that was never plowed.
+    others = sum(meters(row["unclaimed_km"]) for row in unclaimed) - found
+    print(f"    {len(unbilled)} unbilled, of {plowed:.0f} m: {found} m listed, {others} m besides")
+    assert 0 < found <= plowed and others <= plowed * (0.02 if interval <= 60 else 0.1)
+
+
+def verdict_shares(truths, cells, stretches):
+    """Checks the rules that always hold, and returns the share of each verdict for each kind."""
+    rows, unclaimed = audit(truths, cells)
+    expect_balanced(rows + unclaimed, stretches)
     used = [each for row in rows if row["passes"] for each in row["passes"].split("; ")]
     assert len(used) == len(set(used)), "a pass supports two claims"
 
     counts, totals = collections.Counter(), collections.Counter()
-    for row, (kind, has_outage) in zip(rows, truths):
+    for row, (kind, _, _, has_outage, _) in zip(rows, truths):
         assert float(row["supported_km"]) <= float(row["claimed_km"]), row
         is_accused = float(row["contradicted_km"]) > 0 or row["verdict"] == "contradicted"
         assert not (has_outage and is_accused), row
@@ -214,7 +282,7 @@ def audit(county, trucks, hours, interval, cells=exact_cells):
         counts[kind, row["verdict"]] += 1
         counts[kind, "accused"] += is_accused
     for kind in sorted(totals):
-        print(f"  {kind}:", {verdict: n for (each, verdict), n in counts.items() if each == kind})
+        print(f"    {kind}:", {verdict: n for (each, verdict), n in counts.items() if each == kind})
     return collections.Counter({key: n / totals[key[0]] for key, n in counts.items()})
 
 
@@ -229,23 +297,35 @@ def expect_right(shares, least_supported):
         assert shares[lie, "contradicted"] >= 0.5, lie
 
 
+def simulate(county, trucks, hours, interval):
+    """Returns the truth of a new storm's claims, and its fitted routes."""
+    print(f"In the {county.name}, a position every {interval} s:")
+    truths, stretches = write_storm(county, trucks, hours, interval), fitted_stretches()
+    expect_drivable(county, stretches)
+    return truths, stretches
+
+
 def main():
     if len(sys.argv) > 1:
-        audit(getattr(counties, sys.argv[1])(), *map(int, sys.argv[2:]))
+        truths, stretches = simulate(getattr(counties, sys.argv[1])(), *map(int, sys.argv[2:]))
+        verdict_shares(truths, exact_cells, stretches)
         return
 
-    # The sparser the positions, the more of each end of a pass goes unseen.
-    for interval, least_supported in [(2, 0.9), (15, 0.9), (30, 0.9), (60, 0.8), (120, 0.55)]:
-        for cells in [exact_cells, handwritten_cells]:
-            expect_right(audit(counties.grid(), 20, 6, interval, cells), least_supported)
-
-    # Drives in the hills are shorter, so their ends are more of them.
-    for interval, least_supported in [(2, 0.9), (15, 0.9), (30, 0.85), (60, 0.75)]:
-        for cells in [exact_cells, handwritten_cells]:
-            expect_right(audit(counties.hills(), 20, 6, interval, cells), least_supported)
+    # The sparser the positions, the more of each end of a pass goes unseen. Drives in the hills are
+    # shorter, so their ends are more of them.
+    for county, least_supported in [
+        (counties.grid(), {2: 0.9, 15: 0.9, 30: 0.9, 60: 0.8, 120: 0.55}),
+        (counties.hills(), {2: 0.9, 15: 0.9, 30: 0.85, 60: 0.75}),
+    ]:
+        for interval, least in least_supported.items():
+            truths, stretches = simulate(county, 20, 6, interval)
+            for cells in [exact_cells, handwritten_cells]:
+                expect_right(verdict_shares(truths, cells, stretches), least)
+            expect_unbilled_listed(truths, interval)
 
     # Here a truck can go up a dead end and back between two positions, so some verdicts are wrong.
-    shares = audit(counties.hills(), 20, 6, 120)
+    truths, stretches = simulate(counties.hills(), 20, 6, 120)
+    shares = verdict_shares(truths, exact_cells, stretches)
     assert shares["honest", "supported"] >= 0.5 and shares["honest", "accused"] <= 0.01
 
 
