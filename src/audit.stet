@@ -3,7 +3,7 @@ import ./blind_spots
 import ./claims { Claim, Site }
 import ./gaps { Gap, has_long_gap }
 import ./network { Network, RoadId }
-import ./pairing { Pairing, can_support, is_as_claimed, pair, unsupported }
+import ./pairing { Pairing, can_support, is_as_claimed, meters_plowed, pair, unsupported }
 import ./passes { Pass, find_all }
 import ./period { Period }
 import ./shortfall { Evidence, OtherPass, Reason }
@@ -54,6 +54,11 @@ pub fn audit(
     every pass in finding.passes {
       pass < result.passes.size and is_as_claimed(result.passes[pass], claims[at], tolerances.slack)
     }
+  }
+
+  // The supported length is just what those passes plowed of the claimed stretch.
+  claim every at, finding in result.findings {
+    finding.supported == meters_plowed(claims[at].span, result.passes, finding.passes)
   }
 
   // Supported length never exceeds claimed length.
@@ -120,6 +125,7 @@ data Storm {
 fn Storm.judge(self, billed: Claim, held: [Size], excused: [Bool]) -> Finding {
   claim every pass in result.passes { held.has(pass) }
   claim result.supported == 0 or result.passes.size > 0
+  claim result.supported == meters_plowed(billed.span, @passes, result.passes)
   claim adds_up(result, billed)
   claim if is_unwatched(billed, @trails, @tolerances) { accuses_nobody(result) }
 
@@ -156,6 +162,7 @@ fn uncheckable(billed: Claim, reason: Reason) -> Finding {
 fn weigh(evidence: Evidence, billed: Claim, passes: [Pass], held: [Size]) -> Finding {
   claim result.passes == held
   claim result.supported == 0 or result.passes.size > 0
+  claim result.supported == meters_plowed(billed.span, passes, held)
   claim adds_up(result, billed)
   claim if has_long_gap(evidence.trail.positions, evidence.window, evidence.tolerances.max_gap) {
     accuses_nobody(result)

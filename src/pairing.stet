@@ -7,7 +7,7 @@ import graph
 import ./claims { Claim }
 import ./network { RoadId }
 import ./passes { Pass }
-import ./spans { Span }
+import ./spans { Span, covers, length_of, times_covered }
 import ./tolerances { Tolerances }
 
 // Claims and passes go by their indexes in the lists that were paired.
@@ -44,9 +44,33 @@ pub fn can_support(pass: Pass, billed: Claim, tolerances: Tolerances) -> Bool {
     and pass.truck == billed.truck
 }
 
+pub spec fn is_plowed(passes: [Pass], held: [Size], meter: Int) -> Bool {
+  any at in held { passes.get(at) is some(pass) and covers(pass.plowed, meter) }
+}
+
+// How many meters of a stretch at least one of these passes plowed.
+pub spec fn meters_plowed(stretch: Span, passes: [Pass], held: [Size]) -> Int {
+  range_list(stretch.low, stretch.high).count(meter => is_plowed(passes, held, meter))
+}
+
 // The parts of a claim's stretch that none of these passes plowed.
 pub fn unsupported(billed: Claim, passes: [Pass], held: [Size]) -> List<Span> {
-  spans.outside([billed.span], held.flat_map(pass => passes[pass].plowed))
+  claim every meter: Int {
+    covers(result, meter)
+      == (billed.span.low <= meter < billed.span.high and not is_plowed(passes, held, meter))
+  }
+
+  claim length_of(result) == billed.span.length() - meters_plowed(billed.span, passes, held)
+
+  plowed = held.flat_map(pass => passes[pass].plowed)
+  prove every meter: Int { covers(plowed, meter) == is_plowed(passes, held, meter) }
+  missing = spans.outside([billed.span], plowed)
+  proof spans.length_counts_meters(missing, billed.span.low, billed.span.high)
+  prove every meter in billed.span.low..billed.span.high {
+    times_covered(missing, meter) == 1 - Int(is_plowed(passes, held, meter))
+  }
+
+  missing
 }
 
 pub spec fn Pairing.is_fitting(self, claims: [Claim], passes: [Pass], slack: Duration) -> Bool {

@@ -11,6 +11,10 @@ pub spec fn covers(spans: [Span], meter: Int) -> Bool {
   any span in spans { span.low <= meter < span.high }
 }
 
+pub spec fn times_covered(spans: [Span], meter: Int) -> Int {
+  spans.count(span => span.low <= meter < span.high)
+}
+
 pub spec fn length_of(spans: [Span]) -> Int { spans.sum(span => span.high - span.low) }
 
 pub fn total(spans: [Span]) -> Int {
@@ -26,8 +30,20 @@ pub fn outside(spans: [Span], cuts: [Span]) -> List<Span> {
     covers(result, meter) == (covers(spans, meter) and not covers(cuts, meter))
   }
 
+  claim every meter: Int {
+    times_covered(result, meter)
+      == if covers(cuts, meter) { 0 } else { times_covered(spans, meter) }
+  }
+
   var left = copy spans
-  for cut in cuts { left = outside_one(left, cut) }
+  for at, cut in cuts {
+    invariant every meter: Int {
+      times_covered(left, meter)
+        == if covers(cuts[..at], meter) { 0 } else { times_covered(spans, meter) }
+    }
+
+    left = outside_one(left, cut)
+  }
 
   left
 }
@@ -43,10 +59,19 @@ fn outside_one(spans: [Span], cut: Span) -> List<Span> {
     covers(result, meter) == (covers(spans, meter) and not cut.low <= meter < cut.high)
   }
 
+  claim every meter: Int {
+    times_covered(result, meter)
+      == if cut.low <= meter < cut.high { 0 } else { times_covered(spans, meter) }
+  }
+
   if cut.length() == 0 { return copy spans }
   var left = List<Span>()
   for at, span in spans {
     invariant length_of(left) <= length_of(spans[..at])
+    invariant every meter: Int {
+      times_covered(left, meter)
+        == if cut.low <= meter < cut.high { 0 } else { times_covered(spans[..at], meter) }
+    }
 
     if span.low < cut.low {
       left.push(Span { low: span.low, high: min(span.high, cut.low) })
@@ -58,6 +83,29 @@ fn outside_one(spans: [Span], cut: Span) -> List<Span> {
   }
 
   left
+}
+
+// Adding up the lengths of spans is the same as counting their meters one by one.
+pub proof fn length_counts_meters(spans: [Span], low: Size, high: Size) {
+  require every meter: Int { low <= meter < high or not covers(spans, meter) }
+  claim length_of(spans) == range_list(low, high).sum(meter => times_covered(spans, meter))
+
+  last = spans.last() else return
+  rest = spans[..spans.size - 1]
+  length_counts_meters(rest, low, high)
+  prove last.low == last.high or (covers(spans, last.low) and covers(spans, last.high - 1))
+  meters_between(last, low, high)
+  prove every meter: Int {
+    times_covered(spans, meter) == times_covered(rest, meter) + Int(last.low <= meter < last.high)
+  }
+}
+
+proof fn meters_between(span: Span, low: Size, high: Size) {
+  decreases high
+  claim range_list(low, high).sum(meter => Int(span.low <= meter < span.high))
+    == max(min(high, span.high) - max(low, span.low), 0)
+
+  if low < high { meters_between(span, low, high - 1) }
 }
 
 test "lengths agree with counting the meters one by one" (length: u8, ends: List<(u8, u8)>) {
