@@ -64,6 +64,9 @@ pub fn audit(
   // Supported length never exceeds claimed length.
   claim every at, finding in result.findings { adds_up(finding, claims[at]) }
 
+  // The verdict says what the lengths do.
+  claim every finding in result.findings { is_fair(finding, tolerances) }
+
   // A long gap in positions is never treated as proof that work was skipped.
   claim every at, finding in result.findings {
     if is_unwatched(claims[at], trails, tolerances) { accuses_nobody(finding) }
@@ -101,6 +104,18 @@ spec fn adds_up(finding: Finding, billed: Claim) -> Bool {
     and finding.supported + finding.contradicted + finding.unchecked == claimed
 }
 
+// README.md's table of verdicts. Whether more than noise may be hidden is left to the evidence.
+spec fn is_fair(finding: Finding, tolerances: Tolerances) -> Bool {
+  rest = finding.contradicted + finding.unchecked
+  is_enough = 100 * finding.supported >= tolerances.enough * (finding.supported + rest)
+  match finding.verdict {
+    :supported => finding.supported > 0 and is_enough and finding.contradicted == 0
+    :partial => finding.supported > 0 and not (is_enough and rest <= 10 * tolerances.gps_error)
+    :contradicted => finding.supported == 0 and finding.contradicted > 0
+    :uncheckable => finding.supported == 0 and finding.contradicted == 0
+  }
+}
+
 spec fn accuses_nobody(finding: Finding) -> Bool {
   finding.contradicted == 0 and finding.verdict is not :contradicted
 }
@@ -127,6 +142,7 @@ fn Storm.judge(self, billed: Claim, held: [Size], excused: [Bool]) -> Finding {
   claim result.supported == 0 or result.passes.size > 0
   claim result.supported == meters_plowed(billed.span, @passes, result.passes)
   claim adds_up(result, billed)
+  claim is_fair(result, @tolerances)
   claim if is_unwatched(billed, @trails, @tolerances) { accuses_nobody(result) }
 
   site = match billed.place {
@@ -164,6 +180,7 @@ fn weigh(evidence: Evidence, billed: Claim, passes: [Pass], held: [Size]) -> Fin
   claim result.supported == 0 or result.passes.size > 0
   claim result.supported == meters_plowed(billed.span, passes, held)
   claim adds_up(result, billed)
+  claim is_fair(result, evidence.tolerances)
   claim if has_long_gap(evidence.trail.positions, evidence.window, evidence.tolerances.max_gap) {
     accuses_nobody(result)
   }
@@ -172,8 +189,7 @@ fn weigh(evidence: Evidence, billed: Claim, passes: [Pass], held: [Size]) -> Fin
   missing = unsupported(billed, passes, held)
   supported = claimed - spans.total(missing)
   shortfall = evidence.explain(missing)
-  falls_short =
-    shortfall.undone == claimed or F64(shortfall.undone) > evidence.tolerances.length_error()
+  falls_short = shortfall.undone == claimed or shortfall.undone > evidence.tolerances.length_error()
 
   var contradicted = 0, reasons = copy shortfall.doubts
   if falls_short {
@@ -276,7 +292,7 @@ fn Storm.unclaimed(self) -> List<Unclaimed> {
   var found = List<Unclaimed>()
   for pass, plowed in @spare {
     length = spans.total(plowed)
-    if F64(length) > @tolerances.length_error()
+    if length > @tolerances.length_error()
         or length > @network.roads[@passes[pass].road].length / 2 {
       found.push(Unclaimed { pass, plowed })
     }

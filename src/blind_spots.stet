@@ -81,8 +81,8 @@ pub fn fits_between_positions(
   (low, high) = (road.point_at(span.low), road.point_at(span.high))
   hops.any(hop => {
     if not counts(hop.blade()) { return false }
-    budget =
-      winding * max(pace * hop.elapsed().float_seconds(), hop.length()) + tolerances.length_error()
+    budget = winding * max(pace * hop.elapsed().float_seconds(), hop.length())
+      + F64(tolerances.length_error())
     spare = budget - F64(span.length())
     (from, to) = (hop.from.point, hop.to.point)
     (direction != :backward and from.distance(low) + high.distance(to) <= spare)

@@ -146,13 +146,13 @@ fn Pairing.offers(
     wanted = unsupported(billed, passes, @passes_of[holder])
 
     // Noise at a junction can put a truck a little way down a road that it never drove.
-    noise = min(tolerances.length_error(), F64(billed.span.length()) / 2.0)
+    noise = min(tolerances.length_error(), billed.span.length() / 2)
     for pass in free {
       if not can_support(passes[pass], billed, tolerances) { continue }
       gain = spans.total(spans.inside(wanted, passes[pass].plowed))
       middle = passes[pass].period.moment_at(1, 2)
       mistimed = max(max(billed.period.start - middle, middle - billed.period.end), 0s)
-      if F64(gain) > noise { offers.push(Offer { holder, pass, gain, mistimed }) }
+      if gain > noise { offers.push(Offer { holder, pass, gain, mistimed }) }
     }
   }
 

@@ -13,16 +13,18 @@ pub data Tolerances {
   enough: Percent = 80,
 }
 
+const errors_in_radius = 5
+
 // A position is taken to be within this many meters of where the truck really was.
-pub fn Tolerances.radius(self) -> F64 { 5.0 * F64(@gps_error) }
+pub fn Tolerances.radius(self) -> F64 { F64(errors_in_radius * @gps_error) }
 
 // How many meters a length can be off by, since it's measured between two positions.
-pub fn Tolerances.length_error(self) -> F64 { 2.0 * @radius() }
+pub fn Tolerances.length_error(self) -> Int { 2 * errors_in_radius * @gps_error }
 
 // In meters a second, which is 120 km/h.
 const max_speed = 33.4
 
 // The most meters that a truck could seem to travel between two positions.
 pub fn Tolerances.reach(self, elapsed: Duration) -> F64 {
-  max_speed * elapsed.float_seconds() + @length_error()
+  max_speed * elapsed.float_seconds() + F64(@length_error())
 }
