@@ -41,20 +41,52 @@ data State { candidate: Candidate, cost: F64, arrivals: List<Arrival> = [] }
 // A layer of states for each sighting, as far as one connected route can go.
 pub type Lattice { layers: List<List<State>>, tolerances: Tolerances }
 
+// Some route goes straight from one of these sightings to the other.
+pub spec fn Lattice.joins(self, from: Int, to: Int) -> Bool {
+  layer = @layers.get(to) else return false
+  any state in layer { state.comes_from(from) }
+}
+
+// The second sighting is a later one, with no long gap since the first.
+pub spec fn follows_closely(sightings: [Sighting], from: Int, to: Int, max_gap: Duration) -> Bool {
+  0 <= from < to < sightings.size
+    and sightings[to].period.start - sightings[from].period.end <= max_gap
+}
+
 pub fn Lattice.new(
   roads: RoadGraph,
   edit search: graph.Search,
   sightings: [Sighting],
   tolerances: Tolerances,
 ) -> Lattice {
+  claim result.sighting_count() <= sightings.size
+  claim every from: Size, to: Size {
+    if result.joins(from, to) { follows_closely(sightings, from, to, tolerances.max_gap) }
+  }
+
   var lattice = Lattice { layers: [], tolerances }, fitted = 0
   for at, sighting in sightings {
+    invariant lattice.layers.size == at
+    invariant every to, earlier in lattice.layers {
+      every state in earlier {
+        every arrival in state.arrivals {
+          follows_closely(sightings, arrival.layer, to, tolerances.max_gap)
+        }
+      }
+    }
+
     var layer = roads.candidates(sighting.point, tolerances.radius()).map(candidate => State {
       candidate,
       cost: if at == 0 { lattice.noise_cost(candidate) } else { F64.infinity() },
     })
 
     for from in reverse max(at - 1 - max_strays_in_a_row, 0)..at {
+      invariant every state in layer {
+        every arrival in state.arrivals {
+          follows_closely(sightings, arrival.layer, at, tolerances.max_gap)
+        }
+      }
+
       elapsed = sighting.period.start - sightings[from].period.end
       if elapsed > tolerances.max_gap { break }
       lattice.connect(roads, edit search, from, elapsed, edit layer)
@@ -86,6 +118,12 @@ fn Lattice.connect(
   elapsed: Duration,
   edit layer: [State],
 ) {
+  claim every at, state in layer {
+    every arrival in state.arrivals {
+      arrival.layer == from or (old layer)[at].comes_from(arrival.layer)
+    }
+  }
+
   detour_unit = F64(@tolerances.gps_error) + detour_speed * elapsed.float_seconds()
   strays = @layers.size - from - 1
   targets = layer.map(state => state.candidate.spot)
@@ -114,9 +152,17 @@ fn Lattice.connect(
   }
 }
 
+spec fn State.comes_from(self, layer: Int) -> Bool {
+  any arrival in @arrivals { arrival.layer == layer }
+}
+
 fn State.would_keep(self, cost: F64) -> Bool { cost <= @cost + rival_margin }
 
 fn State.offer(edit self, arrival: Arrival) {
+  claim every each in @arrivals {
+    each.layer == arrival.layer or (old self).comes_from(each.layer)
+  }
+
   if not @would_keep(arrival.cost) { return }
   best = min(@cost, arrival.cost)
   @cost = best
@@ -127,10 +173,16 @@ fn State.offer(edit self, arrival: Arrival) {
 // The legs of the likeliest route, in order.
 pub fn Lattice.best_legs(self) -> List<Leg> {
   require @layers.size > 0
+  claim every leg in result { @joins(leg.from, leg.to) }
+  claim every at in 1..result.size { result[at - 1].to == result[at].from }
 
   var legs = List<Leg>(), to = @layers.size - 1
   var index = @layers[to].find_min_by(state => state.cost) else panic("the last layer was reached")
   while @layers[to][index].arrivals.min_by(each => each.cost) is some(arrival) {
+    invariant legs.is_empty() or legs[legs.size - 1].from == to
+    invariant every at in 1..legs.size { legs[at].to == legs[at - 1].from }
+    invariant every leg in legs { @joins(leg.from, leg.to) }
+
     end = @layers[to][index].candidate.spot
     legs.push(Leg { from: arrival.layer, to, start: arrival.start, end })
     (to, index) = (arrival.layer, arrival.state)

@@ -14,11 +14,25 @@ pub fn Period.widened(self, margin: Duration) -> Period {
 // The moment that is `part` out of `whole` of the way through.
 pub fn Period.moment_at(self, part: Int, whole: Int) -> Moment {
   require 0 <= part <= whole
+  claim if @start <= @end { @start <= result <= @end }
+  claim if @start <= @end {
+    (result - @start).micros() == share_of(@duration().micros(), part, whole)
+  }
 
   if part == 0 { return @start }
   elapsed =
     @duration().micros().mul_div(part, whole, :down) else panic("a part is within the whole")
   @start + elapsed * 1us
+}
+
+pub spec fn share_of(amount: Int, part: Int, whole: Int) -> Int {
+  if whole <= 0 { 0 } else { amount * part / whole }
+}
+
+pub proof fn share_grows(amount: Int, part: Int, more: Int, whole: Int) {
+  claim if amount >= 0 and 0 <= part <= more {
+    share_of(amount, part, whole) <= share_of(amount, more, whole)
+  }
 }
 
 // A time in UTC, to the second, such as 2027-01-05T03:00:00Z.

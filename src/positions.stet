@@ -10,8 +10,18 @@ pub data Position { time: Moment, point: Point, blade: Blade }
 data Row { truck: Name, time: Moment, lat: Latitude?, lon: Longitude?, blade: Text }
 Row is csv.Csv
 
+pub spec fn is_in_order(positions: [Position]) -> Bool {
+  every at, position in positions {
+    every earlier in 0..at { positions[earlier].time <= position.time }
+  }
+}
+
 // Returns each truck's positions in order of time, whatever order the rows are in.
 pub fn parse(text: Str) -> Map<Text, List<Position>> {
+  claim if succeeds {
+    every _, positions in result { is_in_order(positions) }
+  }
+
   var by_truck = Map<Text, List<Position>>()
   sheet.each_row<Row>(text, [], (row, line) => {
     blade = parse_blade(row.blade.lower_ascii())
@@ -23,7 +33,12 @@ pub fn parse(text: Str) -> Map<Text, List<Position>> {
   })
 
   for _, edit positions in by_truck {
-    positions.sort_by(each => (each.time, each.point.x, each.point.y, each.blade.name))
+    invariant every truck, sorted in by_truck { _rest.has(truck) or is_in_order(sorted) }
+
+    // Ties need only some fixed order. A float's bits have one, even if it isn't a number.
+    positions.sort_by(
+      each => (each.time, each.point.x.bits(), each.point.y.bits(), each.blade.name)
+    )
     positions.dedup()
   }
 

@@ -17,6 +17,14 @@ pub fn Step.continues(self, previous: Step) -> Bool {
 // `is_seen_on_road` says that the positions before and after the move are both on its road.
 pub data Move { step: Step, period: Period, blade: Blade, is_seen_on_road: Bool = false }
 
+// The moves are within these times, and each ends before the next one starts.
+pub spec fn is_driven_during(moves: [Move], start: Moment, end: Moment) -> Bool {
+  every at, move in moves {
+    start <= move.period.start <= move.period.end <= end
+      and every earlier in 0..at { moves[earlier].period.end <= move.period.start }
+  }
+}
+
 // `period` runs from the first position that was fitted to the last. It includes time that the
 // truck spent standing, which has no move.
 pub type Route { pub readonly period: Period, pub readonly moves: List<Move> }

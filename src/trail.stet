@@ -1,12 +1,12 @@
 // Fits each truck's positions to the roads.
 import graph
 import parallel
-import ./lattice { Lattice, Leg, Sighting }
+import ./lattice { Lattice, Leg, Sighting, follows_closely }
 import ./network { Direction, Network, RoadId }
-import ./period { Period }
-import ./positions { Blade, Position, blade_throughout }
+import ./period { Period, share_grows, share_of }
+import ./positions { Blade, Position, blade_throughout, is_in_order }
 import ./road_graph { RoadGraph }
-import ./route { Move, Route }
+import ./route { Move, Route, is_driven_during }
 import ./spans { Span }
 import ./tolerances { Tolerances }
 
@@ -27,21 +27,60 @@ pub data Break { from: Sighting, to: Sighting }
 // well, as when two roads are too close to tell apart.
 pub data Rival { road: RoadId, direction: Direction, span: Span, period: Period }
 
+// The move was made between two positions with no long gap between them. Its blade is down only if
+// they, and any in between, all say so.
+pub spec fn is_witnessed(move: Move, positions: [Position], max_gap: Duration) -> Bool {
+  any first in 0..positions.size {
+    any last in first + 1..positions.size { is_between(move, positions, first, last, max_gap) }
+  }
+}
+
+spec fn is_between(
+  move: Move,
+  positions: [Position],
+  first: Int,
+  last: Int,
+  max_gap: Duration,
+) -> Bool {
+  0 <= first < last < positions.size
+    and positions[first].time <= move.period.start
+    and move.period.end <= positions[last].time
+    and positions[last].time - positions[first].time <= max_gap
+    and (move.blade is not :down or every at in first..=last { positions[at].blade is :down })
+}
+
+pub spec fn Trail.is_witnessed(self, max_gap: Duration) -> Bool {
+  every route in @routes {
+    every move in route.moves { is_witnessed(move, @positions, max_gap) }
+  }
+}
+
 // Returns each truck's trail, in order of the trucks' names.
 pub fn fit_all(
   network: Network,
   by_truck: Map<Text, List<Position>>,
   tolerances: Tolerances,
 ) -> Map<Text, Trail> {
+  proved require every _, positions in by_truck { is_in_order(positions) }
+  claim every truck: Text { result.has(truck) == by_truck.has(truck) }
+  claim every truck, trail in result {
+    identical(trail.positions, by_truck[truck]) and trail.is_witnessed(tolerances.max_gap)
+  }
+
   roads = RoadGraph(network)
   trucks = by_truck.keys().sorted()
   Map.of_pairs(parallel.map(trucks, truck => (truck, fit(roads, by_truck[truck], tolerances))))
 }
 
 fn fit(roads: RoadGraph, positions: [Position], tolerances: Tolerances) -> Trail {
+  proved require is_in_order(positions)
+  claim identical(result.positions, positions) and result.is_witnessed(tolerances.max_gap)
+
   sightings = sightings_of(positions, tolerances)
   var trail = Trail { positions }, search = roads.new_search(), next = 0
   while next < sightings.size {
+    invariant identical(trail.positions, positions) and trail.is_witnessed(tolerances.max_gap)
+
     rest = sightings[next..]
     if next > 0 {
       trail.breaks.push(Break { from: sightings[next - 1], to: rest[0] })
@@ -54,6 +93,9 @@ fn fit(roads: RoadGraph, positions: [Position], tolerances: Tolerances) -> Trail
 
     var moves = List<Move>()
     for leg in fitted.best_legs() {
+      invariant every move in moves { is_witnessed(move, positions, tolerances.max_gap) }
+
+      prove follows_closely(rest, leg.from, leg.to, tolerances.max_gap)
       moves.append(moves_of(roads, edit search, positions, rest, leg))
       trail.strays.extend(rest[leg.from + 1..leg.to])
     }
@@ -81,11 +123,26 @@ fn departures(move: Move, best: Route) -> List<Rival> {
   left.map(span => Rival { road, direction, span, period: move.period })
 }
 
+// Each sighting is a run of the positions, and has their times. The runs are in order.
+spec fn are_runs_of(sightings: [Sighting], positions: [Position]) -> Bool {
+  every at, each in sightings {
+    each.first <= each.last < positions.size
+      and each.period.start == positions[each.first].time
+      and each.period.end == positions[each.last].time
+      and every earlier in 0..at { sightings[earlier].last < each.first }
+  }
+}
+
 // Groups positions that are too close together to show movement. Otherwise the noise around a
 // parked truck would look like driving back and forth.
 fn sightings_of(positions: [Position], tolerances: Tolerances) -> List<Sighting> {
+  claim are_runs_of(result, positions)
+
   var sightings = List<Sighting>()
   for at, position in positions {
+    invariant are_runs_of(sightings, positions)
+    invariant every each in sightings { each.last < at }
+
     if edit sightings.last() is some(open)
         and position.time - open.period.end <= tolerances.max_gap
         and position.point.distance(open.point) <= tolerances.radius() {
@@ -109,6 +166,18 @@ fn moves_of(
   sightings: [Sighting],
   leg: Leg,
 ) -> List<Move> {
+  spec before = sightings[leg.from]
+  spec after = sightings[leg.to]
+  claim if before.period.end <= after.period.start {
+    is_driven_during(result, before.period.end, after.period.start)
+  }
+
+  claim every move in result {
+    move.blade is not :down or every at, position in positions {
+      if before.last <= at <= after.first { position.blade is :down }
+    }
+  }
+
   (from, to) = (sightings[leg.from], sightings[leg.to])
   whole = Period { start: from.period.end, end: to.period.start }
 
@@ -123,12 +192,20 @@ fn moves_of(
   steps = roads.way(edit search, leg.start, leg.end) else panic("the lattice found this way")
   length = steps.sum(step => step.span().length())
   is_seen_on_road = steps.all(step => step.road == steps[0].road)
-  var moves = List<Move>(), driven = 0
+  var moves = List<Move>(), driven = 0, start = whole.start
   for step in steps {
-    start = whole.moment_at(driven, length)
+    invariant driven >= 0 and every move in moves { move.blade == blade }
+    invariant if whole.start <= whole.end {
+      is_driven_during(moves, whole.start, start)
+        and start <= whole.end
+        and (start - whole.start).micros() == share_of(whole.duration().micros(), driven, length)
+    }
+
+    proof share_grows(whole.duration().micros(), driven, driven + step.span().length(), length)
     driven += step.span().length()
-    period = Period { start, end: whole.moment_at(driven, length) }
-    moves.push(Move { step, period, blade, is_seen_on_road })
+    end = whole.moment_at(driven, length)
+    moves.push(Move { step, period: Period { start, end }, blade, is_seen_on_road })
+    start = end
   }
 
   moves
