@@ -35,6 +35,8 @@ pub type RoadGraph {
 }
 
 pub fn RoadGraph.new(network: Network) -> RoadGraph {
+  claim identical(result.network, network)
+
   var built = RoadGraph { network, links_from_node: List.filled(network.node_count, List<Size>()) }
   for id: RoadId, road in network.roads {
     for at in 1..road.junctions.size {

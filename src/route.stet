@@ -28,10 +28,12 @@ pub spec fn is_driven_during(moves: [Move], start: Moment, end: Moment) -> Bool 
 // `period` runs from the first position that was fitted to the last. It includes time that the
 // truck spent standing, which has no move.
 pub type Route { pub readonly period: Period, pub readonly moves: List<Move> }
+  claim is_driven_during(@moves, @period.start, @period.end)
 
 pub fn Route.checked(network: Network, period: Period, take moves: List<Move>) -> Route? {
+  proved require is_driven_during(moves, period.start, period.end)
   claim (result is not none) == is_drivable(network, old moves)
-  claim if result is some(route) { route.moves == old moves }
+  claim if result is some(route) { route.moves == old moves and route.period == period }
 
   if not moves.all(move => allows(network, move.step)) { return none }
   for at in 1..moves.size {
@@ -46,7 +48,7 @@ pub fn Route.moves_during(self, period: Period) -> [Move] {
   later[..later.partition_point(move => move.period.start <= period.end)]
 }
 
-spec fn is_drivable(network: Network, moves: [Move]) -> Bool {
+pub spec fn is_drivable(network: Network, moves: [Move]) -> Bool {
   (every move in moves { is_allowed(network, move.step) })
     and every at in 1..moves.size { is_connected(network, moves[at - 1].step, moves[at].step) }
 }

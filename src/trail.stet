@@ -6,7 +6,7 @@ import ./network { Direction, Network, RoadId }
 import ./period { Period, share_grows, share_of }
 import ./positions { Blade, Position, blade_throughout, is_in_order }
 import ./road_graph { RoadGraph }
-import ./route { Move, Route, is_driven_during }
+import ./route { Move, Route, is_drivable, is_driven_during }
 import ./spans { Span }
 import ./tolerances { Tolerances }
 
@@ -55,6 +55,13 @@ pub spec fn Trail.is_witnessed(self, max_gap: Duration) -> Bool {
   }
 }
 
+// No route overlaps another in time, so no drive is there twice.
+spec fn Trail.is_one_journey(self) -> Bool {
+  every at, route in @routes {
+    every earlier in 0..at { @routes[earlier].period.end <= route.period.start }
+  }
+}
+
 // Returns each truck's trail, in order of the trucks' names.
 pub fn fit_all(
   network: Network,
@@ -67,6 +74,11 @@ pub fn fit_all(
     identical(trail.positions, by_truck[truck]) and trail.is_witnessed(tolerances.max_gap)
   }
 
+  claim every _, trail in result { trail.is_one_journey() }
+  claim every _, trail in result {
+    every route in trail.routes { is_drivable(network, route.moves) }
+  }
+
   roads = RoadGraph(network)
   trucks = by_truck.keys().sorted()
   Map.of_pairs(parallel.map(trucks, truck => (truck, fit(roads, by_truck[truck], tolerances))))
@@ -75,11 +87,19 @@ pub fn fit_all(
 fn fit(roads: RoadGraph, positions: [Position], tolerances: Tolerances) -> Trail {
   proved require is_in_order(positions)
   claim identical(result.positions, positions) and result.is_witnessed(tolerances.max_gap)
+  claim result.is_one_journey()
+  claim every route in result.routes { is_drivable(roads.network, route.moves) }
 
   sightings = sightings_of(positions, tolerances)
   var trail = Trail { positions }, search = roads.new_search(), next = 0
   while next < sightings.size {
     invariant identical(trail.positions, positions) and trail.is_witnessed(tolerances.max_gap)
+    invariant trail.is_one_journey()
+    invariant every route in trail.routes {
+      every later in next..sightings.size { route.period.end <= sightings[later].period.start }
+    }
+
+    invariant every route in trail.routes { is_drivable(roads.network, route.moves) }
 
     rest = sightings[next..]
     if next > 0 {
@@ -92,7 +112,14 @@ fn fit(roads: RoadGraph, positions: [Position], tolerances: Tolerances) -> Trail
     if count == 0 { continue }
 
     var moves = List<Move>()
-    for leg in fitted.best_legs() {
+    legs = fitted.best_legs()
+    for at, leg in legs {
+      invariant if at > 0 {
+        is_driven_during(moves, rest[0].period.start, rest[legs[at - 1].to].period.start)
+      } else {
+        moves.is_empty()
+      }
+
       invariant every move in moves { is_witnessed(move, positions, tolerances.max_gap) }
 
       prove follows_closely(rest, leg.from, leg.to, tolerances.max_gap)
