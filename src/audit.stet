@@ -3,13 +3,15 @@ import ./blind_spots
 import ./claims { Claim, Site }
 import ./gaps { Gap, has_long_gap }
 import ./network { Network, RoadId }
-import ./pairing { Pairing, can_support, is_as_claimed, meters_plowed, pair, unsupported }
-import ./passes { Pass, find_all }
+import ./pairing {
+  Pairing, can_support, is_as_claimed, is_plowed, meters_plowed, pair, unsupported,
+}
+import ./passes { LaneMeter, Pass, find_all, is_plowed_by_move, times_in_passes, times_in_trails }
 import ./period { Period }
 import ./shortfall { Evidence, OtherPass, Reason }
 import ./spans { Span }
 import ./tolerances { Tolerances }
-import ./trail { Trail }
+import ./trail { Trail, is_witnessed }
 
 pub table Verdict | label: Str {
   supported       | "supported"
@@ -39,7 +41,15 @@ pub fn audit(
   claims: [Claim],
   tolerances: Tolerances,
 ) -> Audit {
+  proved require every _, fitted in trails { fitted.is_witnessed(tolerances.max_gap) }
   claim result.findings.size == claims.size
+
+  // The passes hold each meter just as often as their truck's routes plow it, and at those times.
+  claim every truck: Text, meter: LaneMeter {
+    times_in_passes(result.passes, truck, meter) == times_in_trails(trails, truck, meter)
+  }
+
+  claim every pass in result.passes { pass.is_from(trails) and pass.has_no_meter_twice() }
 
   // One observed pass supports at most one claim.
   claim every at, finding in result.findings {
@@ -59,6 +69,15 @@ pub fn audit(
   // The supported length is just what those passes plowed of the claimed stretch.
   claim every at, finding in result.findings {
     finding.supported == meters_plowed(claims[at].span, result.passes, finding.passes)
+  }
+
+  // Nobody is paid for a meter that their truck wasn't seen to plow.
+  claim every at, finding in result.findings {
+    every offset: Int {
+      if is_plowed(result.passes, finding.passes, offset) {
+        was_seen_plowed(claims[at], offset, trails, tolerances.max_gap)
+      }
+    }
   }
 
   // Supported length never exceeds claimed length.
@@ -94,6 +113,25 @@ pub fn audit(
   findings =
     List.filled_by(claims.size, at => storm.judge(claims[at], storm.pairing.passes_of[at], excused))
   Audit { findings, unclaimed: storm.unclaimed(), passes }
+}
+
+// The claimed truck's route goes over this meter of the claimed road, the claimed way, between two
+// blade-down positions that have no long gap between them.
+spec fn was_seen_plowed(
+  billed: Claim,
+  offset: Int,
+  trails: Map<Text, Trail>,
+  max_gap: Duration,
+) -> Bool {
+  :mapped(site) = billed.place else return false
+  trail = trails.get(billed.truck) else return false
+  any route in trail.routes {
+    any move in route.moves {
+      direction = site.direction else move.step.direction
+      is_plowed_by_move(LaneMeter { road: site.road, direction, offset }, move)
+        and is_witnessed(move, trail.positions, max_gap)
+    }
+  }
 }
 
 spec fn adds_up(finding: Finding, billed: Claim) -> Bool {
