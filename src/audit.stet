@@ -4,12 +4,13 @@ import ./claims { Claim, Site }
 import ./gaps { Gap, has_long_gap }
 import ./network { Network, RoadId }
 import ./pairing {
-  Pairing, can_support, is_as_claimed, is_plowed, meters_plowed, pair, unsupported,
+  Pairing, can_support, counts_toward, is_counted, is_as_claimed, is_plowed, meters_plowed, pair,
+  unsupported,
 }
 import ./passes { LaneMeter, Pass, find_all, is_plowed_by_move, times_in_passes, times_in_trails }
 import ./period { Period }
 import ./shortfall { Evidence, OtherPass, Reason }
-import ./spans { Span }
+import ./spans { Span, covers, length_of, times_covered }
 import ./tolerances { Tolerances }
 import ./trail { Trail, is_witnessed }
 
@@ -91,6 +92,24 @@ pub fn audit(
     if is_unwatched(claims[at], trails, tolerances) { accuses_nobody(finding) }
   }
 
+  // A pass is listed as unclaimed at most once, with just those of its meters that no claim gets.
+  claim every at in 1..result.unclaimed.size {
+    result.unclaimed[at - 1].pass < result.unclaimed[at].pass
+  }
+
+  claim every work in result.unclaimed {
+    work.pass < result.passes.size and every meter: Int {
+      times_covered(work.plowed, meter) == Int(result.is_spare(claims, work.pass, meter))
+    }
+  }
+
+  // If it isn't listed, those meters are no more than noise, and no more than half of its road.
+  claim every at, pass in result.passes {
+    result.unclaimed.any(work => work.pass == at) or every stretch: Span {
+      is_scrap(result.spare_length(claims, at, stretch), network, pass, tolerances)
+    }
+  }
+
   passes = find_all(trails)
   pairing = pair(claims, passes, tolerances)
   var passes_on = Map<(Text, RoadId), List<Size>>()
@@ -112,7 +131,49 @@ pub fn audit(
   excused = storm.excused()
   findings =
     List.filled_by(claims.size, at => storm.judge(claims[at], storm.pairing.passes_of[at], excused))
-  Audit { findings, unclaimed: storm.unclaimed(), passes }
+  prove every at, finding in findings { finding.passes == storm.pairing.passes_of[at] }
+  spec spare = storm.spare
+  done = Audit { findings, unclaimed: storm.unclaimed(), passes }
+  proof spare_fits_length(done, claims, spare)
+  done
+}
+
+proof fn spare_fits_length(done: Audit, claims: [Claim], spare: [List<Span>]) {
+  require every pass, plowed in spare {
+    every meter: Int {
+      times_covered(plowed, meter) == Int(done.is_spare(claims, pass, meter))
+    }
+  }
+
+  claim every pass, plowed in spare {
+    every stretch: Span {
+      done.spare_length(claims, pass, stretch) <= length_of(plowed)
+    }
+  } by {
+    spans.length_bounds_meters(plowed, stretch.low, stretch.high)
+    count_same(
+      range_list(stretch.low, stretch.high),
+      meter => done.is_spare(claims, pass, meter),
+      meter => covers(plowed, meter),
+    )
+  }
+}
+
+spec fn Audit.spare_length(self, claims: [Claim], pass: Int, stretch: Span) -> Int {
+  range_list(stretch.low, stretch.high).count(meter => @is_spare(claims, pass, meter))
+}
+
+// The pass plowed this meter, and no claim gets it from that pass.
+spec fn Audit.is_spare(self, claims: [Claim], pass: Int, meter: Int) -> Bool {
+  found = @passes.get(pass) else return false
+  covers(found.plowed, meter) and not any at, finding in @findings {
+    claims.get(at) is some(billed) and counts_toward(billed, @passes, finding.passes, pass, meter)
+  }
+}
+
+spec fn is_scrap(length: Int, network: Network, pass: Pass, tolerances: Tolerances) -> Bool {
+  road = network.roads.get(Int(pass.road)) else return false
+  length <= 10 * tolerances.gps_error and 2 * length <= road.length
 }
 
 // The claimed truck's route goes over this meter of the claimed road, the claimed way, between two
@@ -176,7 +237,8 @@ data Storm {
 }
 
 fn Storm.judge(self, billed: Claim, held: [Size], excused: [Bool]) -> Finding {
-  claim every pass in result.passes { held.has(pass) }
+  claim result.passes
+    == if billed.place is :mapped(_) and @trails.has(billed.truck) { held } else { [] }
   claim result.supported == 0 or result.passes.size > 0
   claim result.supported == meters_plowed(billed.span, @passes, result.passes)
   claim adds_up(result, billed)
@@ -327,6 +389,14 @@ fn Storm.is_held_by(self, holders: [Bool], pass: Size) -> Bool {
 
 // Scraps that noise could account for are left out, unless they're most of a short road.
 fn Storm.unclaimed(self) -> List<Unclaimed> {
+  claim every at in 1..result.size { result[at - 1].pass < result[at].pass }
+  claim every work in result { work.pass < @spare.size and work.plowed == @spare[work.pass] }
+  claim every at, plowed in @spare {
+    result.any(work => work.pass == at)
+      or (@passes.get(at) is some(pass)
+        and is_scrap(length_of(plowed), @network, pass, @tolerances))
+  }
+
   var found = List<Unclaimed>()
   for pass, plowed in @spare {
     length = spans.total(plowed)

@@ -197,12 +197,75 @@ fn numbered(ids: [Size]) -> Map<Size, Size> {
   numbers
 }
 
+// This meter of the pass is one that the claim gets from it. Where a claim's passes overlap, the
+// first of them gives it the meter.
+pub spec fn counts_toward(
+  billed: Claim,
+  passes: [Pass],
+  held: [Size],
+  pass: Int,
+  meter: Int,
+) -> Bool {
+  billed.span.low <= meter < billed.span.high
+    and any turn, each in held { each == pass and not is_plowed(passes, held[..turn], meter) }
+}
+
+pub spec fn is_counted(
+  claims: [Claim],
+  passes: [Pass],
+  passes_of: [List<Size>],
+  pass: Int,
+  meter: Int,
+) -> Bool {
+  any holder, held in passes_of {
+    claims.get(holder) is some(billed) and counts_toward(billed, passes, held, pass, meter)
+  }
+}
+
 // For each pass, the stretches that it plowed and that count toward no claim.
 pub fn Pairing.spare(self, claims: [Claim], passes: [Pass]) -> List<List<Span>> {
+  claim result.size == passes.size
+  claim every pass in 0..passes.size {
+    every meter: Int {
+      times_covered(result[pass], meter)
+        == if is_counted(claims, passes, @passes_of, pass, meter) {
+          0
+        } else {
+          times_covered(passes[pass].plowed, meter)
+        }
+    }
+  }
+
   var spare = passes.map(pass => pass.plowed)
   for holder, held in @passes_of {
+    invariant spare.size == passes.size
+    invariant every pass in 0..passes.size {
+      every meter: Int {
+        times_covered(spare[pass], meter)
+          == if is_counted(claims, passes, @passes_of[..holder], pass, meter) {
+            0
+          } else {
+            times_covered(passes[pass].plowed, meter)
+          }
+      }
+    }
+
+    spec before = spare
+    billed = claims[holder]
     for at, pass in held {
-      spare[pass] = spans.outside(spare[pass], unsupported(claims[holder], passes, held[..at]))
+      invariant spare.size == passes.size
+      invariant every each in 0..passes.size {
+        every meter: Int {
+          times_covered(spare[each], meter)
+            == if counts_toward(billed, passes, held[..at], each, meter) {
+              0
+            } else {
+              times_covered(before[each], meter)
+            }
+        }
+      }
+
+      spare[pass] = spans.outside(spare[pass], unsupported(billed, passes, held[..at]))
     }
   }
 

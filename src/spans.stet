@@ -100,6 +100,19 @@ pub proof fn length_counts_meters(spans: [Span], low: Size, high: Size) {
   }
 }
 
+// No stretch holds more of the spans' meters than they have.
+pub proof fn length_bounds_meters(spans: [Span], low: Size, high: Size) {
+  claim range_list(low, high).count(meter => covers(spans, meter)) <= length_of(spans)
+
+  last = spans.last() else return
+  rest = spans[..spans.size - 1]
+  length_bounds_meters(rest, low, high)
+  meters_between(last, low, high)
+  prove every meter: Int {
+    covers(spans, meter) == (covers(rest, meter) or last.low <= meter < last.high)
+  }
+}
+
 proof fn meters_between(span: Span, low: Size, high: Size) {
   decreases high
   claim range_list(low, high).sum(meter => Int(span.low <= meter < span.high))
