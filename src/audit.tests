@@ -123,12 +123,12 @@ test "a long gap in a pass is neither support nor contradiction" {
   expect finding.reasons == [:gap(Gap { after: at_second(60), before: at_second(300) })]
 }
 
-// Drives along Main twice, 20 minutes apart, and back with the blade up in between.
-fn twice_along_main() -> List<Position> {
-  back = drive(:up, List.filled_by(31, at => (2400 - 80 * at, 0)), start: 270)
-  watched(
-    along_main() + back + along_main().map(each => Position { ..each, time: each.time + 20m })
-  )
+// Drives along Main every 20 minutes, and back with the blade up.
+fn trips_along_main(count: Size) -> List<Position> {
+  trip = along_main() + drive(:up, List.filled_by(31, at => (2400 - 80 * at, 0)), start: 270)
+  List
+    .filled_by(count, at => at)
+    .flat_map(at => trip.map(each => Position { ..each, time: each.time + 20m * at }))
 }
 
 test "a claim isn't contradicted for losing its pass to one whose own drive may be in a gap" {
@@ -145,7 +145,8 @@ test "a claim isn't contradicted for losing its pass to one whose own drive may 
 test "nor for losing it to a claim that lost its own in that way" {
   (first_start, last_verdict) = each((-3600, Verdict.uncheckable), (0, Verdict.contradicted))
   times = [seconds(first_start, 240), seconds(0, 1440), seconds(1200, 1440)]
-  result = audited(twice_along_main(), times.map(period => claim_on("main", 0, 2400, period)))
+  result =
+    audited(watched(trips_along_main(2)), times.map(period => claim_on("main", 0, 2400, period)))
   expect result.findings.map(each => each.verdict) == [:supported, :supported, last_verdict]
 }
 
@@ -172,4 +173,23 @@ test "a claim with no trail or no road is impossible to check" {
   )
   expect audited(watched(along_main()), [billed]).findings[0].outcome()
     == (:uncheckable, 0, 0, 2400)
+}
+
+// The tracker is silent for `silence` half minutes, from `silent_from` half minutes into the trip's
+// 20 minutes. The claim's times take in `earlier` and `later` other trips too.
+data Trip { silent_from: HalfMinutes, silence: HalfMinutes, earlier: Few, later: Few }
+type HalfMinutes = Int where 0 <= it <= 20
+type Few = Int where 0 <= it <= 2
+type Trips = List<Trip> where it.size <= 5
+
+test "wherever the long gaps fall, no honest claim is contradicted" (trips: Trips) {
+  var positions = watched(trips_along_main(max(trips.size, 1))), claims = List<Claim>()
+  for at, trip in trips {
+    silence = at_second(1200 * at + 30 * (trip.silent_from - 10))
+    positions.retain(each => not silence < each.time < silence + 30s * trip.silence)
+    period = seconds(1200 * (at - trip.earlier), 1200 * (at + trip.later) + 240)
+    claims.push(claim_on("main", 0, 2400, period, id: "C{at}"))
+  }
+
+  expect audited(positions, claims).findings.all(each => each.contradicted == 0)
 }

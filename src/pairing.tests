@@ -88,3 +88,42 @@ test "as many claims get a pass as a full search can manage" (claimed: List<u8>,
   expect paired.passes_of.count(each => not each.is_empty())
     == most_pairs(claim_minutes, pass_minutes)
 }
+
+// Minutes, and two ends in units of 10 m.
+type Drawn = List<(u8, u8, u8)> where it.size <= 6
+
+fn stretch_of(a: u8, b: u8) -> Span {
+  Span { low: 10 * Int(min(a, b)), high: 10 * Int(max(a, b)) + 10 }
+}
+
+test "no pass is left free that would add more than noise to a claim" (
+  claimed: Drawn,
+  driven: Drawn,
+) {
+  claims =
+    claimed.map(((minute, a, b)) => Claim { ..claim_at(minute % 30), span: stretch_of(a, b) })
+  passes =
+    driven.map(((minute, a, b)) => Pass { ..pass_at(minute % 30), plowed: [stretch_of(a, b)] })
+  paired = pair(claims, passes, Tolerances {})
+  for holder, billed in claims {
+    for free, pass in passes {
+      if paired.claim_of[free] is not none or (pass.period.start - billed.period.start).abs() > 9m {
+        continue
+      }
+
+      var gain = 0
+      for meter in billed.span.low..billed.span.high by 10 {
+        if has_meter(pass, meter)
+            and not paired.passes_of[holder].any(own => has_meter(passes[own], meter)) {
+          gain += 10
+        }
+      }
+
+      expect gain <= 100 and 2 * gain <= billed.span.length()
+    }
+  }
+}
+
+fn has_meter(pass: Pass, meter: Int) -> Bool {
+  pass.plowed.any(span => span.low <= meter < span.high)
+}
