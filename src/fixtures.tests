@@ -42,6 +42,15 @@ pub fn town() -> Network {
   ])
 }
 
+// A drawn line on a grid of 300 m. With so few places, lines often cross, touch themselves and
+// repeat a vertex.
+pub type Block = Int where 0 <= it <= 3
+pub data Sketch { first: (Block, Block), second: (Block, Block), rest: List<(Block, Block)> }
+
+pub fn Sketch.places(self) -> List<(Int, Int)> {
+  ([@first, @second] + @rest.first_items(3)).map(((east, north)) => (300 * east, 300 * north))
+}
+
 pub fn road_id(id: Str) -> RoadId {
   RoadId(town().roads.find_where(road => road.id == id) else panic("the town has that road"))
 }

@@ -36,17 +36,66 @@ pub data Road {
 // Longer lines are divided, so that a shape follows the curve of the earth.
 const max_shape_step = 200.0
 
+spec fn Centerline.has_point(self, key: (Int, Int)) -> Bool {
+  any vertex in @vertices { vertex_key(vertex) == key }
+}
+
+spec fn Centerline.shares_point_with(self, other: Centerline) -> Bool {
+  any vertex in @vertices { other.has_point(vertex_key(vertex)) }
+}
+
+spec fn Road.meets(self, other: Road) -> Bool {
+  any here in @junctions {
+    any there in other.junctions { here.node == there.node }
+  }
+}
+
+// Each junction has the node that `nodes` gives for a vertex of the line.
+spec fn are_on(junctions: [Junction], line: Centerline, nodes: Map<(Int, Int), Size>) -> Bool {
+  every junction in junctions {
+    any vertex in line.vertices { nodes.get(vertex_key(vertex)) == junction.node }
+  }
+}
+
+spec fn are_numbered(nodes: Map<(Int, Int), Size>) -> Bool {
+  every key, node in nodes {
+    node < nodes.size and every other_key, other in nodes { node != other or key == other_key }
+  }
+}
+
 pub fn Network.new(lines: [Centerline]) -> Network {
+  claim result.roads.size == lines.size
+  claim every at, road in result.roads {
+    road.id == lines[at].id and road.one_way == lines[at].one_way
+  }
+
+  // Roads meet only if they share a point.
+  claim every at, road in result.roads {
+    every other_at, other in result.roads {
+      if road.meets(other) { lines[at].shares_point_with(lines[other_at]) }
+    }
+  }
+
   var times_used = Map<(Int, Int), Int>()
   for line in lines {
     for vertex in line.vertices { times_used.increment(vertex_key(vertex)) }
   }
 
   var nodes = Map<(Int, Int), Size>(), roads = List<Road>()
-  for line in lines {
+  for done, line in lines {
+    invariant roads.size == done and are_numbered(nodes)
+    invariant every at, road in roads {
+      road.id == lines[at].id and road.one_way == lines[at].one_way
+    }
+
+    invariant every at, road in roads { are_on(road.junctions, lines[at], nodes) }
+
     var shape: List<ShapePoint> = [ShapePoint { offset: 0.0, point: line.vertices[0].point() }]
     var junctions = List<Junction>(), offset = 0
     for at, vertex in line.vertices {
+      invariant are_numbered(nodes) and are_on(junctions, line, nodes)
+      invariant every earlier, road in roads { are_on(road.junctions, lines[earlier], nodes) }
+
       if at > 0 { extend_shape(edit shape, line.vertices[at - 1], vertex) }
       offset = geo.rounded(shape[shape.size - 1].offset)
       key = vertex_key(vertex)

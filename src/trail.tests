@@ -1,4 +1,4 @@
-import ./fixtures { drive, line, road_id, town }
+import ./fixtures { Sketch, drive, line, place, road_id, town }
 
 // Describes each route, joining the moves that carry on along one road.
 fn fitted(positions: [Position], map: Network = town()) -> List<Text> {
@@ -89,6 +89,35 @@ test "any positions give drivable routes, in order of time" (places: List<(u8, u
   )
   moves = fit(RoadGraph(town()), positions, Tolerances {}).routes.flat_map(each => each.moves)
   expect moves.flat_map(move => [move.period.start, move.period.end]).is_sorted()
+}
+
+type Sketches = List<(Sketch, Direction?)> where it.size <= 5
+type Places = List<(u8, u8)> where it.size <= 12
+
+// This goes by the lines as they were drawn, and not by the junctions that were found in them.
+test "on any map, a route changes roads only at a point that they share" (
+  drawn: Sketches,
+  places: Places,
+) {
+  map = Network(drawn.map(((sketch, one_way)) => line("road", sketch.places(), one_way)))
+  positions =
+    drive(:down, places.map(((east, north)) => (Int(east) % 7 * 150, Int(north) % 7 * 150)))
+  for each in fit(RoadGraph(map), positions, Tolerances {}).routes {
+    steps = each.moves.map(move => move.step)
+    expect steps.all(step => drawn[Int(step.road)].1 != step.direction.opposite())
+    for at in 1..steps.size {
+      (left, entered) = (steps[at - 1], steps[at])
+      if left.road == entered.road and left.end == entered.start { continue }
+      ends = [
+        map.roads[left.road].point_at(left.end),
+        map.roads[entered.road].point_at(entered.start),
+      ]
+      expect drawn[Int(left.road)].0.places().any(vertex => {
+        drawn[Int(entered.road)].0.places().has(vertex)
+          and ends.all(end => end.distance(place(F64(vertex.0), F64(vertex.1)).point()) < 0.6)
+      })
+    }
+  }
 }
 
 fn rival_meters(road: Str, north: Int, blade: Blade) -> Int {
