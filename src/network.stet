@@ -84,11 +84,6 @@ pub fn Network.new(lines: [Centerline]) -> Network {
   var nodes = Map<(Int, Int), Size>(), roads = List<Road>()
   for done, line in lines {
     invariant roads.size == done and are_numbered(nodes)
-    invariant every at, road in roads {
-      road.id == lines[at].id and road.one_way == lines[at].one_way
-    }
-
-    invariant every at, road in roads { are_on(road.junctions, lines[at], nodes) }
 
     var shape: List<ShapePoint> = [ShapePoint { offset: 0.0, point: line.vertices[0].point() }]
     var junctions = List<Junction>(), offset = 0

@@ -63,7 +63,6 @@ pub fn unsupported(billed: Claim, passes: [Pass], held: [Size]) -> List<Span> {
   claim length_of(result) == billed.span.length() - meters_plowed(billed.span, passes, held)
 
   plowed = held.flat_map(pass => passes[pass].plowed)
-  prove every meter: Int { covers(plowed, meter) == is_plowed(passes, held, meter) }
   missing = spans.outside([billed.span], plowed)
   proof spans.length_counts_meters(missing, billed.span.low, billed.span.high)
   prove every meter in billed.span.low..billed.span.high {
@@ -238,7 +237,6 @@ pub fn Pairing.spare(self, claims: [Claim], passes: [Pass]) -> List<List<Span>> 
 
   var spare = passes.map(pass => pass.plowed)
   for holder, held in @passes_of {
-    invariant spare.size == passes.size
     invariant every pass in 0..passes.size {
       every meter: Int {
         times_covered(spare[pass], meter)
@@ -253,7 +251,6 @@ pub fn Pairing.spare(self, claims: [Claim], passes: [Pass]) -> List<List<Span>> 
     spec before = spare
     billed = claims[holder]
     for at, pass in held {
-      invariant spare.size == passes.size
       invariant every each in 0..passes.size {
         every meter: Int {
           times_covered(spare[each], meter)

@@ -99,7 +99,6 @@ pub fn find_all(trails: Map<Text, Trail>) -> List<Pass> {
 
     spec before = found
     for at, each in fitted.routes {
-      invariant every pass in found { pass.is_from(trails) and pass.has_no_meter_twice() }
       invariant every other: Text, meter: LaneMeter {
         times_in_passes(found, other, meter)
           == times_in_passes(before, other, meter)

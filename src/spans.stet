@@ -95,9 +95,6 @@ pub proof fn length_counts_meters(spans: [Span], low: Size, high: Size) {
   length_counts_meters(rest, low, high)
   prove last.low == last.high or (covers(spans, last.low) and covers(spans, last.high - 1))
   meters_between(last, low, high)
-  prove every meter: Int {
-    times_covered(spans, meter) == times_covered(rest, meter) + Int(last.low <= meter < last.high)
-  }
 }
 
 // No stretch holds more of the spans' meters than they have.

@@ -122,7 +122,6 @@ fn fit(roads: RoadGraph, positions: [Position], tolerances: Tolerances) -> Trail
 
       invariant every move in moves { is_witnessed(move, positions, tolerances.max_gap) }
 
-      prove follows_closely(rest, leg.from, leg.to, tolerances.max_gap)
       moves.append(moves_of(roads, edit search, positions, rest, leg))
       trail.strays.extend(rest[leg.from + 1..leg.to])
     }
@@ -167,7 +166,6 @@ fn sightings_of(positions: [Position], tolerances: Tolerances) -> List<Sighting>
 
   var sightings = List<Sighting>()
   for at, position in positions {
-    invariant are_runs_of(sightings, positions)
     invariant every each in sightings { each.last < at }
 
     if edit sightings.last() is some(open)
