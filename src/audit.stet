@@ -4,8 +4,7 @@ import ./claims { Claim, Site }
 import ./gaps { Gap, has_long_gap }
 import ./network { Network, RoadId }
 import ./pairing {
-  Pairing, can_support, counts_toward, is_counted, is_as_claimed, is_plowed, meters_plowed, pair,
-  unsupported,
+  Pairing, can_support, counts_toward, is_as_claimed, is_plowed, meters_plowed, pair, unsupported,
 }
 import ./passes { LaneMeter, Pass, find_all, is_plowed_by_move, times_in_passes, times_in_trails }
 import ./period { Period }
@@ -138,6 +137,7 @@ pub fn audit(
   done
 }
 
+// Relates the meters that `audit` promises to list to the lengths that `unclaimed` goes by.
 proof fn spare_fits_length(done: Audit, claims: [Claim], spare: [List<Span>]) {
   require every pass, plowed in spare {
     every meter: Int {
@@ -351,10 +351,16 @@ fn Storm.suited(self, billed: Claim, held: [Size]) -> List<Size> {
 }
 
 fn Storm.other_passes(self, billed: Claim, held: [Size], excused: [Bool]) -> List<OtherPass> {
+  // A claim with a gap of its own needs no excuse, and that gap is the reason to give.
+  is_watched = not @has_gap(billed, held)
   @suited(billed, held).map(pass => OtherPass {
     holder: @pairing.claim_of[pass].map(holder => @claims[holder].id),
     plowed: @passes[pass].plowed,
-    spare: if @is_held_by(excused, pass) { @passes[pass].plowed } else { @spare[pass] },
+    spare: if is_watched and @is_held_by(excused, pass) {
+      @passes[pass].plowed
+    } else {
+      @spare[pass]
+    },
   })
 }
 

@@ -142,7 +142,12 @@ test "a claim isn't contradicted for losing its pass to one whose own drive may 
   expect findings[1].reasons == [:shared_pass("C1")]
 }
 
-test "nor for losing it to a claim that lost its own in that way" {
+test "a double bill with a gap of its own names both" {
+  expect audited(along_main(), [main_claim(), main_claim("C2")]).findings[1].reasons
+    == [:already_billed("C1"), :gap(Gap { after: none, before: at_second(0) })]
+}
+
+test "a claim isn't contradicted for losing its pass to one that lost its own to a gap" {
   (first_start, last_verdict) = each((-3600, Verdict.uncheckable), (0, Verdict.contradicted))
   times = [seconds(first_start, 240), seconds(0, 1440), seconds(1200, 1440)]
   result =
