@@ -123,6 +123,12 @@ test "a long gap in a pass is neither support nor contradiction" {
   expect finding.reasons == [:gap(Gap { after: at_second(60), before: at_second(300) })]
 }
 
+test "a claim that is mostly seen is only partial if a long gap hides the rest" {
+  later = along_main()[4..].map(each => Position { ..each, time: each.time + 4m })
+  expect audited(watched(along_main()[..4] + later)).findings[0].outcome()
+    == (:partial, 2100, 0, 300)
+}
+
 // Drives along Main every 20 minutes, and back with the blade up.
 fn trips_along_main(count: Size) -> List<Position> {
   trip = along_main() + drive(:up, List.filled_by(31, at => (2400 - 80 * at, 0)), start: 270)
@@ -153,6 +159,25 @@ test "a claim isn't contradicted for losing its pass to one that lost its own to
   result =
     audited(watched(trips_along_main(2)), times.map(period => claim_on("main", 0, 2400, period)))
   expect result.findings.map(each => each.verdict) == [:supported, :supported, last_verdict]
+}
+
+test "a gap's excuse passes along any number of rows, in any order" {
+  times = [seconds(-3600, 240), seconds(1200, 2640), seconds(0, 1440), seconds(2400, 2640)]
+  claims = times.map(period => claim_on("main", 0, 2400, period))
+  expect audited(watched(trips_along_main(3)), claims).findings.map(each => each.verdict)
+    == [:supported, :supported, :supported, :uncheckable]
+}
+
+test "a gap excuses no double bill for another stretch of the road" {
+  var positions = trips_along_main(2)
+  for edit position in positions[5..9] { position.blade = :up }
+  claims = [
+    claim_on("main", 0, 1200, seconds(-3600, 240)),
+    claim_on("main", 1500, 2400, seconds(0, 1440)),
+    claim_on("main", 1500, 2400, seconds(1200, 1440)),
+  ]
+  expect audited(watched(positions), claims).findings.map(each => each.verdict)
+    == [:supported, :supported, :contradicted]
 }
 
 test "a blade-up drive contradicts nothing if the truck could have come back unseen" {

@@ -59,3 +59,15 @@ test "a long road, a distant one or one beside a parked truck can't" {
 test "a stray position doesn't rule out a trip to the end of the road" {
   expect could_hide("main", 2700, 3000, [(2400, 0), (2700, 0), (2700, -400), (2700, 0), (2400, 0)])
 }
+
+test "a truck could circle a ring unseen only if it moves on it, with time for over half a lap" {
+  (id, from, to, elapsed, expected) = each(
+    ("ring", (0, 2000), (600, 2000), 87, true),
+    ("ring", (0, 2000), (600, 2000), 86, false),
+    ("ring", (0, 2000), (20, 2000), 120, false),
+    ("ring", (0, 600), (600, 600), 120, false),
+    ("north", (0, 600), (600, 600), 120, false),
+  )
+  trail = trails_of(drive(:down, [from]) + drive(:down, [to], start: elapsed))["T1"]
+  expect could_circle(trail, town().roads[road_id(id)], seconds(0, 600), Tolerances {}) == expected
+}
