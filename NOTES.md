@@ -7,6 +7,7 @@
   Such a claim gains no support from it.
 - **May one drive be billed as two rows, for two halves of a road?** Today it may not, since one pass
   supports one claim. The other row is impossible to check, and its stretch is listed as unclaimed.
+  That goes for part of a ring too, which takes two rows if it crosses the start of the ring's line.
 - **Should a claim be contradicted if its whole drive could fit between two positions?** Today it can
   be, unless it's on a ring, or the truck's pace between its positions left time for it. A truck
   that shuttles up and down a dead end seems slower than it is, so with a position every 2 minutes

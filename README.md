@@ -67,28 +67,58 @@ The other two files are CSV, with columns in any order. Times need a zone, as in
 - `from_km` and `to_km` give a stretch, measured from the road's first point. The default is all of it.
 
 ## What's proved, and what isn't
-**Proved,** of the audit's findings, for any fitted trails and claims:
+The proofs start from the roads, positions and claims as they were read, and stop at the findings,
+before they are printed. They hold whichever route is fitted.
+
+**Proved, of routes and passes:**
+- Each move of a route is timed between two of its truck's positions, with no long gap between them.
+  It's blade-down only if both of those positions are, and any between them. A truck's moves never
+  overlap in time. Where a move is put on the map is only tested.
+- A truck's passes hold each meter of road, in each direction, exactly as often as its routes go over
+  it with the blade down, and no pass holds a meter twice. A pass's times include those of its
+  moves, and begin and end with a blade-down move on its road. Where one pass ends and the next
+  begins is only tested.
+
+**Proved, of the findings:**
 - Each claim gets one finding, and no observed pass supports two claims.
-- Supported length never exceeds claimed length. The supported, contradicted and unchecked lengths are
-  never negative, and add up to it.
-- If a long gap touches a claim's times, neither the claim nor any meter of it is contradicted.
-- A claim has supported length only if it has a pass, and each of its passes is by its truck, on its
-  road, in its direction and within the slack of its times.
+- Each of a claim's passes is by its truck, on its road, in its direction and within the slack of
+  its times. Which of the passes that suit it a claim gets, and that it gets any, is only tested.
+- The supported length is exactly the meters of the claimed stretch that its passes plowed, each
+  counted once. So it never exceeds the claimed length, and none of it was driven in a long gap.
+- The supported, contradicted and unchecked lengths are never negative, and add up to the claimed
+  length. How the unsupported part is split between contradicted and unchecked is only tested.
+- If a long gap touches a claim's times, neither the claim nor any meter of it is contradicted. That
+  a claim isn't contradicted because its pass went to another row with a gap is only tested.
+- The verdict agrees with the lengths, as in the table above. Only one choice is left to tests: that
+  between supported and partial, when enough is supported and over 100 m is unchecked.
+- No meter of a pass both supports a claim and is listed as unclaimed, and none is listed twice. Each
+  is one or the other, unless all that's left of its pass is at most 100 m and half of its road.
+
+That 100 m is ten times `--gps-error`.
 
 **Checked on every run:** each fitted route uses only connected roads, in their allowed directions.
-The check is proved to match that rule, and the program stops rather than use a route that fails it.
+It's proved that every route has passed that check, and that the check matches the rule. The program
+stops rather than use a route that fails it. The check goes by the junctions that were found in the
+map, and it's proved that two roads have one in common only if they share a point, to seven decimal
+places. Where a junction is along its road, and that none is missed, are tested on drawn maps.
 
-**Only tested:** reading the files, finding junctions, that the fitted route is the one driven, cutting
-it into passes, the choice of pairs, the exact lengths, verdicts and reasons, unclaimed work, and
-printing.
+**Only tested,** besides what's named above: reading the files, placing a claim on the map, that the
+fitted route is the one driven, the reasons, and printing.
 
-A fitted route is the likeliest one, and can be wrong. test/storm.py simulates a county with 10 m of
-noise, wild positions, outages and frontage roads 45 m from the street. With 200 trucks for a day:
+A fitted route is the likeliest one, and can be wrong. test/storm.py simulates storms with 10 m of
+noise, wild positions and outages, and checks the routes, verdicts and unclaimed work against the
+truth. Its grid has frontage roads 45 m from the street. Its hills have bends, dead ends, rings,
+bridges and one-way roads. With 200 trucks for a day:
 
-| A position every | Honest claims | Supported | With any meter contradicted | False claims | Supported |
-|-|-|-|-|-|-|
-| 30 s | 37,119 | 93% | 1 | 19,099 | 0 |
-| 2 min | 37,226 | 66% | 6 | 19,340 | 24, all on the frontage road |
+| County | A position every | Honest claims | Supported | With any meter contradicted | False claims | Supported |
+|-|-|-|-|-|-|-|
+| grid | 30 s | 37,119 | 93% | 1 | 19,099 | 0 |
+| grid | 2 min | 37,226 | 66% | 6 | 19,340 | 24, all on the frontage road |
+| hills | 30 s | 45,421 | 90% | 1 | 10,428 | 0 |
+| hills | 2 min | 46,282 | 59% | 195 | 9,666 | 38, all driven with the blade up |
+
+In 2 minutes a truck can go up a dead end and back, or raise and lower its blade, unseen. With
+positions that sparse, look at `routes` before you dispute a bill for a short road.
 
 It hasn't been tried on real trackers' data. 6.6 million positions and 113,000 claims
 (slow/county.sh) take about 18 seconds and 2 GB on four cores.
