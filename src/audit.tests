@@ -1,4 +1,4 @@
-import ./fixtures { around_ring, at_second, claim_on, drive, seconds, town, trails_of }
+import ./fixtures { around_ring, at_second, claim_on, drive, on_main, seconds, town, trails_of }
 import ./positions { Blade, Position }
 
 // Drives east along Main from 0 to 2400, in four minutes.
@@ -35,6 +35,13 @@ test "a pass supports its claim, and a second claim for it is contradicted" {
 test "a blade that is lifted halfway makes a claim partial" {
   positions = along_main()[..5] + along_main(:up)[5..]
   expect audited(watched(positions)).findings[0].outcome() == (:partial, 1200, 900, 300)
+}
+
+test "a blade that is mostly up doesn't support a claim, however close the positions are" {
+  // There's a position every 9 m, and the blade is down between just one pair in six.
+  positions =
+    List.filled_by(271, at => on_main(at, 9 * at, if at % 6 is 0 | 5 { :down } else { :up }))
+  expect audited(watched(positions)).findings[0].outcome() == (:partial, 396, 0, 2004)
 }
 
 test "a claim is supported if enough is seen and the rest may have been plowed" {

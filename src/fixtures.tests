@@ -76,6 +76,11 @@ pub fn drive(blade: Blade, places: [(Int, Int)], start: Int = 0) -> List<Positio
   })
 }
 
+// A position on Main, at a number of seconds and of meters along it.
+pub fn on_main(second: Int, east: Int, blade: Blade = :down) -> Position {
+  drive(blade, [(east, 0)], start: second)[0]
+}
+
 // Drives forward around the ring from its far corner, with a position every 300 m.
 pub fn around_ring(blade: Blade, laps: Size) -> List<Position> {
   lap = [
