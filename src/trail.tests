@@ -1,4 +1,4 @@
-import ./fixtures { Sketch, drive, line, place, road_id, town }
+import ./fixtures { Sketch, drive, line, on_main, place, road_id, town }
 
 // Describes each route, joining the moves that carry on along one road.
 fn fitted(positions: [Position], map: Network = town()) -> List<Text> {
@@ -41,6 +41,31 @@ test "the noise around a standing truck isn't driving" {
 test "the blade's state is unsure between positions that disagree" {
   expect fitted(drive(:down, [(300, 0), (600, 0)]) + drive(:up, [(900, 0), (1200, 0)], start: 60))
     == ["main 300-600 down, main 600-900 unsure, main 900-1200 up"]
+}
+
+// How far on from the last one each position is, and its blade.
+type Strides = List<(Stride, Blade)> where it.size <= 30
+type Stride = Int where 1 <= it <= 60
+
+test "a meter's blade is that of the positions around it, however close they are" (
+  strides: Strides,
+) {
+  easts = List.filled_by(strides.size, at => 100 + strides[..=at].sum(each => each.0))
+  positions = List.filled_by(strides.size, at => on_main(5 * at, easts[at], strides[at].1))
+  moves = fit(RoadGraph(town()), positions, Tolerances {}).routes.flat_map(each => each.moves)
+  for at in 1..easts.size {
+    for meter in easts[at - 1]..easts[at] {
+      blade =
+        moves.first_where(move => move.step.start <= meter < move.step.end)?.blade else :unsure
+      expect blade is :unsure or positions[at - 1..=at].all(each => each.blade == blade)
+
+      // It has to be known if it stays the same until the truck has plainly moved on.
+      beyond = easts.find_where(east => east > meter + 51) else continue
+      if positions[at - 1..=beyond].all(each => each.blade == positions[at].blade) {
+        expect blade == positions[at].blade
+      }
+    }
+  }
 }
 
 test "one stray position is ignored, and two leave the stretch unsure" {
