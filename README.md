@@ -9,12 +9,12 @@ lists the work that nobody claimed.
 
     Claims (km)
     Claim  Truck  Road         Direction  Verdict              Claimed  Supported  Contradicted  Unchecked
-    C1     T1     Main St      east       supported              3.000      2.992         0.000      0.008
-    C2     T1     Main St      east       contradicted           3.000      0.000         3.000      0.000
+    C1     T1     Main St      east       supported              3.000      2.978         0.000      0.022
+    C2     T1     Main St      east       contradicted           3.000      0.000         2.986      0.014
     C3     T1     Frontage Rd  east       contradicted           2.000      0.000         2.000      0.000
     C4     T1     Main St      west       contradicted           1.000      0.000         0.583      0.417
     C5     T1     North Rd     west       partial                2.000      0.806         0.903      0.291
-    C6     T2     Frontage Rd  east       supported              2.000      1.999         0.000      0.001
+    C6     T2     Frontage Rd  east       supported              2.000      1.983         0.000      0.017
     C7     T2     North Rd     west       impossible to check    2.000      0.000         0.000      2.000
 
 [The whole report](example/report.txt) goes on to the reasons, the unclaimed work and each

@@ -1,11 +1,11 @@
 Claims (km)
 Claim  Truck  Road         Direction  Verdict              Claimed  Supported  Contradicted  Unchecked
-C1     T1     Main St      east       supported              3.000      2.992         0.000      0.008
-C2     T1     Main St      east       contradicted           3.000      0.000         3.000      0.000
+C1     T1     Main St      east       supported              3.000      2.978         0.000      0.022
+C2     T1     Main St      east       contradicted           3.000      0.000         2.986      0.014
 C3     T1     Frontage Rd  east       contradicted           2.000      0.000         2.000      0.000
 C4     T1     Main St      west       contradicted           1.000      0.000         0.583      0.417
 C5     T1     North Rd     west       partial                2.000      0.806         0.903      0.291
-C6     T2     Frontage Rd  east       supported              2.000      1.999         0.000      0.001
+C6     T2     Frontage Rd  east       supported              2.000      1.983         0.000      0.017
 C7     T2     North Rd     west       impossible to check    2.000      0.000         0.000      2.000
 
 Where claims fall short
@@ -25,7 +25,7 @@ T2     East Ave  forward    2027-01-05T03:33:20Z  2027-01-05T03:33:30Z  0.030-0.
 
 Totals (km)
 Contractor  Claimed  Supported  Contradicted  Unchecked
-Northland    11.000      3.798         6.486      0.716
-Birch         4.000      1.999         0.000      2.001
+Northland    11.000      3.784         6.472      0.744
+Birch         4.000      1.983         0.000      2.017
 
 7 claims: 2 supported, 1 partial, 3 contradicted, 1 impossible to check. 2 passes have unclaimed work.

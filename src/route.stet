@@ -14,6 +14,23 @@ pub fn Step.continues(self, previous: Step) -> Bool {
   @road == previous.road and @direction == previous.direction and @start == previous.end
 }
 
+// The same way, with a step ending `distance` meters along it, if it's that long.
+pub fn cut_at(way: [Step], distance: Int) -> List<Step> {
+  var steps = List<Step>(), left = distance
+  for step in way {
+    if 0 < left < step.span().length() {
+      cut = step.start + left * step.direction.sign
+      steps += [Step { ..step, end: cut }, Step { ..step, start: cut }]
+    } else {
+      steps.push(step)
+    }
+
+    left -= step.span().length()
+  }
+
+  steps
+}
+
 // `is_seen_on_road` says that the positions before and after the move are both on its road.
 pub data Move { step: Step, period: Period, blade: Blade, is_seen_on_road: Bool = false }
 

@@ -1,12 +1,13 @@
 // Fits each truck's positions to the roads.
 import graph
 import parallel
+import ./geo
 import ./lattice { Lattice, Leg, Sighting, follows_closely }
 import ./network { Direction, Network, RoadId }
 import ./period { Period, share_grows, share_of }
 import ./positions { Blade, Position, blade_throughout, is_in_order }
 import ./road_graph { RoadGraph }
-import ./route { Move, Route, is_drivable, is_driven_during }
+import ./route { Move, Route, cut_at, is_drivable, is_driven_during }
 import ./spans { Span }
 import ./tolerances { Tolerances }
 
@@ -214,12 +215,14 @@ fn moves_of(
     blade_throughout(positions[from.last..=to.first])
   }
 
-  steps = roads.way(edit search, leg.start, leg.end) else panic("the lattice found this way")
+  way = roads.way(edit search, leg.start, leg.end) else panic("the lattice found this way")
+  settled = blade_settles_after(positions[from.first..=from.last])
+  steps = cut_at(way, settled)
   length = steps.sum(step => step.span().length())
   is_seen_on_road = steps.all(step => step.road == steps[0].road)
   var moves = List<Move>(), driven = 0, start = whole.start
   for step in steps {
-    invariant driven >= 0 and every move in moves { move.blade == blade }
+    invariant driven >= 0 and every move in moves { move.blade == blade or move.blade is :unsure }
     invariant if whole.start <= whole.end {
       is_driven_during(moves, whole.start, start)
         and start <= whole.end
@@ -227,11 +230,26 @@ fn moves_of(
     }
 
     proof share_grows(whole.duration().micros(), driven, driven + step.span().length(), length)
+    is_settled = driven >= settled
     driven += step.span().length()
     end = whole.moment_at(driven, length)
-    moves.push(Move { step, period: Period { start, end }, blade, is_seen_on_road })
+    moves.push(Move {
+      step,
+      period: Period { start, end },
+      blade: if is_settled { blade } else { :unsure },
+      is_seen_on_road,
+    })
+
     start = end
   }
 
   moves
+}
+
+// How many meters from a sighting's first position the blade took the state that it has at the
+// last. A leg starts at the first, and the truck may have been creeping on since then.
+fn blade_settles_after(run: [Position]) -> Int {
+  last = run[run.size - 1]
+  changed = run.find_last_where(each => each.blade != last.blade) else return 0
+  geo.rounded(run[0].point.distance(run[changed + 1].point))
 }
