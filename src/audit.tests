@@ -32,6 +32,16 @@ test "a pass supports its claim, and a second claim for it is contradicted" {
   expect result.unclaimed.is_empty()
 }
 
+test "a tracker that gives its times in whole minutes doesn't turn one drive into two" {
+  driven = watched(List.filled_by(49, at => on_main(at / 12 * 60, 60 * at)))
+
+  // The order of positions with one time says nothing, and here it's the wrong one.
+  positions = driven.sorted_by(each => (each.time, -each.point.x))
+  backward = claim_on("main", 0, 2400, seconds(0, 240), :backward, id: "C3")
+  findings = audited(positions, [main_claim(), main_claim("C2"), backward]).findings
+  expect findings.map(each => each.supported) == [2400, 0, 0]
+}
+
 test "a blade that is lifted halfway makes a claim partial" {
   positions = along_main()[..5] + along_main(:up)[5..]
   expect audited(watched(positions)).findings[0].outcome() == (:partial, 1200, 900, 300)
