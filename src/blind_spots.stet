@@ -46,6 +46,14 @@ pub fn lost_near(
     if nearest <= max_map_error + reach / 2.0 { return between.start }
   }
 
+  // Of positions that have one time and are far apart, a route goes through only one.
+  for tied in gaps.around(trail.positions, window).chunks_by(each => each.time) {
+    if tied.any(each => each.point.distance(tied[0].point) > tolerances.radius())
+        and tied.any(each => distance_to(stretch, each.point) <= tolerances.radius()) {
+      return tied[0].time
+    }
+  }
+
   stray = try trail.strays.first_where(each => {
     window.overlaps(each.period) and distance_to(stretch, each.point) <= tolerances.radius()
   })

@@ -45,6 +45,14 @@ test "a stray position casts doubt only on the road that it is on" {
   expect not is_lost_near("north", positions)
 }
 
+test "a truck that is in two places at once is lost to the roads at both" {
+  positions = (
+    drive(:down, [(300, 0), (600, 0)]) + drive(:down, [(300, 600), (600, 600)])
+  ).sorted_by(each => each.time)
+  expect is_lost_near("main", positions) and is_lost_near("north", positions)
+  expect not is_lost_near("east", positions)
+}
+
 test "a cul-de-sac or the tip of a dead end can hide between positions" {
   expect could_hide("court", 0, 120, [(600, 600), (950, 600), (1050, 600)])
   expect could_hide("main", 2850, 3000, [(2550, 0), (2850, 0), (2850, 0), (2550, 0)])

@@ -161,7 +161,8 @@ spec fn are_runs_of(sightings: [Sighting], positions: [Position]) -> Bool {
 }
 
 // Groups positions that are too close together to show movement. Otherwise the noise around a
-// parked truck would look like driving back and forth.
+// parked truck would look like driving back and forth. Positions with one time are grouped too,
+// however far apart they are, since nothing says in which order the truck passed them.
 fn sightings_of(positions: [Position], tolerances: Tolerances) -> List<Sighting> {
   claim are_runs_of(result, positions)
 
@@ -171,7 +172,8 @@ fn sightings_of(positions: [Position], tolerances: Tolerances) -> List<Sighting>
 
     if edit sightings.last() is some(open)
         and position.time - open.period.end <= tolerances.max_gap
-        and position.point.distance(open.point) <= tolerances.radius() {
+        and (position.time == open.period.end
+          or position.point.distance(open.point) <= tolerances.radius()) {
       open.last = at
       open.period.end = position.time
     } else {
@@ -209,11 +211,7 @@ fn moves_of(
 
   // One stray position is noise. With more, the truck may really have been off this road.
   strays = to.first - from.last - 1
-  blade: Blade = if strays > 1 {
-    :unsure
-  } else {
-    blade_throughout(positions[from.last..=to.first])
-  }
+  blade: Blade = if strays > 1 { :unsure } else { blade_between(positions, from, to) }
 
   way = roads.way(edit search, leg.start, leg.end) else panic("the lattice found this way")
   settled = blade_settles_after(positions[from.first..=from.last])
@@ -246,10 +244,20 @@ fn moves_of(
   moves
 }
 
+// Any position with the time of either end may have come between the two sightings.
+fn blade_between(positions: [Position], from: Sighting, to: Sighting) -> Blade {
+  first = from.first
+    + positions[from.first..from.last].partition_point(each => each.time < from.period.end)
+  last = to.first
+    + positions[to.first + 1..=to.last].partition_point(each => each.time <= to.period.start)
+  blade_throughout(positions[first..=last])
+}
+
 // How many meters from a sighting's first position the blade took the state that it has at the
 // last. A leg starts at the first, and the truck may have been creeping on since then.
 fn blade_settles_after(run: [Position]) -> Int {
   last = run[run.size - 1]
-  changed = run.find_last_where(each => each.blade != last.blade) else return 0
-  geo.rounded(run[0].point.distance(run[changed + 1].point))
+  changed = run.last_where(each => each.blade != last.blade) else return 0
+  settled = run.first_where(each => each.time > changed.time) else last
+  geo.rounded(run[0].point.distance(settled.point))
 }
