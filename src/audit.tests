@@ -1,4 +1,6 @@
-import ./fixtures { around_ring, at_second, claim_on, drive, on_main, seconds, town, trails_of }
+import ./fixtures {
+  along_ring, around_ring, at_second, claim_on, drive, on_main, seconds, town, trails_of,
+}
 import ./positions { Blade, Position }
 
 // Drives east along Main from 0 to 2400, in four minutes.
@@ -153,6 +155,12 @@ test "two laps of a ring support two claims, and no third" {
   expect result.findings.map(each => each.outcome())
     == [(:supported, 2400, 0, 0), (:supported, 2400, 0, 0), (:contradicted, 0, 2400, 0)]
   expect result.unclaimed.is_empty()
+}
+
+test "just over six laps, which end between positions, don't support seven claims" {
+  claims = List.filled(7, claim_on("ring", 0, 2400, seconds(0, 1260)))
+  findings = audited(watched(along_ring(2350, 350, 42)), claims).findings
+  expect findings.count(each => each.verdict is :supported) == 6
 }
 
 test "sparse positions on a ring don't show that it was plowed the other way" {

@@ -96,6 +96,16 @@ pub fn around_ring(blade: Blade, laps: Size) -> List<Position> {
   drive(blade, List.filled_by(8 * laps + 1, at => lap[at % 8]))
 }
 
+// Drives forward around the ring, from `start` meters along it, with `stride` between positions.
+pub fn along_ring(start: Size, stride: Size, strides: Size) -> List<Position> {
+  ring = town().roads[road_id("ring")]
+  List.filled_by(strides + 1, at => Position {
+    time: at_second(30 * at),
+    point: ring.point_at((start + stride * at) % ring.length),
+    blade: :down,
+  })
+}
+
 // The trails of a fleet whose only truck is T1.
 pub fn trails_of(positions: [Position]) -> Map<Text, Trail> {
   var by_truck = Map<Text, List<Position>>()
