@@ -1,4 +1,4 @@
-import ./fixtures { around_ring, at_second, drive, town, trails_of }
+import ./fixtures { along_ring, around_ring, at_second, drive, town, trails_of }
 import ./positions { Position }
 
 fn found(positions: [Position]) -> List<Text> {
@@ -23,6 +23,31 @@ test "a pass carries on through a junction, and is timed" {
 test "each lap of a ring is one pass, wherever the truck joined it" {
   laps = each(1, 3)
   expect found(around_ring(:down, laps)) == List.filled(laps, "ring forward 1200-2400 0-1200")
+}
+
+type Stride = Int where 60 <= it <= 400
+
+test "wherever the positions fall on a ring, each pass but the last is one whole lap" (
+  start: u16,
+  stride: Stride,
+  strides: u8,
+  is_backward: Bool,
+) {
+  forward = along_ring(start, stride, strides % 50)
+  positions = if is_backward {
+    List.filled_by(forward.size, at => Position {
+      ..forward[forward.size - 1 - at],
+      time: forward[at].time,
+    })
+  } else {
+    forward
+  }
+
+  lengths = find_all(trails_of(positions)).map(pass => spans.total(pass.plowed))
+  expect lengths.first_items(max(lengths.size - 1, 0)).all(length => length == 2400)
+
+  // The fit may move either end of the drive a little, where it's near a corner.
+  expect (lengths.sum() - stride * (positions.size - 1)).abs() <= 100
 }
 
 test "only the way between two blade-down positions is plowed" {
