@@ -142,20 +142,23 @@ fn find(truck: Str, route: Route) -> List<Pass> {
     }
 
     step = move.step
-    if found.last() is some(open) and open.is_ended_by(step) { is_open = false }
-    if move.blade is not :down or step.start == step.end { continue }
+    var left = step.span()
+    if is_open and edit found.last() is some(open) {
+      is_open = not open.is_ended_by(step)
+      if open.is_continued_by(move) {
+        (this_lap, next_lap) = open.divide(step)
+        if this_lap.length() > 0 { open.extend(this_lap, move.period.end) }
+        left = next_lap
+      }
+    }
 
-    if is_open
-        and edit found.last() is some(open)
-        and move.period.start - open.period.end <= max_pause {
-      open.extend(move)
-    } else {
+    if move.blade is :down and left.length() > 0 {
       found.push(Pass {
         truck,
         road: step.road,
         direction: step.direction,
         period: move.period,
-        plowed: [step.span()],
+        plowed: [left],
       })
 
       is_open = true
@@ -172,17 +175,42 @@ fn Pass.is_ended_by(self, step: Step) -> Bool {
     or @plowed.any(span => span.overlaps(step.span()))
 }
 
-fn Pass.extend(edit self, move: Move) {
-  claim @truck == old @truck and @road == old @road and @direction == old @direction
-  claim @period.start == old @period.start and @period.end == move.period.end
+fn Pass.is_continued_by(self, move: Move) -> Bool {
+  move.blade is :down
+    and move.step.road == @road
+    and move.step.direction == @direction
+    and move.period.start - @period.end <= max_pause
+}
+
+// Divides a step where it first comes to a meter that the pass already has.
+fn Pass.divide(self, step: Step) -> (Span, Span) {
   claim every offset: Int {
-    times_covered(@plowed, offset)
-      == times_covered(old @plowed, offset)
-        + Int(move.step.span().low <= offset < move.step.span().high)
+    Int(result.0.low <= offset < result.0.high) + Int(result.1.low <= offset < result.1.high)
+      == Int(step.span().low <= offset < step.span().high)
   }
 
-  @period.end = move.period.end
-  span = move.step.span()
+  claim every offset in result.0.low..result.0.high { not covers(@plowed, offset) }
+
+  Span { low, high } = step.span()
+  repeated = @plowed.filter(span => span.overlaps(step.span()))
+  if step.direction is :forward {
+    cut = repeated.map(span => max(span.low, low)).min() else high
+    (Span { low, high: cut }, Span { low: cut, high })
+  } else {
+    cut = repeated.map(span => min(span.high, high)).max() else low
+    (Span { low: cut, high }, Span { low, high: cut })
+  }
+}
+
+fn Pass.extend(edit self, span: Span, end: Moment) {
+  claim @truck == old @truck and @road == old @road and @direction == old @direction
+  claim @period.start == old @period.start and @period.end == end
+  claim every offset: Int {
+    times_covered(@plowed, offset)
+      == times_covered(old @plowed, offset) + Int(span.low <= offset < span.high)
+  }
+
+  @period.end = end
   if edit @plowed.last() is some(last) and (last.high == span.low or last.low == span.high) {
     last = Span { low: min(last.low, span.low), high: max(last.high, span.high) }
   } else {
