@@ -255,6 +255,13 @@ test "a truck that drives beside the mapped road isn't accused" {
   expect finding.reasons == [:lost(at_second(0))]
 }
 
+test "a tracker that sticks, and comes back a short drive away, doesn't show that work was skipped" {
+  stuck = drive(:down, List.filled(40, (300, 0)))
+  positions = stuck + drive(:down, [(1800, 0), (2000, 0), (2200, 0)], start: 1200)
+  finding = audited(watched(positions), [claim_on("north", 0, 2000, seconds(300, 600))]).findings[0]
+  expect finding.outcome() == (:uncheckable, 0, 0, 2000)
+}
+
 test "a claim with no trail or no road is impossible to check" {
   billed = each(
     Claim { ..main_claim(), truck: "T9" },
