@@ -262,6 +262,23 @@ test "a tracker that sticks, and comes back a short drive away, doesn't show tha
   expect finding.outcome() == (:uncheckable, 0, 0, 2000)
 }
 
+// In the 30 seconds between two positions, no truck could go this many meters.
+type Jump = Int where 1200 <= it <= 2400
+type StuckFor = Int where 8 <= it <= 60
+type Stride = Int where -100 <= it <= 100
+
+test "whatever a truck does after its tracker sticks and jumps, that time proves nothing" (
+  stuck_for: StuckFor,
+  jump: Jump,
+  strides: [Stride; 5],
+) {
+  after = List.filled_by(6, at => (100 + jump + strides[..at].sum(), 0))
+  positions = drive(:down, List.filled(stuck_for, (100, 0)) + after)
+  period = seconds(0, 30 * stuck_for)
+  claims = [claim_on("north", 0, 2000, period), claim_on("main", 100, 700, period)]
+  expect audited(watched(positions), claims).findings.all(each => each.verdict is :uncheckable)
+}
+
 test "a claim with no trail or no road is impossible to check" {
   billed = each(
     Claim { ..main_claim(), truck: "T9" },
