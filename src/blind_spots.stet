@@ -32,16 +32,16 @@ pub fn lost_near(
   for each in trail.breaks {
     (from, to) = (each.from, each.to)
     between = Period { start: from.period.end, end: to.period.start }
-    reach = tolerances.reach(between.duration())
 
     // After an impossible jump neither side can be trusted, however long the truck seemed to stand
     // there. A stuck tracker repeats its last position.
-    if from.point.distance(to.point) > reach + tolerances.radius()
+    if from.jumps_to(to, tolerances)
         and window.overlaps(Period { start: from.period.start, end: to.period.end }) {
       return between.start
     }
 
     if not window.overlaps(between) { continue }
+    reach = tolerances.reach(between.duration())
     nearest = min(distance_to(stretch, from.point), distance_to(stretch, to.point))
     if nearest <= max_map_error + reach / 2.0 { return between.start }
   }

@@ -27,6 +27,21 @@ const rival_margin = 5.0
 // The positions from index `first` to `last`, which all put the truck at about one point.
 pub data Sighting { first: Size, last: Size, point: Point, period: Period }
 
+// No truck could have gone from this sighting to the later one in the time between them.
+pub fn Sighting.jumps_to(self, later: Sighting, tolerances: Tolerances) -> Bool {
+  @point.distance(later.point)
+    > tolerances.reach(later.period.start - @period.end) + tolerances.radius()
+}
+
+// A stuck tracker repeats one place, then jumps to another and carries on from there. That hides a
+// long gap, so a route mustn't pass over the jump as it would a stray, which jumps back.
+fn was_stuck(sightings: [Sighting], tolerances: Tolerances) -> Bool {
+  [stood, jumped, next, ..] = sightings else return false
+  stood.period.duration() > tolerances.max_gap
+    and stood.jumps_to(jumped, tolerances)
+    and not jumped.jumps_to(next, tolerances)
+}
+
 // The drive from one sighting to a later one, by their indexes.
 pub data Leg { from: Size, to: Size, start: Spot, end: Spot }
 
@@ -88,7 +103,7 @@ pub fn Lattice.new(
       }
 
       elapsed = sighting.period.start - sightings[from].period.end
-      if elapsed > tolerances.max_gap { break }
+      if elapsed > tolerances.max_gap or was_stuck(sightings[from..], tolerances) { break }
       lattice.connect(roads, edit search, from, elapsed, edit layer)
     }
 

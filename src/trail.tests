@@ -75,6 +75,11 @@ test "one stray position is ignored, and two leave the stretch unsure" {
     == ["main 300-600 down, main 600-1500 unsure"]
 }
 
+test "a stray position doesn't end the route of a truck that has been parked" {
+  parked = List.filled(10, (300, 0))
+  expect fitted(drive(:down, parked + [(1800, 0), (300, 0), (600, 0)])) == ["main 300-600 down"]
+}
+
 test "no route crosses a long gap" {
   before = drive(:down, [(300, 0), (600, 0)])
   expect fitted(before + drive(:down, [(900, 0), (1200, 0)], start: 210)) == ["main 300-1200 down"]
