@@ -207,6 +207,14 @@ test "a claim isn't contradicted for losing its pass to one whose own drive may 
   expect findings[1].reasons == [:shared_pass("C1")]
 }
 
+test "a claim isn't contradicted for losing its pass to one whose blade wasn't reported" {
+  var positions = trips_along_main(2)
+  for edit position in positions[..9] { position.blade = :unsure }
+  claims = [seconds(0, 1440), seconds(1200, 1440)].map(period => claim_on("main", 0, 2400, period))
+  expect audited(watched(positions), claims).findings.map(each => each.verdict)
+    == [:supported, :uncheckable]
+}
+
 test "a double bill with a gap of its own names both" {
   expect audited(along_main(), [main_claim(), main_claim("C2")]).findings[1].reasons
     == [:already_billed("C1"), :gap(Gap { after: none, before: at_second(0) })]
