@@ -1,5 +1,5 @@
 import ./fixtures {
-  along_ring, around_ring, at_second, claim_on, drive, on_main, seconds, town, trails_of,
+  along_ring, around_ring, at_second, claim_on, drive, on_main, place, seconds, town, trails_of,
 }
 import ./positions { Blade, Position }
 
@@ -308,6 +308,33 @@ test "wherever the long gaps fall, no honest claim is contradicted" (trips: Trip
   for at, trip in trips {
     silence = at_second(1200 * at + 30 * (trip.silent_from - 10))
     positions.retain(each => not silence < each.time < silence + 30s * trip.silence)
+    period = seconds(1200 * (at - trip.earlier), 1200 * (at + trip.later) + 240)
+    claims.push(claim_on("main", 0, 2400, period, id: "C{at}"))
+  }
+
+  expect audited(positions, claims).findings.all(each => each.contradicted == 0)
+}
+
+// What the tracker makes of a trip's plowing. A misplaced one is 90 m off the road.
+type Reported = rightly | without_blade | misplaced | not_at_all
+data ReportedTrip { reported: Reported, earlier: Few, later: Few }
+type ReportedTrips = List<ReportedTrip> where it.size <= 5
+
+test "whatever hides some of the drives, no honest claim is contradicted" (trips: ReportedTrips) {
+  var positions = watched(trips_along_main(max(trips.size, 1))), claims = List<Claim>()
+  for at, trip in trips {
+    plowing = seconds(1200 * at, 1200 * at + 240)
+    positions = positions.filter_map(each => {
+      if not plowing.start <= each.time <= plowing.end { return each }
+      east = F64(10 * (each.time - plowing.start).seconds())
+      match trip.reported {
+        :rightly => each
+        :without_blade => Position { ..each, blade: :unsure }
+        :misplaced => Position { ..each, point: place(east, -90.0).point() }
+        :not_at_all => none
+      }
+    })
+
     period = seconds(1200 * (at - trip.earlier), 1200 * (at + trip.later) + 240)
     claims.push(claim_on("main", 0, 2400, period, id: "C{at}"))
   }
