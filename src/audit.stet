@@ -351,8 +351,8 @@ fn Storm.suited(self, billed: Claim, held: [Size]) -> List<Size> {
 }
 
 fn Storm.other_passes(self, billed: Claim, held: [Size], excused: [Bool]) -> List<OtherPass> {
-  // A claim with a gap of its own needs no excuse, and that gap is the reason to give.
-  is_watched = not @has_gap(billed, held)
+  // A claim whose own drive may be unseen needs no excuse, and has a reason of its own to give.
+  is_watched = not @may_be_unseen(billed, held)
   @suited(billed, held).map(pass => OtherPass {
     holder: @pairing.claim_of[pass].map(holder => @claims[holder].id),
     plowed: @passes[pass].plowed,
@@ -364,11 +364,12 @@ fn Storm.other_passes(self, billed: Claim, held: [Size], excused: [Bool]) -> Lis
   })
 }
 
-// For each claim, whether a long gap may be why it has the passes that it has. Its own drive may be
-// in the gap, or may have gone to another claim that is excused. Either way its passes may really
-// be another row's, so they don't show that the other row bills them twice.
+// For each claim, whether an unseen drive may be why it has the passes that it has. Its own drive
+// may be unseen, or may have gone to another claim that is excused. Either way its passes may
+// really be another row's, so they don't show that the other row bills them twice.
 fn Storm.excused(self) -> List<Bool> {
-  var excused = List.filled_by(@claims.size, at => @has_gap(@claims[at], @pairing.passes_of[at]))
+  var excused =
+    List.filled_by(@claims.size, at => @may_be_unseen(@claims[at], @pairing.passes_of[at]))
   loop {
     var is_settled = true
     for at, billed in @claims {
@@ -384,9 +385,21 @@ fn Storm.excused(self) -> List<Bool> {
   }
 }
 
-fn Storm.has_gap(self, billed: Claim, held: [Size]) -> Bool {
+// Whether the claim's drive could be missing from the passes, as it can be in a long gap or off the
+// map. That is so if the claim wouldn't be contradicted even with no pass at all.
+fn Storm.may_be_unseen(self, billed: Claim, held: [Size]) -> Bool {
+  :mapped(site) = billed.place else return true
   trail = @trails.get(billed.truck) else return true
-  gaps.first_gap(trail.positions, @window(billed, held), @tolerances.max_gap) is not none
+  evidence = Evidence {
+    trail,
+    road: @network.roads[site.road],
+    site,
+    window: @window(billed, held),
+    other_passes: [],
+    tolerances: @tolerances,
+  }
+
+  weigh(evidence, billed, @passes, []).contradicted == 0
 }
 
 fn Storm.is_held_by(self, holders: [Bool], pass: Size) -> Bool {
