@@ -41,6 +41,21 @@ test "a claim that doesn't fit the map is kept, with the reason" {
   expect parse("{header}{first_cells}ring,east,,", ring)[0].place == :unmapped(:no_such_heading)
 }
 
+test "a compass heading isn't read as the opposite of the way that its stretch runs" {
+  // The first kilometer runs east, but the road ends far to the west of where it starts.
+  hook = Network([line("hook", [(0, 0), (1000, 0), (1000, 400), (-2000, 400)])])
+  expect parse("{header}{first_cells}hook,east,0,1", hook)[0].place is :unmapped(_)
+  expect parse("{header}{first_cells}hook,east,2,3", hook)[0].place
+    == :mapped(Site { road: RoadId(0), direction: :backward })
+}
+
+test "a ring has no compass heading, even if its ends are a millimeter apart" {
+  var ring = line("ring", [(0, 0), (300, 0), (300, 300), (0, 0)])
+  ring.vertices[3].lon += 0.00000001
+  expect parse("{header}{first_cells}ring,east,,", Network([ring]))[0].place
+    == :unmapped(:no_such_heading)
+}
+
 test "a malformed row is refused" {
   expect refusal("{first_cells}main,,,\n{first_cells}north,,,")
     == "claim: is the id of an earlier claim, on line 3"
