@@ -1,4 +1,4 @@
-import ./fixtures { line, road_id, town }
+import ./fixtures { Sketch, line, road_id, town }
 
 const header = "claim,contractor,truck,start,end,road,direction,from_km,to_km\n"
 const first_cells = "C1,Acme,T1,2027-01-05T03:00:00Z,2027-01-05T03:10:00Z,"
@@ -54,6 +54,34 @@ test "a ring has no compass heading, even if its ends are a millimeter apart" {
   ring.vertices[3].lon += 0.00000001
   expect parse("{header}{first_cells}ring,east,,", Network([ring]))[0].place
     == :unmapped(:no_such_heading)
+}
+
+test "on any road, a stretch that is driven as its heading is read doesn't lead the opposite way" (
+  sketch: Sketch,
+  ends: (u8, u8),
+  rounding: i8,
+) {
+  (heading, east, north) = each(("east", 1, 0), ("west", -1, 0), ("north", 0, 1), ("south", 0, -1))
+  places = sketch.places()
+  var drawn = line("road", places)
+  drawn.vertices[places.size - 1].lon += F64(rounding) * 1e-10
+
+  // The stretch is from one vertex to another.
+  (a, b) = (Int(ends.0) % places.size, Int(ends.1) % places.size)
+  (from_km, to_km) = (km_along(places[..=min(a, b)]), km_along(places[..=max(a, b)]))
+  if from_km == to_km { return }
+  billed = parse("{header}{first_cells}road,{heading},{from_km},{to_km}", Network([drawn]))[0]
+  :mapped(Site { direction: some(direction), .. }) = billed.place else return
+
+  expect places[0] != places[places.size - 1]
+  (low, high) = (places[min(a, b)], places[max(a, b)])
+  ahead = direction.sign * ((high.0 - low.0) * east + (high.1 - low.1) * north)
+  across = ((high.0 - low.0) * north + (high.1 - low.1) * east).abs()
+  expect ahead >= -across
+}
+
+fn km_along(places: [(Int, Int)]) -> F64 {
+  F64(Network([line("road", places[..1] + places)]).roads[0].length) / 1000.0
 }
 
 test "a malformed row is refused" {
