@@ -18,6 +18,7 @@ pub table Unmapped | message: Str {
   unknown_road     | "the road isn't on the map"
   past_the_end     | "the stretch runs past the end of the road on the map"
   no_such_heading  | "the road doesn't run that way on the map"
+  unclear_heading  | "the stretch runs against the road as a whole, so the heading could mean either way"
 }
 
 pub type Place = mapped(Site) | unmapped(Unmapped)
@@ -121,9 +122,20 @@ fn locate(network: Network, found: RoadId?, heading: Heading, span: Span) -> Pla
     return :unmapped(:past_the_end)
   }
 
-  (east, north) = displacement(road)
-  direction: Direction? = match heading {
-    :either => return :mapped(Site { road: id, direction: none })
+  if heading is :either { return :mapped(Site { road: id, direction: none }) }
+
+  // A compass heading may be meant of the whole road, as on a highway's signs, or of the stretch.
+  direction =
+    heading.along(road, Span { low: 0, high: road.length }) else return :unmapped(:no_such_heading)
+  if heading.along(road, span) == direction.opposite() { return :unmapped(:unclear_heading) }
+  :mapped(Site { road: id, direction })
+}
+
+// The one direction in which this stretch has the heading, if there is one.
+fn Heading.along(self, road: Road, span: Span) -> Direction? {
+  (east, north) = displacement(road, span)
+  match self {
+    :either => none
     :forward => :forward
     :backward => :backward
     :north => direction_toward(north, east)
@@ -131,18 +143,16 @@ fn locate(network: Network, found: RoadId?, heading: Heading, span: Span) -> Pla
     :east => direction_toward(east, north)
     :west => direction_toward(-east, north)
   }
-
-  if direction is none {
-    :unmapped(:no_such_heading)
-  } else {
-    :mapped(Site { road: id, direction })
-  }
 }
 
-// How far east and north a road's last point is from its first, in degrees of latitude.
-fn displacement(road: Road) -> (F64, F64) {
-  first = road.point_at(0).location()
-  last = road.shape[road.shape.size - 1].point.location()
+// How far east and north a stretch's last point is from its first, in degrees of latitude.
+fn displacement(road: Road, span: Span) -> (F64, F64) {
+  (start, end) = (road.point_at(span.low), road.point_at(span.high))
+
+  // A ring's two ends are one place, though rounding may set them a little apart.
+  if start.distance(end) < 1.0 { return (0.0, 0.0) }
+
+  (first, last) = (start.location(), end.location())
   ((last.lon - first.lon) * first.lat.to_radians().cos(), last.lat - first.lat)
 }
 

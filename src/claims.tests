@@ -44,7 +44,7 @@ test "a claim that doesn't fit the map is kept, with the reason" {
 test "a compass heading isn't read as the opposite of the way that its stretch runs" {
   // The first kilometer runs east, but the road ends far to the west of where it starts.
   hook = Network([line("hook", [(0, 0), (1000, 0), (1000, 400), (-2000, 400)])])
-  expect parse("{header}{first_cells}hook,east,0,1", hook)[0].place is :unmapped(_)
+  expect parse("{header}{first_cells}hook,east,0,1", hook)[0].place == :unmapped(:unclear_heading)
   expect parse("{header}{first_cells}hook,east,2,3", hook)[0].place
     == :mapped(Site { road: RoadId(0), direction: :backward })
 }
