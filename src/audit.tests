@@ -115,6 +115,15 @@ test "stopping short is contradicted, unless there was time to finish and come b
   expect audited(positions, claims[1..]).findings[0].outcome() == (:partial, 2400, 600, 0)
 }
 
+test "a rounded distance that runs past the end of a dead end isn't held against a claim" {
+  there_and_back = List.filled_by(1201, at => {
+    on_main(at - 400, 2990 - (at - 700).abs() * 4, if at <= 700 { :down } else { :up })
+  })
+
+  finding = audited(there_and_back, [claim_on("main", 2000, 3100, seconds(50, 300))]).findings[0]
+  expect finding.verdict is :supported
+}
+
 test "the unseen tip of a pass isn't contradicted by a later drive with the blade up" {
   back = drive(:up, [(2400, 0), (2100, 0), (1800, 0), (2100, 0), (2400, 0), (2700, 0)], start: 270)
   billed = claim_on("main", 0, 2550, seconds(0, 240))
