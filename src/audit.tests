@@ -124,6 +124,18 @@ test "a rounded distance that runs past the end of a dead end isn't held against
   expect finding.verdict is :supported
 }
 
+type Overshoot = Int where 0 <= it <= 100
+type Length = Int where 1 <= it <= 3000
+
+test "a claim that wasn't driven is contradicted up to the end of its road, and no further" (
+  length: Length,
+  overshoot: Overshoot,
+) {
+  billed = claim_on("main", 3000 - length, 3000 + overshoot, seconds(0, 240))
+  expect audited(watched(drive(:up, [(0, 600)])), [billed]).findings[0].outcome()
+    == (:contradicted, 0, length, overshoot)
+}
+
 test "the unseen tip of a pass isn't contradicted by a later drive with the blade up" {
   back = drive(:up, [(2400, 0), (2100, 0), (1800, 0), (2100, 0), (2400, 0), (2700, 0)], start: 270)
   billed = claim_on("main", 0, 2550, seconds(0, 240))
