@@ -289,7 +289,9 @@ fn weigh(evidence: Evidence, billed: Claim, passes: [Pass], held: [Size]) -> Fin
   missing = unsupported(billed, passes, held)
   supported = claimed - spans.total(missing)
   shortfall = evidence.explain(missing)
-  falls_short = shortfall.undone == claimed or shortfall.undone > evidence.tolerances.length_error()
+  on_map = min(billed.span.high, evidence.road.length) - billed.span.low
+  is_all_undone = supported == 0 and shortfall.undone == on_map
+  falls_short = is_all_undone or shortfall.undone > evidence.tolerances.length_error()
 
   var contradicted = 0, reasons = copy shortfall.doubts
   if falls_short {

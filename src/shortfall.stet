@@ -80,6 +80,8 @@ fn Evidence.remove_doubts(self, missing: [Span], moves: [Move]) -> Tally {
   claim length_of(result.left) <= length_of(missing)
 
   var tally = Tally { left: missing }
+  off_map = spans.outside(missing, [Span { low: 0, high: @road.length }])
+  @account(edit tally, :unmapped(:past_the_end), off_map)
   for pass in @other_passes {
     @account(
       edit tally,
