@@ -65,3 +65,11 @@ test "ends that are a hand apart don't meet" {
   lines[1].vertices[0].lon += east
   expect Network(lines).node_count == 4
 }
+
+test "a road that crosses the 180th meridian goes the short way" {
+  vertices: List<Location> = [
+    Location { lat: 52.0, lon: 179.998 },
+    Location { lat: 52.0, lon: -179.998 },
+  ]
+  expect Network([Centerline { id: "road", one_way: none, vertices }]).roads[0].length == 275
+}
