@@ -1,4 +1,5 @@
 import ./fixtures { Sketch, line, road_id, town }
+import ./network { Centerline }
 
 const header = "claim,contractor,truck,start,end,road,direction,from_km,to_km\n"
 const first_cells = "C1,Acme,T1,2027-01-05T03:00:00Z,2027-01-05T03:10:00Z,"
@@ -78,6 +79,19 @@ test "on any road, a stretch that is driven as its heading is read doesn't lead 
   ahead = direction.sign * ((high.0 - low.0) * east + (high.1 - low.1) * north)
   across = ((high.0 - low.0) * north + (high.1 - low.1) * east).abs()
   expect ahead >= -across
+}
+
+test "a road has the same length and heading at any longitude" (shift: i8) {
+  west_end = each(0.0, 93.0, 180.0) + F64(shift) / 10_000.0
+  vertices = [west_end, west_end + 0.004].map(lon => geo.Location {
+    lat: 52.0,
+    lon: if lon > 180.0 { lon - 360.0 } else { lon },
+  })
+
+  map = Network([Centerline { id: "road", one_way: none, vertices }])
+  billed = parse("{header}{first_cells}road,east,,", map)[0]
+  expect billed.span.length() == 275
+  expect billed.place == :mapped(Site { road: RoadId(0), direction: :forward })
 }
 
 fn km_along(places: [(Int, Int)]) -> F64 {
