@@ -153,7 +153,7 @@ fn displacement(road: Road, span: Span) -> (F64, F64) {
   if start.distance(end) < 1.0 { return (0.0, 0.0) }
 
   (first, last) = (start.location(), end.location())
-  ((last.lon - first.lon) * first.lat.to_radians().cos(), last.lat - first.lat)
+  (first.degrees_east_to(last) * first.lat.to_radians().cos(), last.lat - first.lat)
 }
 
 // A road runs toward a compass point if it goes over half as far that way as it goes across.

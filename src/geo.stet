@@ -33,9 +33,15 @@ pub fn Point.location(self) -> Location {
   }
 }
 
+// The short way around, even if that crosses the 180th meridian.
+pub fn Location.degrees_east_to(self, other: Location) -> F64 {
+  degrees = other.lon - @lon
+  degrees - 360.0 * (degrees / 360.0).round()
+}
+
 // The location that is `share` of the way to `other`.
 pub fn Location.toward(self, other: Location, share: F64) -> Location {
-  Location { lat: @lat + (other.lat - @lat) * share, lon: @lon + (other.lon - @lon) * share }
+  Location { lat: @lat + (other.lat - @lat) * share, lon: @lon + @degrees_east_to(other) * share }
 }
 
 pub fn Point.toward(self, other: Point, share: F64) -> Point {
