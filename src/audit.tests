@@ -184,6 +184,18 @@ test "just over six laps, which end between positions, don't support seven claim
   expect findings.count(each => each.verdict is :supported) == 6
 }
 
+// A claim for each lap of `around_ring`, which takes four minutes.
+fn lap_claims(laps: Size) -> List<Claim> {
+  List.filled_by(laps, lap => claim_on("ring", 0, 2400, seconds(240 * lap, 240 * lap + 240)))
+}
+
+test "the last lap isn't contradicted because the start of the first was unseen" {
+  var positions = around_ring(:down, 4)
+  for edit position in positions[..3] { position.blade = :unsure }
+  expect audited(watched(positions), lap_claims(4)).findings[3].outcome()
+    == (:partial, 1500, 0, 900)
+}
+
 test "sparse positions on a ring don't show that it was plowed the other way" {
   (blade, expected) = each((Blade.down, Verdict.uncheckable), (Blade.up, Verdict.contradicted))
 
