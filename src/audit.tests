@@ -196,6 +196,23 @@ test "the last lap isn't contradicted because the start of the first was unseen"
     == (:partial, 1500, 0, 900)
 }
 
+type Laps = Int where 1 <= it <= 6
+
+test "wherever the blade goes unreported, no honest lap is contradicted" (
+  laps: Laps,
+  silences: [(u8, u8); 2],
+) {
+  var positions = around_ring(:down, laps)
+  for (from, count) in silences {
+    first = Int(from) % positions.size
+    for edit position in positions[first..min(first + Int(count) % 12, positions.size)] {
+      position.blade = :unsure
+    }
+  }
+
+  expect audited(watched(positions), lap_claims(laps)).findings.all(each => each.contradicted == 0)
+}
+
 test "sparse positions on a ring don't show that it was plowed the other way" {
   (blade, expected) = each((Blade.down, Verdict.uncheckable), (Blade.up, Verdict.contradicted))
 
