@@ -236,7 +236,7 @@ data Storm {
   tolerances: Tolerances,
 }
 
-fn Storm.judge(self, billed: Claim, held: [Size], excused: [Bool]) -> Finding {
+fn Storm.judge(self, billed: Claim, held: [Size], excused: [List<Span>]) -> Finding {
   claim result.passes
     == if billed.place is :mapped(_) and @trails.has(billed.truck) { held } else { [] }
   claim result.supported == 0 or result.passes.size > 0
@@ -257,11 +257,19 @@ fn Storm.judge(self, billed: Claim, held: [Size], excused: [Bool]) -> Finding {
     road: @network.roads[site.road],
     site,
     window: @window(billed, held),
-    other_passes: @other_passes(billed, held, excused),
+    other_passes: @other_passes(billed, held, @spare),
     tolerances: @tolerances,
   }
 
-  weigh(evidence, billed, @passes, held)
+  // A claim that isn't contradicted needs no excuse, and has reasons of its own to give.
+  finding = weigh(evidence, billed, @passes, held)
+  if finding.contradicted == 0 or evidence.other_passes.is_empty() { return finding }
+  weigh(
+    Evidence { ..evidence, other_passes: @other_passes(billed, held, excused) },
+    billed,
+    @passes,
+    held,
+  )
 }
 
 fn uncheckable(billed: Claim, reason: Reason) -> Finding {
@@ -352,48 +360,75 @@ fn Storm.suited(self, billed: Claim, held: [Size]) -> List<Size> {
   on_road.filter(pass => can_support(@passes[pass], billed, @tolerances) and not held.has(pass))
 }
 
-fn Storm.other_passes(self, billed: Claim, held: [Size], excused: [Bool]) -> List<OtherPass> {
-  // A claim whose own drive may be unseen needs no excuse, and has a reason of its own to give.
-  is_watched = not @may_be_unseen(billed, held)
+fn Storm.other_passes(self, billed: Claim, held: [Size], spare: [List<Span>]) -> List<OtherPass> {
   @suited(billed, held).map(pass => OtherPass {
     holder: @pairing.claim_of[pass].map(holder => @claims[holder].id),
     plowed: @passes[pass].plowed,
-    spare: if is_watched and @is_held_by(excused, pass) {
-      @passes[pass].plowed
-    } else {
-      @spare[pass]
-    },
+    spare: spare[pass],
   })
 }
 
-// For each claim, whether an unseen drive may be why it has the passes that it has. Its own drive
-// may be unseen, or may have gone to another claim that is excused. Either way its passes may
-// really be another row's, so they don't show that the other row bills them twice.
-fn Storm.excused(self) -> List<Bool> {
-  var excused =
-    List.filled_by(@claims.size, at => @may_be_unseen(@claims[at], @pairing.passes_of[at]))
+// For each pass, the stretches that may really be another row's, and so don't show that the other
+// row bills them twice. They are those that are spare, and those that the pass's claim may have
+// plowed unseen, or in a pass that is itself excused there.
+fn Storm.excused(self) -> List<List<Span>> {
+  passes_of = @pairing.passes_of
+  others_of = List.filled_by(@claims.size, at => @suited(@claims[at], passes_of[at]))
+  contested = Set.of(others_of.flat_map(others => others))
+  holders = List
+    .filled_by(@claims.size, at => at)
+    .filter(at => passes_of[at].any(pass => contested.has(pass)))
+
+  var excused = copy @spare
+  for at in holders {
+    _ = @excuse(edit excused, passes_of[at], @unseen(@claims[at], passes_of[at]))
+  }
+
   loop {
     var is_settled = true
-    for at, billed in @claims {
-      if excused[at] { continue }
-      excused[at] = @suited(billed, @pairing.passes_of[at]).any(pass => {
-        @is_held_by(excused, pass) and @passes[pass].plowed.any(span => span.overlaps(billed.span))
-      })
+    for at in holders {
+      stretch = @claims[at].span
+      stretches: List<Span> = if others_of[at].any(
+        pass => @may_be_misheld(excused, pass, stretch)
+      ) {
+        [stretch]
+      } else {
+        (passes_of[at] + others_of[at]).flat_map(pass => excused[pass])
+      }
 
-      if excused[at] { is_settled = false }
+      if @excuse(edit excused, passes_of[at], stretches) { is_settled = false }
     }
 
     if is_settled { return excused }
   }
 }
 
-// Whether the claim's drive could be missing from the passes, as it can be in a long gap or off the
-// map. That is so if the claim wouldn't be contradicted even with no pass at all.
-fn Storm.may_be_unseen(self, billed: Claim, held: [Size]) -> Bool {
-  :mapped(site) = billed.place else return true
-  trail = @trails.get(billed.truck) else return true
+// Excuses what these passes plowed of the stretches, and returns whether any of that is new.
+fn Storm.excuse(self, edit excused: [List<Span>], held: [Size], stretches: [Span]) -> Bool {
+  var is_new = false
+  for pass in held {
+    added = spans.outside(spans.inside(@passes[pass].plowed, stretches), excused[pass])
+    if not added.is_empty() { is_new = true }
+    excused[pass] += added
+  }
+
+  is_new
+}
+
+// The pass touches the stretch, and went to a claim that may have plowed none of it.
+fn Storm.may_be_misheld(self, excused: [List<Span>], pass: Size, stretch: Span) -> Bool {
+  plowed = @passes[pass].plowed
+  @pairing.claim_of[pass] is not none
+    and spans.total(excused[pass]) == spans.total(plowed)
+    and plowed.any(span => span.overlaps(stretch))
+}
+
+// The parts of a claim's stretch that its truck may have plowed without that showing in any pass,
+// as in a long gap or with its blade unreported.
+fn Storm.unseen(self, billed: Claim, held: [Size]) -> List<Span> {
+  :mapped(site) = billed.place else panic("a claim that has a pass is on the map")
   evidence = Evidence {
-    trail,
+    trail: @trails[billed.truck],
     road: @network.roads[site.road],
     site,
     window: @window(billed, held),
@@ -401,11 +436,8 @@ fn Storm.may_be_unseen(self, billed: Claim, held: [Size]) -> Bool {
     tolerances: @tolerances,
   }
 
-  weigh(evidence, billed, @passes, []).contradicted == 0
-}
-
-fn Storm.is_held_by(self, holders: [Bool], pass: Size) -> Bool {
-  @pairing.claim_of[pass] is some(holder) and holders[holder]
+  if blindness(evidence, billed.span) is not none { return [billed.span] }
+  spans.outside([billed.span], evidence.undone([billed.span]))
 }
 
 // Scraps that noise could account for are left out, unless they're most of a short road.

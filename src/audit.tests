@@ -285,6 +285,18 @@ test "a gap's excuse passes along any number of rows, in any order" {
     == [:supported, :supported, :supported, :uncheckable]
 }
 
+test "a row that lost a short pass to a gap passes the excuse on for all of its stretch" {
+  var positions = trips_along_main(2)
+  for edit position in positions[5..9] { position.blade = :up }
+  claims = [
+    claim_on("main", 0, 1200, seconds(-3600, 240)),
+    claim_on("main", 0, 2400, seconds(0, 1440)),
+    claim_on("main", 0, 2400, seconds(1200, 1440)),
+  ]
+  expect audited(watched(positions), claims).findings.map(each => each.verdict)
+    == [:supported, :supported, :uncheckable]
+}
+
 test "a gap excuses no double bill for another stretch of the road" {
   var positions = trips_along_main(2)
   for edit position in positions[5..9] { position.blade = :up }

@@ -48,15 +48,24 @@ pub data Shortfall { undone: Int, faults: List<Reason>, doubts: List<Reason> }
 pub fn Evidence.explain(self, missing: [Span]) -> Shortfall {
   claim 0 <= result.undone <= length_of(missing)
 
-  moves = @trail.routes.flat_map(
-    each => each.moves_during(@window).filter(move => move.step.road == @site.road)
-  )
+  moves = @moves()
   doubted = @remove_doubts(missing, moves)
   Shortfall {
     undone: spans.total(doubted.left),
     faults: @faults(doubted.left, moves),
     doubts: doubted.reasons,
   }
+}
+
+// The parts of these stretches that the route leaves no room for.
+pub fn Evidence.undone(self, missing: [Span]) -> List<Span> {
+  @remove_doubts(missing, @moves()).left
+}
+
+fn Evidence.moves(self) -> List<Move> {
+  @trail.routes.flat_map(
+    each => each.moves_during(@window).filter(move => move.step.road == @site.road)
+  )
 }
 
 // The stretches that have no explanation yet, and the reasons that explained the others.
