@@ -25,7 +25,7 @@ GeoJSON, to look at on a map:
     tmp/plowcheck routes example/roads.geojson example/positions.csv
 
 Times are printed in UTC. The exit code is 0 whatever the verdicts are, 2 for a bad option or file,
-and 3 if the output couldn't be written.
+3 if the output couldn't be written, and 141 if its reader went away.
 
 ## Verdicts
 Each claimed meter is one of these:
@@ -33,12 +33,13 @@ Each claimed meter is one of these:
 - **Contradicted:** the truck was tracked throughout the claim's times, and was elsewhere, had its
   blade up, went the other way, or made only a pass that another claim bills.
 - **Unchecked:** the positions can't say. There was a long gap, the blade changed between two
-  positions, a parallel road fits nearly as well, or the stretch could be plowed between two positions.
+  positions or wasn't reported, the positions fit no route, a parallel road fits nearly as well, the
+  stretch could be plowed between two positions, or it's past the end of the road.
 
 | Verdict | When |
 |-|-|
-| supported | At least 80% is supported, and the rest is only hidden by noise or ordinary spacing of positions |
-| partial | Something is supported, but not that much |
+| supported | At least 80% is supported, nothing is contradicted, and at most 100 m is hidden only by a long gap or by positions that fit no route |
+| partial | Something is supported, but the claim falls short of that |
 | contradicted | Nothing is supported, and something is contradicted |
 | impossible to check | Nothing is supported or contradicted |
 
@@ -54,7 +55,8 @@ Each claimed meter is one of these:
 and, optionally, `oneway`: `yes` for forward only, `-1` for backward only, or `no`. Forward is the
 order of the line's points. Roads connect only where they share a point, so a bridge is no junction.
 
-The other two files are CSV, with columns in any order. Times need a zone, as in
+The other two files are CSV, with columns in any order. Other columns are ignored, and so is an
+optional one whose name is misspelled. Times need a zone, as in
 `2027-01-05T03:00:00Z` or `2027-01-04T21:00:00-06:00`.
 
 **Positions** have `truck`, `time`, `lat`, `lon` and `blade`, which is `down` (or `1` or `true`), `up`
@@ -73,7 +75,8 @@ before they are printed. They hold whichever route is fitted.
 **Proved, of routes and passes:**
 - Each move of a route is timed between two of its truck's positions, with no long gap between them.
   It's blade-down only if both of those positions are, and any between them. A truck's moves never
-  overlap in time. Where a move is put on the map is only tested.
+  overlap in time. Where a move is put on the map is only tested, and so is that the blade was down
+  at that place, and that positions with the same time don't make a drive look like two.
 - A truck's passes hold each meter of road, in each direction, exactly as often as its routes go over
   it with the blade down, and no pass holds a meter twice. A pass's times include those of its
   moves, and begin and end with a blade-down move on its road. Where one pass ends and the next
@@ -88,7 +91,8 @@ before they are printed. They hold whichever route is fitted.
 - The supported, contradicted and unchecked lengths are never negative, and add up to the claimed
   length. How the unsupported part is split between contradicted and unchecked is only tested.
 - If a long gap touches a claim's times, neither the claim nor any meter of it is contradicted. That
-  a claim isn't contradicted because its pass went to another row with a gap is only tested.
+  a claim isn't contradicted because its pass went to another row with a gap, or because a stuck
+  tracker hid the gap, is only tested.
 - The verdict agrees with the lengths, as in the table above. Only one choice is left to tests: that
   between supported and partial, when enough is supported and over 100 m is unchecked.
 - No meter of a pass both supports a claim and is listed as unclaimed, and none is listed twice. Each
@@ -114,11 +118,14 @@ bridges and one-way roads. With 200 trucks for a day:
 |-|-|-|-|-|-|-|
 | grid | 30 s | 37,119 | 93% | 1 | 19,099 | 0 |
 | grid | 2 min | 37,226 | 66% | 6 | 19,340 | 24, all on the frontage road |
-| hills | 30 s | 45,421 | 90% | 1 | 10,428 | 0 |
-| hills | 2 min | 46,282 | 59% | 195 | 9,666 | 38, all driven with the blade up |
+| hills | 30 s | 45,421 | 89% | 1 | 10,428 | 0 |
+| hills | 2 min | 46,282 | 60% | 160 | 9,666 | 38, all driven with the blade up |
+
+Some more false claims come out partial: 8, 245, 4 and 15 in those four storms.
 
 In 2 minutes a truck can go up a dead end and back, or raise and lower its blade, unseen. With
 positions that sparse, look at `routes` before you dispute a bill for a short road.
 
 It hasn't been tried on real trackers' data. 6.6 million positions and 113,000 claims
-(slow/county.sh) take about 18 seconds and 2 GB on four cores.
+(slow/county.sh) take about 16 seconds and 1 GB on four cores. Pairing slows down sharply if one
+truck's claims on one road all overlap in time: 2,000 of those take about 10 seconds.
