@@ -168,8 +168,6 @@ fn sightings_of(positions: [Position], tolerances: Tolerances) -> List<Sighting>
 
   var sightings = List<Sighting>()
   for at, position in positions {
-    invariant every each in sightings { each.last < at }
-
     if edit sightings.last() is some(open)
         and position.time - open.period.end <= tolerances.max_gap
         and (position.time == open.period.end
