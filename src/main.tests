@@ -2,6 +2,7 @@
 import csv
 import json
 import server/scenarios { CommandResult, run_command, start_command, write_file }
+import ./equator { Log, map_of, road, times }
 
 const example_roads: Str = embed "../example/roads.geojson"
 const example_positions: Str = embed "../example/positions.csv"
@@ -135,5 +136,102 @@ test "a reader that goes away ends the tool with 141" with scenarios {
     process = start_command("routes roads positions")
     process.close_output()
     expect process.wait_for_exit(1m) == 141
+  })
+}
+
+const claim_columns = "claim,contractor,truck,road,direction,from_km,to_km,start,end"
+
+fn run_audit(roads: [Text], log: Log, claims: [Text], options: Str = "") -> CommandResult {
+  write_file("roads", map_of(roads))
+  write_file("positions", log.finished())
+  write_file("claims", claims.join("\n"))
+  run_command("audit roads positions claims {options}")
+}
+
+// The rows that --csv prints below its headings, without their quotes.
+fn audited_rows(roads: [Text], log: Log, claims: [Text]) -> List<Text> {
+  result = run_audit(roads, log, claims, "--csv")
+  expect result.exit_code == 0
+  csv.rows(result.stdout, ',')[1..].map(row => row.join(","))
+}
+
+fn printed(lines: [Text]) -> CommandResult { CommandResult { stdout: lines.join("\n") + "\n" } }
+
+// M runs 6 km east, and has a dead end of 600 m at each of these distances.
+fn highway(side_streets: [Int] = []) -> List<Text> {
+  [road("M", ([0] + side_streets + [6000]).map(east => (east, 0)))]
+    + side_streets.map(east => road("S{east}", [(east, 0), (east, 600)]))
+}
+
+fn billed_twice(start: Int, end: Int) -> List<Text> {
+  [claim_columns, "a,Acme,T,M,east,,,{times(start, end)}", "b,Acme,T,M,east,,,{times(start, end)}"]
+}
+
+test "a trip that clears a side street, and is billed twice, goes to the first row" with scenarios {
+  var log = Log((0, 0))
+  log.drive([(3000, 0), (3000, 600), (3000, 0), (6000, 0)])
+  claims: List<Text> = [
+    "claim,contractor,truck,road,direction,start,end,town",
+    "a,Acme,T,M,east,{times(0, 720)},Elm",
+    "b,Acme,T,M,east,{times(0, 720)},Elm",
+  ]
+  with_tool(() => {
+    expect audited_rows(highway([3000]), log, claims) == [
+      "a,Acme,T,M,east,{times(0, 720)},0.000-6.000,supported,6.000,6.000,0.000,0.000,,"
+        + "P1 at 2027-01-05T00:00:00Z; P4 at 2027-01-05T00:07:00Z,",
+      "b,Acme,T,M,east,{times(0, 720)},0.000-6.000,contradicted,6.000,0.000,6.000,0.000,,,"
+        + "the pass at that time already supports a",
+      ",,T,S3000,forward,{times(300, 360)},0.000-0.600,unclaimed,,,,,0.600,"
+        + "P2 at 2027-01-05T00:05:00Z,",
+      ",,T,S3000,backward,{times(360, 420)},0.000-0.600,unclaimed,,,,,0.600,"
+        + "P3 at 2027-01-05T00:06:00Z,",
+    ]
+  })
+}
+
+test "a trip with a dropout goes to the first row, and the second isn't accused" with scenarios {
+  var log = Log((0, 0))
+  log.drive([(1800, 0)])
+  log.report((4200, 0), "down", 240)
+  log.drive([(6000, 0)])
+  gap = "no positions from 2027-01-05T00:03:00Z to 2027-01-05T00:07:00Z"
+  with_tool(() => {
+    expect audited_rows(highway(), log, billed_twice(0, 600)) == [
+      "a,Acme,T,M,east,{times(0, 600)},0.000-6.000,partial,6.000,3.600,0.000,2.400,,"
+        + "P1 at 2027-01-05T00:00:00Z; P2 at 2027-01-05T00:07:00Z,{gap}",
+      "b,Acme,T,M,east,{times(0, 600)},0.000-6.000,impossible to check,6.000,0.000,0.000,6.000,,,"
+        + "the pass at that time already supports a; {gap}",
+    ]
+  })
+}
+
+test "two trips that clear different side streets support both their rows" with scenarios {
+  var log = Log((0, 0))
+  log.drive([(1800, 0), (1800, 600), (1800, 0), (6000, 0)])
+  log.report((6000, 0), "up")
+  log.drive([(0, 0)], "up")
+  log.report((0, 0), "down")
+  log.drive([(4200, 0), (4200, 600), (4200, 0), (6000, 0)])
+  with_tool(() => {
+    expect run_audit(highway([1800, 4200]), log, billed_twice(0, 2100)) == printed([
+      "Claims (km)",
+      "Claim  Truck  Road  Direction  Verdict    Claimed  Supported  Contradicted  Unchecked",
+      "a      T      M     east       supported    6.000      6.000         0.000      0.000",
+      "b      T      M     east       supported    6.000      6.000         0.000      0.000",
+      "",
+      "Unclaimed work (km)",
+      "Truck  Road   Direction  Start                 End                   Stretch      Plowed",
+      "T      S1800  forward    2027-01-05T00:03:00Z  2027-01-05T00:04:00Z  0.000-0.600   0.600",
+      "T      S1800  backward   2027-01-05T00:04:00Z  2027-01-05T00:05:00Z  0.000-0.600   0.600",
+      "T      S4200  forward    2027-01-05T00:30:00Z  2027-01-05T00:31:00Z  0.000-0.600   0.600",
+      "T      S4200  backward   2027-01-05T00:31:00Z  2027-01-05T00:32:00Z  0.000-0.600   0.600",
+      "",
+      "Totals (km)",
+      "Contractor  Claimed  Supported  Contradicted  Unchecked",
+      "Acme         12.000     12.000         0.000      0.000",
+      "",
+      "2 claims: 2 supported, 0 partial, 0 contradicted, 0 impossible to check. "
+        + "4 passes have unclaimed work.",
+    ])
   })
 }

@@ -1,0 +1,57 @@
+// Writes the files of small storms on the equator, for tests that run the whole tool. Places are in
+// meters east and north of 30° E.
+import ./period { stamp }
+
+fn coordinates(place: (Int, Int)) -> Text {
+  "{(30.0 + F64(place.0) / 111_319.49).to_fixed(7)},{(F64(place.1) / 110_574.3).to_fixed(7)}"
+}
+
+pub fn road(id: Str, places: [(Int, Int)]) -> Text {
+  points = places.map(place => "[{coordinates(place)}]").join(",")
+  "\{\"type\":\"Feature\",\"properties\":\{\"id\":\"{id}\"},"
+    + "\"geometry\":\{\"type\":\"LineString\",\"coordinates\":[{points}]}}"
+}
+
+pub fn map_of(roads: [Text]) -> Text {
+  "\{\"type\":\"FeatureCollection\",\"features\":[{roads.join(",")}]}"
+}
+
+// The `start` and `end` cells of a row, from seconds after midnight on 2027-01-05.
+pub fn times(start: Int, end: Int) -> Text { "{time_at(start)},{time_at(end)}" }
+
+fn time_at(second: Int) -> Text { stamp(Moment.from_seconds(1_799_107_200 + second)) }
+
+// The positions of truck T, which stands for eight minutes and lowers its blade at midnight.
+pub type Log { text: Text, second: Int, place: (Int, Int) }
+
+pub fn Log.new(place: (Int, Int)) -> Log {
+  var log = Log { text: "truck,time,lon,lat,blade\n", second: -480, place }
+  for wait in [0, 150, 150, 150] { log.report(place, "up", wait) }
+  log.report(place, "down")
+  log
+}
+
+pub fn Log.report(edit self, place: (Int, Int), blade: Str, wait: Int = 30) {
+  @second += wait
+  @place = place
+  @text.add("T,{time_at(@second)},{coordinates(place)},{blade}\n")
+}
+
+// Drives to each place in turn, along a line of the grid, at 10 meters a second.
+pub fn Log.drive(edit self, places: [(Int, Int)], blade: Str = "down", interval: Int = 30) {
+  stride = 10 * interval
+  for goal in places {
+    while @place != goal {
+      east = @place.0 + (goal.0 - @place.0).clamp(-stride, stride)
+      north = @place.1 + (goal.1 - @place.1).clamp(-stride, stride)
+      @report((east, north), blade, interval)
+    }
+  }
+}
+
+// The file, once the truck has lifted its blade and stood for eight minutes more.
+pub fn Log.finished(self) -> Text {
+  var log = copy self
+  for wait in [30, 150, 150, 150] { log.report(@place, "up", wait) }
+  log.text
+}
