@@ -403,3 +403,41 @@ test "whatever hides some of the drives, no honest claim is contradicted" (trips
 
   expect audited(positions, claims).findings.all(each => each.contradicted == 0)
 }
+
+// What a truck does next, on its way east along Main. Distances are in units of 10 m.
+type Event = plows(Ahead) | lifts(Ahead) | drops_out(Ahead) | goes_back(Back, Blade)
+type Ahead = Int where 1 <= it <= 90
+type Back = Int where 6 <= it <= 70
+type Events = List<Event> where it.size <= 8
+
+// One trip along all of Main. The truck never gets more than 700 m behind the furthest it has been.
+fn eventful_trip(events: [Event]) -> List<Position> {
+  var positions: List<Position> = [on_main(0, 0)], second = 0, east = 0, furthest = 0
+  for event in events + List.filled(4, Event.plows(90)) {
+    (goal, blade, wait) = match event {
+      :plows(ahead) => (east + 10 * ahead, Blade.down, 60)
+      :lifts(ahead) => (east + 10 * ahead, Blade.up, 60)
+      :drops_out(ahead) => (east + 10 * ahead, Blade.down, 200)
+      :goes_back(back, state) => (furthest - 10 * back, state, 60)
+    }
+
+    positions.push(on_main(second + 5, east, blade))
+    second += 5 + wait
+    east = goal.clamp(0, 3000)
+    furthest = max(furthest, east)
+    positions.push(on_main(second, east, blade))
+  }
+
+  watched(positions)
+}
+
+test "whatever breaks a trip, billing it again changes nothing for its first row" (events: Events) {
+  positions = eventful_trip(events)
+  billed = claim_on("main", 0, 3000, seconds(0, 65 * (events.size + 4)), each(:forward, none))
+  alone = audited(positions, [billed]).findings[0]
+  findings = audited(positions, [billed, Claim { ..billed, id: "C2" }]).findings
+  expect findings[0].outcome() == alone.outcome()
+  expect findings[0].passes.sorted() == alone.passes.sorted()
+  expect findings[0].reasons == alone.reasons
+  if events.any(event => event is :drops_out(_)) { expect findings[1].contradicted == 0 }
+}
