@@ -2,13 +2,18 @@
 //
 // A claim may have several passes, since a detour or a gap breaks one trip along a road into
 // pieces. So pairing goes in rounds. Each gives a claim at most one more pass, and chooses the
-// pairs that add the most supported length in all.
+// pairs that add the most supported length in all. That may share out one trip's pieces among rows
+// that bill the same stretch, and twins.stet puts those back together.
+part twins
+
 import graph
 import ./claims { Claim }
 import ./network { RoadId }
 import ./passes { Pass }
+import ./period { Period }
 import ./spans { Span, covers, length_of, times_covered }
 import ./tolerances { Tolerances }
+import ./trips
 
 // Claims and passes go by their indexes in the lists that were paired.
 pub type Pairing { pub readonly passes_of: List<List<Size>>, pub readonly claim_of: List<Size?> }
@@ -22,6 +27,13 @@ fn Pairing.give(edit self, pass: Size, holder: Size) {
 
   @claim_of[pass] = holder
   @passes_of[holder].push(pass)
+}
+
+fn Pairing.take_back(edit self, pass: Size, holder: Size) {
+  require @claim_of[pass] == holder
+
+  @claim_of[pass] = none
+  @passes_of[holder].retain(each => each != pass)
 }
 
 // The pass was made by the claimed truck, on the claimed road, in the claimed direction and within
@@ -105,20 +117,43 @@ pub fn pair(claims: [Claim], passes: [Pass], tolerances: Tolerances) -> Pairing 
   for _, group in groups {
     invariant pairing.is_fitting(claims, passes, tolerances.slack)
 
-    loop {
-      invariant pairing.is_fitting(claims, passes, tolerances.slack)
-
-      chosen = choose(pairing.offers(group, claims, passes, tolerances))
-      if chosen.is_empty() { break }
-      for offer in chosen {
-        invariant pairing.is_fitting(claims, passes, tolerances.slack)
-
-        pairing.give(offer.pass, offer.holder)
-      }
-    }
+    pairing.fill(group, claims, passes, tolerances)
+    pairing.keep_trips_together(group, claims, passes, tolerances)
   }
 
   pairing
+}
+
+// Gives out the group's free passes, until none of them would add more than noise to a claim.
+fn Pairing.fill(edit self, group: Group, claims: [Claim], passes: [Pass], tolerances: Tolerances) {
+  proved require @is_fitting(claims, passes, tolerances.slack)
+  claim @is_fitting(claims, passes, tolerances.slack)
+
+  loop {
+    invariant @is_fitting(claims, passes, tolerances.slack)
+
+    chosen = choose(@offers(group, claims, passes, tolerances))
+    if chosen.is_empty() { break }
+    for offer in chosen {
+      invariant @is_fitting(claims, passes, tolerances.slack)
+
+      @give(offer.pass, offer.holder)
+    }
+  }
+}
+
+// Noise at a junction can put a truck a little way down a road that it never drove.
+fn noise_in(stretch: Span, tolerances: Tolerances) -> Int {
+  min(tolerances.length_error(), stretch.length() / 2)
+}
+
+// How many of the wanted meters the pass plowed.
+fn gain_from(pass: Pass, wanted: [Span]) -> Int { spans.total(spans.inside(wanted, pass.plowed)) }
+
+// How far the middle of a drive is outside the claim's times.
+fn mistiming(driven: Period, billed: Claim) -> Duration {
+  middle = driven.moment_at(1, 2)
+  max(max(billed.period.start - middle, middle - billed.period.end), 0s)
 }
 
 // A free pass would add `gain` meters to a claim. Its middle is `mistimed` outside the claim's
@@ -143,14 +178,11 @@ fn Pairing.offers(
   for holder in group.claims {
     billed = claims[holder]
     wanted = unsupported(billed, passes, @passes_of[holder])
-
-    // Noise at a junction can put a truck a little way down a road that it never drove.
-    noise = min(tolerances.length_error(), billed.span.length() / 2)
+    noise = noise_in(billed.span, tolerances)
     for pass in free {
       if not can_support(passes[pass], billed, tolerances) { continue }
-      gain = spans.total(spans.inside(wanted, passes[pass].plowed))
-      middle = passes[pass].period.moment_at(1, 2)
-      mistimed = max(max(billed.period.start - middle, middle - billed.period.end), 0s)
+      gain = gain_from(passes[pass], wanted)
+      mistimed = mistiming(passes[pass].period, billed)
       if gain > noise { offers.push(Offer { holder, pass, gain, mistimed }) }
     }
   }

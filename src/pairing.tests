@@ -112,14 +112,16 @@ test "no pass is left free that would add more than noise to a claim" (
         continue
       }
 
-      var gain = 0
-      for meter in billed.span.low..billed.span.high by 10 {
-        if has_meter(pass, meter)
-            and not paired.passes_of[holder].any(own => has_meter(passes[own], meter)) {
-          gain += 10
-        }
+      // The exception is a piece of a trip that's billed twice, if the first row lacks a bit of it.
+      if List.filled_by(claims.size, at => at).any(first => {
+        claims[first + 1..].has(claims[first])
+          and can_support(pass, claims[first], Tolerances {})
+          and 0 < added_by(free, paired.passes_of[first], claims[first], passes) <= 100
+      }) {
+        continue
       }
 
+      gain = added_by(free, paired.passes_of[holder], billed, passes)
       expect gain <= 100 and 2 * gain <= billed.span.length()
     }
   }
@@ -214,4 +216,24 @@ test "wherever honest trips are broken, each of their rows gets its whole stretc
   for holder, own in pair(claims, passes, Tolerances {}).passes_of {
     expect unsupported(claims[holder], passes, own).is_empty()
   }
+}
+
+test "a later row keeps a piece that agrees better with its times, or is for another stretch" {
+  halves = [pass_at(0, 0, 1000), pass_at(4, 1000, 2000)]
+  expect held([claim_at(0), claim_at(4)], halves) == "[[0], [1]]"
+  (high, counts) = each((2000, [2, 0]), (1990, [1, 1]))
+  paired = pair([claim_at(2), claim_at(2, 0, high)], halves, Tolerances {})
+  expect paired.passes_of.map(own => own.size) == counts
+}
+
+test "a truck that backs up over a quarter of the stretch is on a second trip" {
+  twice = [claim_at(0), claim_at(0)]
+  expect held(twice, [pass_at(0, 0, 1500), pass_at(4, 900, 2000)]) == "[[0, 1], []]"
+  expect held(twice, [pass_at(0, 0, 1500), pass_at(4, 899, 2000)]) == "[[0], [1]]"
+}
+
+test "a piece that adds only noise to the first row of a double bill isn't given to the second" {
+  twice = [claim_at(0), claim_at(0)]
+  expect held(twice, [pass_at(0, 0, 1920), pass_at(4, 1700, 2000)]) == "[[0], []]"
+  expect held(twice, [pass_at(0, 0, 2000), pass_at(4, 1700, 2000)]) == "[[0], [1]]"
 }

@@ -288,10 +288,8 @@ def verdict_shares(truths, cells, stretches):
 
 def expect_right(shares, least_supported):
     assert shares["honest", "supported"] >= least_supported
-    assert shares["honest", "contradicted"] == 0
-
-    # A broken pass that is billed twice may be shared, which leaves both claims partial.
-    assert shares["honest", "accused"] <= 0.002
+    assert shares["honest", "accused"] == 0
+    assert shares["twice", "partial"] == 0
     for lie in {kind for kind, _ in shares} - {"honest"}:
         assert shares[lie, "supported"] == 0, lie
         assert shares[lie, "contradicted"] >= 0.5, lie
