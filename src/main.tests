@@ -235,3 +235,73 @@ test "two trips that clear different side streets support both their rows" with 
     ])
   })
 }
+
+// Plows M, apart from 1.8 km to `resumed` meters, where the blade is up.
+fn with_lift(resumed: Int) -> Log {
+  var log = Log((0, 0))
+  log.drive([(1800, 0)])
+  log.report((1800, 0), "up")
+  log.drive([(resumed, 0)], "up")
+  log.report((resumed, 0), "down")
+  log.drive([(6000, 0)])
+  log
+}
+
+test "the stretches on either side of a town support a row each" with scenarios {
+  claims: List<Text> = [
+    claim_columns,
+    "a,Acme,T,M,east,0.000,1.800,{times(0, 180)}",
+    "b,Acme,T,M,east,3.600,6.000,{times(420, 660)}",
+  ]
+  with_tool(() => {
+    expect audited_rows(highway(), with_lift(3600), claims) == [
+      "a,Acme,T,M,east,{times(0, 180)},0.000-1.800,supported,1.800,1.800,0.000,0.000,,"
+        + "P1 at 2027-01-05T00:00:00Z,",
+      "b,Acme,T,M,east,{times(420, 660)},3.600-6.000,supported,2.400,2.400,0.000,0.000,,"
+        + "P2 at 2027-01-05T00:07:00Z,",
+    ]
+  })
+}
+
+test "one row adds up the stretches on either side of a town, and a copy gets neither"
+    with scenarios {
+  with_tool(() => {
+    expect run_audit(highway(), with_lift(3600), billed_twice(0, 660)) == printed([
+      "Claims (km)",
+      "Claim  Truck  Road  Direction  Verdict       Claimed  Supported  Contradicted  Unchecked",
+      "a      T      M     east       partial         6.000      4.200         1.800      0.000",
+      "b      T      M     east       contradicted    6.000      0.000         6.000      0.000",
+      "",
+      "Where claims fall short",
+      "Claim  Reason",
+      "a      the blade was up",
+      "b      the pass at that time already supports a",
+      "b      the blade was up",
+      "",
+      "Totals (km)",
+      "Contractor  Claimed  Supported  Contradicted  Unchecked",
+      "Acme         12.000      4.200         7.800      0.000",
+      "",
+      "2 claims: 0 supported, 1 partial, 1 contradicted, 0 impossible to check. "
+        + "0 passes have unclaimed work.",
+    ])
+  })
+}
+
+test "the stretches on either side of a short lift are one pass, and support one row"
+    with scenarios {
+  claims: List<Text> = [
+    claim_columns,
+    "a,Acme,T,M,east,0.000,1.800,{times(0, 180)}",
+    "b,Acme,T,M,east,2.100,6.000,{times(270, 660)}",
+  ]
+  with_tool(() => {
+    expect audited_rows(highway(), with_lift(2100), claims) == [
+      "a,Acme,T,M,east,{times(0, 180)},0.000-1.800,impossible to check,1.800,0.000,0.000,1.800,,,"
+        + "a stretch was plowed, but in the pass that supports b",
+      "b,Acme,T,M,east,{times(270, 660)},2.100-6.000,supported,3.900,3.900,0.000,0.000,,"
+        + "P1 at 2027-01-05T00:00:00Z,",
+      ",,T,M,forward,{times(0, 660)},0.000-1.800,unclaimed,,,,,1.800,P1 at 2027-01-05T00:00:00Z,",
+    ]
+  })
+}
