@@ -1,5 +1,5 @@
-import ./fixtures { along_ring, around_ring, at_second, drive, town, trails_of }
-import ./positions { Position }
+import ./fixtures { along_ring, around_ring, at_second, drive, on_main, town, trails_of }
+import ./positions { Blade, Position }
 
 fn found(positions: [Position]) -> List<Text> {
   find_all(trails_of(positions)).map(pass => {
@@ -66,4 +66,54 @@ test "a stop of over half an hour starts a new pass" {
   for (stop, count) in [(61, 1), (62, 2)] {
     expect found(drive(:down, [(300, 0)] + List.filled(stop, (600, 0)) + [(900, 0)])).size == count
   }
+}
+
+// Drives along Main for these distances in turn, and stops to set the blade before each.
+fn in_legs(
+  legs: [(Blade, Int)],
+  start: Int = 0,
+  direction: Direction = :forward,
+) -> List<Position> {
+  var positions = List<Position>(), east = start
+  for at, (blade, length) in legs {
+    positions.push(on_main(60 * at, east, blade))
+    east += direction.sign * length
+    positions.push(on_main(60 * at + 50, east, blade))
+  }
+
+  positions
+}
+
+test "a pass ends after over 500 m with the blade up" {
+  expect found(in_legs([(:down, 300), (:up, 500), (:down, 300)], 300))
+    == ["main forward 300-600 1100-1400"]
+  expect found(in_legs([(:down, 300), (:up, 501), (:down, 300)], 300))
+    == ["main forward 300-600", "main forward 1101-1401"]
+}
+
+// In units of 10 m.
+type LegLength = Int where 6 <= it <= 55
+type Legs = List<(Blade, LegLength)> where it.size <= 7
+
+test "whatever the blade does, a drive is divided just where it's known to be up for long" (
+  drawn: Legs,
+  direction: Direction,
+) {
+  var legs = [(Blade.down, 100)] + drawn.map(((blade, length)) => (blade, 10 * length))
+  while legs.sum(leg => leg.1) > 2700 { _ = legs.pop() }
+  legs.push((:down, 100))
+
+  // A long lift is written as a bar, and each meter that's plowed as a dot.
+  sketch = legs
+    .map(((blade, length)) => match blade {
+      :down => ".".repeat(length)
+      :up => "^".repeat(length)
+      :unsure => "?"
+    })
+    .join("")
+    .replace("^".repeat(501), "|")
+  expected = sketch.split('|').map(part => part.count(".")).filter(length => length > 0)
+
+  positions = in_legs(legs, if direction is :forward { 100 } else { 2900 }, direction)
+  expect find_all(trails_of(positions)).map(pass => spans.total(pass.plowed)) == expected
 }
