@@ -6,7 +6,7 @@ import ./spans { Span, covers, times_covered }
 import ./trail { Trail }
 
 // One unbroken drive along a road. `plowed` is where the blade was down, and `period` is when.
-// Lifting the blade on the way, as at a railroad crossing, doesn't make it two passes.
+// A short lift of the blade, as at a railroad crossing, doesn't make it two passes.
 pub data Pass {
   truck: Text,
   road: RoadId,
@@ -83,6 +83,9 @@ pub spec fn times_in_trails(trails: Map<Text, Trail>, truck: Text, meter: LaneMe
 // A longer pause starts a new pass, so that last night's work can't support this morning's claim.
 const max_pause = 30m
 
+// So does going more meters than this, in one go, with the blade known to be up.
+const max_lift = 500
+
 pub fn find_all(trails: Map<Text, Trail>) -> List<Pass> {
   claim every pass in result { pass.is_from(trails) and pass.has_no_meter_twice() }
   claim every truck: Text, meter: LaneMeter {
@@ -122,7 +125,7 @@ fn find(truck: Str, route: Route) -> List<Pass> {
       == if other == truck { route.moves.count(move => is_plowed_by_move(meter, move)) } else { 0 }
   }
 
-  var found = List<Pass>(), is_open = false
+  var found = List<Pass>(), is_open = false, lifted = 0
   for at, move in route.moves {
     invariant every pass in found {
       pass.truck == truck and pass.is_made_of(route.moves) and pass.has_no_meter_twice()
@@ -142,6 +145,9 @@ fn find(truck: Str, route: Route) -> List<Pass> {
     }
 
     step = move.step
+    lifted = if move.blade is :up { lifted + step.span().length() } else { 0 }
+    if lifted > max_lift { is_open = false }
+
     var left = step.span()
     if is_open and edit found.last() is some(open) {
       is_open = not open.is_ended_by(step)
