@@ -305,3 +305,18 @@ test "the stretches on either side of a short lift are one pass, and support one
     ]
   })
 }
+
+test "a sheet that misspells from_km and to_km is refused" with scenarios {
+  var log = Log((0, 0))
+  log.drive([(3000, 0)])
+  claims: List<Text> = [
+    "claim,contractor,truck,road,direction,from km,to km,start,end",
+    "a,Acme,T,M,east,0.000,3.000,{times(0, 300)}",
+  ]
+  with_tool(() => {
+    expect run_audit(highway(), log, claims, "--csv") == CommandResult {
+      exit_code: 2,
+      stderr: "plowcheck: claims: from km: looks like a misspelling of from_km, on line 1\n",
+    }
+  })
+}
