@@ -109,3 +109,57 @@ test "a malformed row is refused" {
   expect refusal("C1,Acme,T1,2027-01-05T03:00:00Z,2027-01-05T02:59:59Z,main,,,")
     == "end: is before the start, on line 2"
 }
+
+// What becomes of a sheet with no rows, that has these headings besides the required ones.
+fn with_headings(headings: [Text]) -> Text {
+  _ = parse("claim,contractor,truck,start,end,road,{headings.join(",")}", town()) catch e {
+    return "{e}"
+  }
+
+  "accepted"
+}
+
+test "a heading is refused only if its first word is that of a missing column" {
+  expect with_headings(["town", "total", "toño", "fromage", "dirt", "km from", ""]) == "accepted"
+  expect with_headings(["from town", " From_KM ", "to_km", "To"]) == "accepted"
+  expect with_headings(["town", " Dir. ", "from"])
+    == "Dir.: looks like a misspelling of direction, on line 1"
+  expect with_headings(["from_km", "to2"]) == "to2: looks like a misspelling of to_km, on line 1"
+}
+
+type Word = from | to | dir | direction | town | fromage | directions | km
+type Ending = bare | underscored | spaced | bracketed | numbered
+data Spelling { word: Word, ending: Ending, is_upper: Bool }
+
+fn Spelling.heading(self) -> Text {
+  heading = @word.name + match @ending {
+    :bare => ""
+    :underscored => "_km"
+    :spaced => " km"
+    :bracketed => "(km)"
+    :numbered => "1"
+  }
+
+  if @is_upper { heading.upper_ascii() } else { heading }
+}
+
+test "however a column is misspelled after its first word, its default isn't used" (
+  drawn: List<Spelling>,
+) {
+  spellings =
+    drawn.first_items(5).group_by(each => (each.word, each.ending)).values().map(same => same[0])
+  headings = spellings.map(each => each.heading())
+  complaints = spellings.filter_map(each => {
+    wanted = match each.word {
+      :from => "from_km"
+      :to => "to_km"
+      :dir | :direction => "direction"
+      else => return none
+    }
+
+    if headings.any(heading => heading.lower_ascii() == wanted) { return none }
+    "{each.heading()}: looks like a misspelling of {wanted}, on line 1"
+  })
+
+  expect with_headings(headings) == (complaints.first() else "accepted")
+}
