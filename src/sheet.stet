@@ -19,4 +19,9 @@ pub fn each_row<T: csv.Csv + Owned, E>(text: Str, optional: [Str], handle: fn(T,
   }
 }
 
+// The headings as they're written, apart from spaces around them.
+pub fn headings(text: Str) -> List<Text> {
+  csv.named_reader(text, ',').names.map(name => copy name.trim())
+}
+
 pub type Name = Text where not it.is_empty(), "can't be blank"
