@@ -25,8 +25,8 @@ fn time_at(second: Int) -> Text { stamp(Moment.from_seconds(1_799_107_200 + seco
 pub type Log { text: Text, second: Int, place: (Int, Int) }
 
 pub fn Log.new(place: (Int, Int)) -> Log {
-  var log = Log { text: "truck,time,lon,lat,blade\n", second: -480, place }
-  for wait in [0, 150, 150, 150] { log.report(place, "up", wait) }
+  var log = Log { text: "truck,time,lon,lat,blade\n", second: -510, place }
+  for _ in 0..16 { log.report(place, "up") }
   log.report(place, "down")
   log
 }
@@ -52,6 +52,6 @@ pub fn Log.drive(edit self, places: [(Int, Int)], blade: Str = "down", interval:
 // The file, once the truck has lifted its blade and stood for eight minutes more.
 pub fn Log.finished(self) -> Text {
   var log = copy self
-  for wait in [30, 150, 150, 150] { log.report(@place, "up", wait) }
+  for _ in 0..16 { log.report(@place, "up") }
   log.text
 }

@@ -320,3 +320,24 @@ test "a sheet that misspells from_km and to_km is refused" with scenarios {
     }
   })
 }
+
+test "a row that runs on through a ring's start is impossible to check" with scenarios {
+  ring = road("R", [(0, 0), (600, 0), (600, 600), (0, 600), (0, 0)])
+  var log = Log((0, 600))
+  log.drive([(0, 0), (400, 0)], interval: 10)
+  claims: List<Text> = [
+    claim_columns,
+    "a,Acme,T,R,forward,1.800,0.400,{times(0, 100)}",
+    "b,Acme,T,R,backward,1.800,0.400,{times(0, 100)}",
+  ]
+  with_tool(() => {
+    expect audited_rows([ring], log, claims) == [
+      "a,Acme,T,R,forward,{times(0, 100)},0.400-1.800,impossible to check,1.400,0.000,0.000,1.400,"
+        + ",,the stretch could mean either part of the ring",
+      "b,Acme,T,R,backward,{times(0, 100)},0.400-1.800,contradicted,1.400,0.000,1.400,0.000,,,"
+        + "the truck's route leaves out a claimed stretch",
+      ",,T,R,forward,{times(0, 100)},0.000-0.400 1.800-2.400,unclaimed,,,,,1.000,"
+        + "P1 at 2027-01-05T00:00:00Z,",
+    ]
+  })
+}
