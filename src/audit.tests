@@ -441,3 +441,20 @@ test "whatever breaks a trip, billing it again changes nothing for its first row
   expect findings[0].reasons == alone.reasons
   if events.any(event => event is :drops_out(_)) { expect findings[1].contradicted == 0 }
 }
+
+// In units of 100 m.
+type RingStart = Int where 0 <= it <= 23
+type RingLength = Int where 2 <= it <= 23
+
+test "no honest row for a drive forward around part of a ring is contradicted" (
+  start: RingStart,
+  length: RingLength,
+) {
+  end = if start + length > 24 { start + length - 24 } else { start + length }
+  sheet = "claim,contractor,truck,road,direction,from_km,to_km,start,end\n"
+    + "C1,Acme,T1,ring,{each("forward", "either", "")},{F64(start) / 10.0},{F64(end) / 10.0},"
+    + "{at_second(0)},{at_second(30 * length)}"
+  positions = watched(along_ring(100 * start, 100, length))
+  finding = audited(positions, claims.parse(sheet, town())).findings[0]
+  expect finding.verdict == if start < end { Verdict.supported } else { Verdict.uncheckable }
+}
