@@ -20,6 +20,7 @@ pub table Unmapped | message: Str {
   past_the_end     | "the stretch runs past the end of the road on the map"
   no_such_heading  | "the road doesn't run that way on the map"
   unclear_heading  | "the stretch runs against the road as a whole, so the heading could mean either way"
+  unclear_part     | "the stretch could mean either part of the ring"
 }
 
 pub type Place = mapped(Site) | unmapped(Unmapped)
@@ -119,13 +120,14 @@ fn Row.to_claim(self, line: Int, network: Network, road: RoadId?) -> Claim {
     }
 
   span = @stretch(line) else Span { low: 0, high: road.map(id => network.roads[id].length) else 0 }
+  is_descending = (@from_km, @to_km) is (some(from), some(to)) and from > to
   Claim {
     id: @id,
     contractor: @contractor,
     truck: @truck,
     road: @road,
     direction: heading.name,
-    place: locate(network, road, heading, span),
+    place: locate(network, road, heading, span, is_descending),
     span,
     period: Period { start: @start, end: @end },
   }
@@ -148,11 +150,22 @@ fn Row.stretch(self, line: Int) -> Span? {
   Span { low: min(from, to), high: max(from, to) }
 }
 
-fn locate(network: Network, found: RoadId?, heading: Heading, span: Span) -> Place {
+fn locate(
+  network: Network,
+  found: RoadId?,
+  heading: Heading,
+  span: Span,
+  is_descending: Bool,
+) -> Place {
   id = found else return :unmapped(:unknown_road)
   road = network.roads[id]
   if span.low >= road.length or span.high > road.length + max_overshoot {
     return :unmapped(:past_the_end)
+  }
+
+  // Such a row may run on through the ring's start, or just give its distances in the other order.
+  if road.is_ring() and is_descending and heading is :forward | :either {
+    return :unmapped(:unclear_part)
   }
 
   if heading is :either { return :mapped(Site { road: id, direction: none }) }

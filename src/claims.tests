@@ -42,6 +42,13 @@ test "a claim that doesn't fit the map is kept, with the reason" {
   expect parse("{header}{first_cells}ring,east,,", ring)[0].place == :unmapped(:no_such_heading)
 }
 
+test "distances that descend are unclear only on a ring, and other reasons come first" {
+  expect one_claim("ring,,2.4,0").place == :unmapped(:unclear_part)
+  expect one_claim(each("ring,backward,2,1", "ring,,1,2", "main,forward,2,1")).place is :mapped(_)
+  expect one_claim("ring,forward,2.6,1").place == :unmapped(:past_the_end)
+  expect one_claim("ring,east,2,1").place == :unmapped(:no_such_heading)
+}
+
 test "a compass heading isn't read as the opposite of the way that its stretch runs" {
   // The first kilometer runs east, but the road ends far to the west of where it starts.
   hook = Network([line("hook", [(0, 0), (1000, 0), (1000, 400), (-2000, 400)])])
