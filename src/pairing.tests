@@ -112,8 +112,8 @@ test "no pass is left free that would add more than noise to a claim" (
         continue
       }
 
-      // The exception is a piece of a trip that's billed twice, if the first row lacks a bit of it.
-      if List.filled_by(claims.size, at => at).any(first => {
+      // A copy of a row may be refused a piece that would add a little to a first row.
+      if claims[..holder].has(billed) and List.filled_by(claims.size, at => at).any(first => {
         claims[first + 1..].has(claims[first])
           and can_support(pass, claims[first], Tolerances {})
           and 0 < added_by(free, paired.passes_of[first], claims[first], passes) <= 100
@@ -236,4 +236,9 @@ test "a piece that adds only noise to the first row of a double bill isn't given
   twice = [claim_at(0), claim_at(0)]
   expect held(twice, [pass_at(0, 0, 1920), pass_at(4, 1700, 2000)]) == "[[0], []]"
   expect held(twice, [pass_at(0, 0, 2000), pass_at(4, 1700, 2000)]) == "[[0], [1]]"
+}
+
+test "a piece that is kept from a copy may still go to a different row" {
+  claims = [claim_at(0), claim_at(0), claim_at(4, 1800, 2000)]
+  expect held(claims, [pass_at(0, 0, 1920), pass_at(4, 1700, 2000)]) == "[[0], [], [1]]"
 }

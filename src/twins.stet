@@ -16,7 +16,7 @@ fn Pairing.keep_trips_together(
   all_twins = alike(group.claims, row => (claims[row].place, claims[row].span))
   if all_twins.is_empty() { return }
 
-  var left = copy group
+  var copies = Set<Size>(), scraps = Set<Size>()
   for twins in all_twins {
     @deal_trips(twins, group, claims, passes, tolerances)
     for identical in alike(twins, row => claims[row].period) {
@@ -29,13 +29,25 @@ fn Pairing.keep_trips_together(
 
       // It passes over a piece that adds only noise, and would be blamed if a copy then held that.
       wanted = unsupported(claims[first], passes, @passes_of[first])
-      left.passes.retain(pass => not trip.has(pass) or gain_from(passes[pass], wanted) == 0)
+      scraps.extend(trip.filter(pass => gain_from(passes[pass], wanted) > 0))
+      copies.extend(identical[1..])
     }
+  }
+
+  for_any = Group {
+    claims: group.claims,
+    passes: group.passes.filter(pass => not scraps.has(pass)),
+  }
+
+  for_others = Group {
+    claims: group.claims.filter(row => not copies.has(row)),
+    passes: scraps.keys(),
   }
 
   // This ends, since a row only loses length to an earlier one.
   loop {
-    @fill(left, claims, passes, tolerances)
+    @fill(for_any, claims, passes, tolerances)
+    @fill(for_others, claims, passes, tolerances)
     var is_settled = true
     for twins in all_twins {
       if @hand_back(twins, claims, passes, tolerances) { is_settled = false }
