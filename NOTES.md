@@ -1,33 +1,13 @@
 # Notes
 
 ## Open questions
-- **Should any long gap shield a whole claim?** Today it does, if it touches the claim's times or
-  their slack, even when the truck was too far away to reach the road. That is the safe reading of
-  SPEC.md, but a contractor who bills whole-shift times and drops out once can't be contradicted.
-  Such a claim gains no support from it.
-- **May one drive be billed as two rows, for two halves of a road?** Today it may not, since one pass
-  supports one claim. The other row is impossible to check, and its stretch is listed as unclaimed.
-- **How is part of a ring billed, if it crosses the start of the ring's line?** Today it takes two
-  rows, of which one can be supported. One row from 2.0 to 0.4 is read as 0.4 to 2.0, which is the
-  rest of the ring, and is contradicted. It could be read as running on through the start.
-- **Should a claim be contradicted if its whole drive could fit between two positions?** Today it can
-  be, unless it's on a ring, or the truck's pace between its positions left time for it. A truck
-  that shuttles up and down a dead end seems slower than it is, so with a position every 2 minutes
-  some honest claims are contradicted. Assuming 50 km/h instead would spare them, but would leave
-  false claims of up to 1.7 km unchecked too.
-- **Should the likelier of two routes give support, if the other fits nearly as well?** Today it
-  does, and the other can't be contradicted. With sparse positions that can support a parallel road,
-  or the wrong way around a ring. Supporting neither would leave more honest claims unchecked.
-- **Must the claimed stretch itself be plowed at the claimed time?** Today a pass counts in full if
-  any of it falls within the claim's times and their slack. So on a long road, a stretch is supported
-  by plowing that was done an hour earlier in the same pass. It's still paid only once.
-- **Should a broken pass that is billed twice all go to one row?** Today its pieces may be shared out,
-  which leaves both rows partial and partly contradicted. Two honest rows with overlapping times may
-  also get each other's pieces, which leaves one partial. The total is never more than was plowed.
-- **Are the thresholds the county's?** SPEC.md gives none, and no file formats. A long gap is over
-  3 minutes, a sheet's times may be 5 minutes off, and a supported claim is at least 80% seen.
-- **Whose truck is it?** No file says, and ids are taken to be unique across the county. If two
-  contractors bill one truck's pass alike, the earlier row is supported and the other contradicted.
+- **How far may a truck back up, and still be on one trip?** Today it may plow again whatever is
+  within a quarter of the claimed stretch of where it left off. If it repeats any other part, or a
+  part across a ring's start, it's on a second trip, and rule 7 doesn't apply. Identical rows may
+  then get a piece each.
+- **Should a backward row through a ring's start be impossible to check too?** Today one from 0.4 to
+  1.8 is read as 0.4 to 1.8, and is contradicted if the truck drove the rest of the ring. It looks
+  just like an ordinary backward row that gives its lower distance first.
 
 ## Rules that must always hold
 1. A truck's route uses only connected roads, in their allowed directions.
@@ -37,6 +17,8 @@
 5. Only the claimed truck's blade-down work, on the claimed road, in the claimed direction and at
    the claimed time, supports a claim.
 6. Every claim gets one verdict, and plowing that supports no claim is listed.
+7. When a single trip is billed twice in identical rows, the first row gets just what it would get
+   alone.
 
 ## Other rules
 The 50 m and 100 m below are 5 and 10 times `--gps-error`.
@@ -53,17 +35,34 @@ The 50 m and 100 m below are 5 and 10 times `--gps-error`.
   is believed if the truck could have driven there. So is a route's first or last.
 - A position at 0, 0 or with no coordinates is dropped, as is an exact repeat.
 - The time before a truck's first position and after its last is a long gap.
+- Any long gap that touches a claim's times or their slack shields the whole claim, even if the truck
+  was too far away to reach the road. The claim gains no support from it.
+- A drive that could fit between two positions can be contradicted, unless the truck's pace between
+  its positions left time for it.
+- The likelier of two routes gives support. If the other fits nearly as well, it isn't contradicted.
 - Nothing is contradicted if, at the claim's times, the positions fit no route near the claimed road,
   or the trail breaks with an impossible jump. It always breaks if the truck seemed to stand for over
   3 minutes, then jumps and carries on from there, as when a stuck tracker recovers.
 - Nothing on a ring is contradicted if the truck moved on it, with its blade not known to be up, and
   at 50 km/h could have gone over halfway around between two positions.
-- A pass ends when the truck leaves the road, turns around, completes a lap, or doesn't plow for
-  over 30 minutes. A brief lift of the blade doesn't end it, and nor does the point where a ring's
-  line starts.
+- A pass ends when the truck leaves the road, turns around, completes a lap, doesn't plow for over
+  30 minutes, or goes over 500 m in one go with its blade known to be up. That 500 m is fixed, and
+  is counted afresh after any stretch where the blade is down or unknown. A shorter lift doesn't end
+  a pass, and nor does an unreported blade or the point where a ring's line starts.
+- A pass counts in full if any of it is within the claim's times and their slack.
+- An unbroken drive that is billed in halves supports one row. The other is impossible to check, and
+  its stretch is listed as unclaimed.
 - A claim may add up several passes, as after a detour. A stretch counts once, however many cover it.
 - Claims compete for a pass by the length that it would support, then by how well the times agree,
-  then by row.
+  then by row. Times agree by how far the middle of the pass is outside the claim's.
+- Of two rows for the same truck, road, direction and stretch, the later never holds a pass that
+  would add as much to the earlier, apart from noise, if the earlier's times agree with it at least
+  as well. A pass that would add only noise to the earlier counts as adding nothing.
+- Such rows get a whole trip each if that supports more, so two honest trips that are broken at
+  different places support both their rows. Rows whose stretches or directions differ at all may
+  still share out a trip's pieces.
+- If a piece of a single trip would add a little to the first of identical rows, but only noise, none
+  of those rows gets it.
 - A pass that went to another claim doesn't contradict this one wherever that claim's own drive may
   be unseen, in a long gap or in any other way, or may in turn have gone to such a claim.
 - Up to 100 m is noise: it isn't paired, contradicted or listed as unclaimed, unless the claim or the
@@ -73,3 +72,6 @@ The 50 m and 100 m below are 5 and 10 times `--gps-error`.
 - A compass heading goes by the line from the road's first point to its last, so a ring has none. If
   the claimed stretch runs the opposite way, the claim is impossible to check.
 - Ids of roads and trucks must match exactly, apart from spaces around them.
+- Truck ids are unique in the county. If two contractors bill one truck's pass alike, the earlier row
+  is supported and the other contradicted.
+- The thresholds in README.md are the county's.

@@ -43,6 +43,9 @@ Each claimed meter is one of these:
 | contradicted | Nothing is supported, and something is contradicted |
 | impossible to check | Nothing is supported or contradicted |
 
+A side street, a dropout or over 500 m with the blade up breaks a trip into several passes, which one
+row can add up. If two rows bill that trip alike, the first gets all of it.
+
 | Option | Default | Meaning |
 |-|-|-|
 | `--gps-error METERS` | 10 | a position's typical error |
@@ -55,9 +58,8 @@ Each claimed meter is one of these:
 and, optionally, `oneway`: `yes` for forward only, `-1` for backward only, or `no`. Forward is the
 order of the line's points. Roads connect only where they share a point, so a bridge is no junction.
 
-The other two files are CSV, with columns in any order. Other columns are ignored, and so is an
-optional one whose name is misspelled. Times need a zone, as in
-`2027-01-05T03:00:00Z` or `2027-01-04T21:00:00-06:00`.
+The other two files are CSV, with columns in any order. Other columns are ignored. Times need a zone,
+as in `2027-01-05T03:00:00Z` or `2027-01-04T21:00:00-06:00`.
 
 **Positions** have `truck`, `time`, `lat`, `lon` and `blade`, which is `down` (or `1` or `true`), `up`
 (or `0` or `false`), or empty if it isn't known. Rows may be in any order.
@@ -67,6 +69,17 @@ optional one whose name is misspelled. Times need a zone, as in
 - `direction` is `north`, `east`, `south`, `west` (or `northbound` and so on), `forward`, `backward`,
   or `either`, which is the default.
 - `from_km` and `to_km` give a stretch, measured from the road's first point. The default is all of it.
+
+A claims sheet is refused if it seems to misspell one of those. That goes by a heading's first word,
+which is its leading letters, in any case: `from` with no `from_km` column, `to` with no `to_km`, or
+`dir` or `direction` with no `direction`. So `from km` and `Dir.` are caught, and `town` is ignored.
+A misspelling with any other first word goes uncaught, as `fromkm`, `form_km`, `km_from`, `start_km`,
+`directions` and `heading` do. That column is ignored, so its rows claim the whole road, or either way.
+
+A stretch can't run through the start of a ring's line. On a ring, a row whose `from_km` is greater
+than its `to_km` is impossible to check, unless its direction is `backward`. A backward row always
+means the part between its two distances, so one that ran through the start is checked against the
+rest of the ring, and may be contradicted.
 
 ## What's proved, and what isn't
 The proofs start from the roads, positions and claims as they were read, and stop at the findings,
@@ -86,6 +99,7 @@ before they are printed. They hold whichever route is fitted.
 - Each claim gets one finding, and no observed pass supports two claims.
 - Each of a claim's passes is by its truck, on its road, in its direction and within the slack of
   its times. Which of the passes that suit it a claim gets, and that it gets any, is only tested.
+  So is that a broken trip is kept together.
 - The supported length is exactly the meters of the claimed stretch that its passes plowed, each
   counted once. So it never exceeds the claimed length, and none of it was driven in a long gap.
 - The supported, contradicted and unchecked lengths are never negative, and add up to the claimed
@@ -116,12 +130,12 @@ bridges and one-way roads. With 200 trucks for a day:
 
 | County | A position every | Honest claims | Supported | With any meter contradicted | False claims | Supported |
 |-|-|-|-|-|-|-|
-| grid | 30 s | 37,119 | 93% | 1 | 19,099 | 0 |
-| grid | 2 min | 37,226 | 66% | 6 | 19,340 | 24, all on the frontage road |
+| grid | 30 s | 37,119 | 93% | 0 | 19,099 | 0 |
+| grid | 2 min | 37,226 | 66% | 4 | 19,340 | 24, all on the frontage road |
 | hills | 30 s | 45,421 | 89% | 1 | 10,428 | 0 |
 | hills | 2 min | 46,282 | 60% | 160 | 9,666 | 38, all driven with the blade up |
 
-Some more false claims come out partial: 8, 245, 4 and 15 in those four storms.
+Some more false claims come out partial: 2, 234, 1 and 5 in those four storms.
 
 In 2 minutes a truck can go up a dead end and back, or raise and lower its blade, unseen. With
 positions that sparse, look at `routes` before you dispute a bill for a short road.
