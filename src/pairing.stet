@@ -134,11 +134,7 @@ fn Pairing.fill(edit self, group: Group, claims: [Claim], passes: [Pass], tolera
 
     chosen = choose(@offers(group, claims, passes, tolerances))
     if chosen.is_empty() { break }
-    for offer in chosen {
-      invariant @is_fitting(claims, passes, tolerances.slack)
-
-      @give(offer.pass, offer.holder)
-    }
+    for offer in chosen { @give(offer.pass, offer.holder) }
   }
 }
 

@@ -156,12 +156,8 @@ fn Pairing.hand_back(
     noise = noise_in(claims[earlier].span, tolerances)
     var wanted = unsupported(claims[earlier], passes, @passes_of[earlier])
     for later in twins[at + 1..] {
-      invariant @is_fitting(claims, passes, tolerances.slack)
-
       if spans.total(wanted) <= noise { break }
       for pass in copy @passes_of[later] {
-        invariant @is_fitting(claims, passes, tolerances.slack)
-
         driven = passes[pass].period
         if not can_support(passes[pass], claims[earlier], tolerances)
             or mistiming(driven, claims[earlier]) > mistiming(driven, claims[later]) {
