@@ -1,17 +1,13 @@
 # Notes
 
 ## Open questions
-- **How far may a truck back up, and still be on one trip?** Today it may plow again whatever is
-  within a quarter of the claimed stretch of where it left off. If it repeats any other part, or a
-  part across a ring's start, it's on a second trip, and rule 7 doesn't apply. Identical rows may
-  then get a piece each.
-- **Should a backward row through a ring's start be impossible to check too?** Today one from 0.4 to
-  1.8 is read as 0.4 to 1.8, and is contradicted if the truck drove the rest of the ring. It looks
-  just like an ordinary backward row that gives its lower distance first.
+- **Should a rates sheet be refused if it seems to misspell `truck` or `road`?** Today a heading such
+  as `truck id` is ignored like any other, since the ticket lists no such failure. Its rows then
+  apply to every truck, unless that makes two of them clash. A claims sheet has such a check.
 
 ## Rules that must always hold
 1. A truck's route uses only connected roads, in their allowed directions.
-2. One observed pass supports at most one claim.
+2. One observed pass supports, or stands in for, at most one claim.
 3. A claim's supported length never exceeds its claimed length.
 4. A long gap in positions is never treated as proof that work was skipped.
 5. Only the claimed truck's blade-down work, on the claimed road, in the claimed direction and at
@@ -19,6 +15,8 @@
 6. Every claim gets one verdict, and plowing that supports no claim is listed.
 7. When a single trip is billed twice in identical rows, the first row gets just what it would get
    alone.
+8. A claim's pay, hold and refuse are never negative, and add up to its price to the cent.
+9. Without a ruling, nothing is refused on a claim whose times a long gap touches.
 
 ## Other rules
 The 50 m and 100 m below are 5 and 10 times `--gps-error`.
@@ -61,6 +59,9 @@ The 50 m and 100 m below are 5 and 10 times `--gps-error`.
 - Such rows get a whole trip each if that supports more, so two honest trips that are broken at
   different places support both their rows. Rows whose stretches or directions differ at all may
   still share out a trip's pieces.
+- On a single trip, a truck may plow again whatever is within a quarter of the claimed stretch of
+  where it left off. If it repeats any other part, or a part across a ring's start, it's on a second
+  trip, and rule 7 doesn't apply. Identical rows may then get a piece each.
 - If a piece of a single trip would add a little to the first of identical rows, but only noise, none
   of those rows gets it.
 - A pass that went to another claim doesn't contradict this one wherever that claim's own drive may
@@ -71,7 +72,17 @@ The 50 m and 100 m below are 5 and 10 times `--gps-error`.
   heading, or ends more than 100 m before its stretch does. That 100 m is fixed.
 - A compass heading goes by the line from the road's first point to its last, so a ring has none. If
   the claimed stretch runs the opposite way, the claim is impossible to check.
-- Ids of roads and trucks must match exactly, apart from spaces around them.
+- A backward row on a ring means the part between its two distances, in whichever order it gives
+  them. So one from 0.4 to 1.8 is contradicted if the truck drove the rest of the ring.
+- Ids of roads, trucks and claims, and contractors' names, must match exactly, apart from spaces
+  around them.
 - Truck ids are unique in the county. If two contractors bill one truck's pass alike, the earlier row
   is supported and the other contradicted.
+- A rate is written in digits, with at most two after its point. So `40.000`, `4e1` and `$40` are bad.
+- A rate that no claim takes is allowed, even for a road that isn't on the map. A claim with no length
+  or with a ruling still needs a rate.
+- A ruling's word may be in any case, as a direction's may.
+- The time between a pass and a claim runs from the end of the one to the start of the other, and is
+  0 if they overlap. It counts fractions of a second, which aren't printed.
+- A claim with a ruling keeps the pass that stands in for it, so no later claim gets that pass.
 - The thresholds in README.md are the county's.
