@@ -1,0 +1,59 @@
+import ./fixtures { claim_on, seconds }
+
+// The rate of Acme's claim for T1 on main.
+fn rate_in(text: Str) -> Rate? {
+  parse(text).for_claim(claim_on("main", 0, 1000, seconds(0, 60)))
+}
+
+test "a claim takes the row for its truck and road, else its road, else its truck, else neither" {
+  matching: List<Text> = ["Acme,T1,main,1", "Acme,,main,2", "Acme,T1,,3", "Acme,,,4"]
+  others: List<Text> = ["Birch,T1,main,5", "acme,,,6", "Acme,T2,main,7", "Acme,T1,north,8"]
+  is_given = [each(true, false), each(true, false), each(true, false), each(true, false)]
+  var rows = copy others
+  for at, row in matching {
+    if is_given[at] { rows.push(row) }
+  }
+
+  if each(true, false) { rows.reverse() }
+  expect rate_in("contractor,truck,road,per_km\n{rows.join("\n")}")?.units
+    == is_given.find(true).map(at => 100 * (at + 1))
+}
+
+test "a rates sheet is read like the others" {
+  expect rate_in("Per_km ,note, ROAD,Contractor\r\n,,,\r\n 31.5 ,new,  , Acme \r\n") == 31.50
+  expect parse("contractor,rate\nAcme,40") fails csv.RecordError { column: "per_km", line: 1, .. }
+  expect parse("contractor,per_km\n,40") fails csv.RecordError { column: "contractor", line: 2, .. }
+}
+
+test "every rate in the range reads back" (rate: Rate) { expect parse_rate("{rate}") == rate }
+
+test parse_rate {
+  "0.01"   => 0.01
+  ".5"     => 0.50
+  "100000" => 100_000
+}
+
+test "a bad rate is refused with its line" {
+  rate = each("", ".", "0", "0.00", "-1", "100000.01", "0.015", "1.500", "4e1", "$40", "1..", "NaN")
+  expect parse("contractor,per_km\nAcme,40\nBirch,{rate}") fails csv.RecordError {
+    column: "per_km",
+    line: 3,
+    ..,
+  }
+}
+
+test "a second rate for the same contractor, truck and road is refused, even if they agree" {
+  scope = each("Acme,,", "Acme,T1,", "Acme,,main", "Acme,T1,main")
+  expect parse(
+    "contractor,truck,road,per_km\n{scope},40\nBirch,,,30\n{scope} ,40"
+  ) fails csv.RecordError { line: 4, .. }
+}
+
+test worth {
+  0, 40               => 0
+  499, 0.01           => 0
+  500, 0.01           => 0.01
+  499, 20.01          => 9.98
+  500, 20.01          => 10.01
+  40_000_000, 100_000 => 4_000_000_000
+}
