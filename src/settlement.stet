@@ -1,0 +1,43 @@
+// Turns an audit's findings into money: what to pay, hold and refuse of each claim.
+import ./audit { Audit, Finding }
+import ./claims { Claim }
+import ./rates { Money, Rate, worth }
+import ./tolerances { Tolerances }
+
+// `pay`, `hold` and `refuse` add up to `price`.
+pub data Split { price: Money, pay: Money, hold: Money, refuse: Money }
+
+pub data Payment { rate: Rate, split: Split }
+
+// `rates` and the result have an item for each claim, in the same order.
+pub fn settle(
+  claims: [Claim],
+  audit: Audit,
+  rates: [Rate],
+  tolerances: Tolerances,
+) -> List<Payment> {
+  List.filled_by(claims.size, at => {
+    split = split_price(claims[at].span.length(), audit.findings[at], rates[at], tolerances)
+    Payment { rate: rates[at], split }
+  })
+}
+
+fn split_price(claimed: Size, finding: Finding, rate: Rate, tolerances: Tolerances) -> Split {
+  (paid, held) = meters_paid_and_held(claimed, finding, tolerances)
+
+  // Rounding the running totals, and not the three parts, keeps a cent from being made or lost.
+  (pay, kept, price) = (worth(paid, rate), worth(paid + held, rate), worth(claimed, rate))
+  Split { price, pay, hold: kept - pay, refuse: price - kept }
+}
+
+fn meters_paid_and_held(claimed: Size, finding: Finding, tolerances: Tolerances) -> (Int, Int) {
+  Finding { supported, unchecked, .. } = finding
+  is_noise = unchecked <= tolerances.length_error()
+  match finding.verdict {
+    :supported => (claimed, 0)
+    :uncheckable => (0, claimed)
+    :partial if is_noise => (supported + unchecked, 0)
+    :contradicted if is_noise => (supported, 0)
+    :partial | :contradicted => (supported, unchecked)
+  }
+}
