@@ -21,20 +21,25 @@ pub fn times(start: Int, end: Int) -> Text { "{time_at(start)},{time_at(end)}" }
 
 fn time_at(second: Int) -> Text { stamp(Moment.from_seconds(1_799_107_200 + second)) }
 
-// The positions of truck T, which stands for eight minutes and lowers its blade at midnight.
-pub type Log { text: Text, second: Int, place: (Int, Int) }
+// The positions of a truck, which stands for eight minutes and sets its blade at midnight.
+pub type Log { truck: Text, text: Text, second: Int, place: (Int, Int) }
 
-pub fn Log.new(place: (Int, Int)) -> Log {
-  var log = Log { text: "truck,time,lon,lat,blade\n", second: -510, place }
-  for _ in 0..16 { log.report(place, "up") }
-  log.report(place, "down")
+pub fn Log.new(place: (Int, Int), truck: Str = "T", blade: Str = "down") -> Log {
+  var log = Log { truck, text: "", second: -510, place }
+  log.stand()
+  log.report(place, blade)
   log
+}
+
+// Stands for eight minutes, with the blade up.
+pub fn Log.stand(edit self) {
+  for _ in 0..16 { @report(@place, "up") }
 }
 
 pub fn Log.report(edit self, place: (Int, Int), blade: Str, wait: Int = 30) {
   @second += wait
   @place = place
-  @text.add("T,{time_at(@second)},{coordinates(place)},{blade}\n")
+  @text.add("{@truck},{time_at(@second)},{coordinates(place)},{blade}\n")
 }
 
 // Drives to each place in turn, along a line of the grid, at 10 meters a second.
@@ -52,6 +57,10 @@ pub fn Log.drive(edit self, places: [(Int, Int)], blade: Str = "down", interval:
 // The file, once the truck has lifted its blade and stood for eight minutes more.
 pub fn Log.finished(self) -> Text {
   var log = copy self
-  for _ in 0..16 { log.report(@place, "up") }
-  log.text
+  log.stand()
+  positions_of([log])
+}
+
+pub fn positions_of(logs: [Log]) -> Text {
+  "truck,time,lon,lat,blade\n{logs.map(log => log.text).join("")}"
 }

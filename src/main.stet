@@ -5,9 +5,12 @@ import system
 import ./audit
 import ./claims
 import ./positions
+import ./rates
 import ./report
 import ./road_file
 import ./route_file
+import ./settlement
+import ./statement { Statement }
 import ./tolerances { Percent, Tolerances }
 import ./trail
 
@@ -26,6 +29,8 @@ type Command =
   // give each claim a verdict, and list unclaimed work
   | audit(roads: cli.File, positions: cli.File, claims: cli.File, Output)
   | routes(roads: cli.File, positions: cli.File)  // print the fitted routes as GeoJSON
+  // say what to pay, hold and refuse of each claim
+  | settle(roads: cli.File, positions: cli.File, claims: cli.File, rates: cli.File, Output)
 
 data Output {
   csv: Bool,  // print one sheet, as CSV
@@ -71,6 +76,17 @@ fn run(options: Options) -> Text {
       network = load(roads_file, road_file.parse)
       by_truck = load(positions_file, positions.parse)
       route_file.write(network, trail.fit_all(network, by_truck, tolerances))
+    }
+    :settle(roads_file, positions_file, claims_file, rates_file, output) => {
+      network = load(roads_file, road_file.parse)
+      by_truck = load(positions_file, positions.parse)
+      billed = load(claims_file, text => claims.parse(text, network))
+      per_km = load(rates_file, text => rates.parse(text).for_claims(billed))
+      trails = trail.fit_all(network, by_truck, tolerances)
+      result = audit.audit(network, trails, billed, tolerances)
+      payments = settlement.settle(billed, result, per_km, tolerances)
+      settled = Statement { claims: billed, audit: result, payments }
+      if output.csv { settled.as_csv() } else { settled.as_text() }
     }
   }
 }

@@ -2,7 +2,7 @@
 import csv
 import json
 import server/scenarios { CommandResult, run_command, start_command, write_file }
-import ./equator { Log, map_of, road, times }
+import ./equator { Log, map_of, positions_of, road, times }
 
 const example_roads: Str = embed "../example/roads.geojson"
 const example_positions: Str = embed "../example/positions.csv"
@@ -339,5 +339,177 @@ test "a row that runs on through a ring's start is impossible to check" with sce
       ",,T,R,forward,{times(0, 100)},0.000-0.400 1.800-2.400,unclaimed,,,,,1.000,"
         + "P1 at 2027-01-05T00:00:00Z,",
     ]
+  })
+}
+
+// Main and North each run 3 km east.
+fn run_settle(logs: [Log], claims: [Text], rate_sheet: Str, options: Str = "") -> CommandResult {
+  write_file("roads", map_of([
+    road("Main", [(0, 0), (3000, 0)]),
+    road("North", [(0, 2000), (3000, 2000)]),
+  ]))
+  write_file("positions", positions_of(logs))
+  write_file("claims", "{claim_columns}\n{claims.join("\n")}")
+  write_file("rates", rate_sheet)
+  run_command("settle roads positions claims rates {options}")
+}
+
+const flat_rate = "contractor,per_km\nAcme,40"
+const payment_columns = "claim,contractor,verdict,per_km,price,pay,hold,refuse,notes"
+
+// Bills each of these rows for the five minutes after midnight.
+fn at_midnight(rows: [Str]) -> List<Text> { rows.map(row => "{row},{times(0, 300)}") }
+
+// Plows Main from midnight, for this many meters, and then stands.
+fn plowing(truck: Str, meters: Int) -> Log {
+  var log = falling_silent(truck, meters)
+  log.stand()
+  log
+}
+
+fn falling_silent(truck: Str, meters: Int) -> Log {
+  var log = Log((0, 0), truck)
+  log.drive([(meters, 0)])
+  log
+}
+
+test "settle prints the payments, the notes, each contractor's totals and a summary"
+    with scenarios {
+  logs = [plowing("T", 3000), plowing("U", 1800)]
+  claims = at_midnight([
+    "a,Acme,T,Main,east,,", "b,Acme,T,Main,east,,", "c,Birch,U,Main,east,,",
+    "d,Birch,V,North,west,,",
+  ])
+  with_tool(() => {
+    expect run_settle(logs, claims, "contractor,per_km\nBirch,31.5\nAcme,40") == printed([
+      "Payments",
+      "Claim  Contractor  Verdict               Rate   Price     Pay   Hold  Refuse",
+      "a      Acme        supported            40.00  120.00  120.00   0.00    0.00",
+      "b      Acme        contradicted         40.00  120.00    0.00   0.00  120.00",
+      "c      Birch       partial              31.50   94.50   56.70   0.00   37.80",
+      "d      Birch       impossible to check  31.50   94.50    0.00  94.50    0.00",
+      "",
+      "Notes",
+      "Claim  Note",
+      "b      the pass at that time already supports a",
+      "c      the truck's route leaves out a claimed stretch",
+      "d      the truck has no positions",
+      "",
+      "Totals",
+      "Contractor   Price     Pay   Hold  Refuse",
+      "Acme        240.00  120.00   0.00  120.00",
+      "Birch       189.00   56.70  94.50   37.80",
+      "",
+      "4 claims: pay 176.70, hold 94.50, refuse 157.80.",
+    ])
+  })
+}
+
+test "settle leaves out empty sections, and unclaimed work earns nothing" with scenarios {
+  logs = [plowing("T", 3000)]
+  with_tool(() => {
+    expect run_settle(logs, at_midnight(["a,Acme,T,Main,east,0,1"]), flat_rate) == printed([
+      "Payments",
+      "Claim  Contractor  Verdict     Rate  Price    Pay  Hold  Refuse",
+      "a      Acme        supported  40.00  40.00  40.00  0.00    0.00",
+      "",
+      "Totals",
+      "Contractor  Price    Pay  Hold  Refuse",
+      "Acme        40.00  40.00  0.00    0.00",
+      "",
+      "1 claim: pay 40.00, hold 0.00, refuse 0.00.",
+    ])
+    expect run_settle(logs, [], flat_rate)
+      == printed(["0 claims: pay 0.00, hold 0.00, refuse 0.00."])
+    expect run_settle(logs, [], flat_rate, "--csv") == printed([payment_columns])
+  })
+}
+
+test "each claim is priced at its closest rate, to the nearest cent" with scenarios {
+  claims = at_midnight([
+    "a,Acme,T,Main,east,0.000,1.000",
+    "b,Acme,U,Main,east,0.000,1.000",
+    "c,Acme,T,North,east,0.000,1.000",
+    "d,Acme,U,North,east,0.000,1.000",
+    "e,Acme,V,North,east,0.000,0.500",
+    "f,Acme,V,North,east,0.000,0.499",
+    "g,Acme,V,Gone,either,,",
+  ])
+  rate_sheet = "contractor,truck,road,per_km\nAcme,,,20.01\nAcme,T,,30\nAcme,U,,35\n"
+    + "Acme,,Main,40\nAcme,T,Main,50\nBirch,U,North,99\n"
+  with_tool(() => {
+    expect run_settle([], claims, rate_sheet, "--csv") == printed([
+      payment_columns,
+      "a,Acme,impossible to check,50.00,50.00,0.00,50.00,0.00,the truck has no positions",
+      "b,Acme,impossible to check,40.00,40.00,0.00,40.00,0.00,the truck has no positions",
+      "c,Acme,impossible to check,30.00,30.00,0.00,30.00,0.00,the truck has no positions",
+      "d,Acme,impossible to check,35.00,35.00,0.00,35.00,0.00,the truck has no positions",
+      "e,Acme,impossible to check,20.01,10.01,0.00,10.01,0.00,the truck has no positions",
+      "f,Acme,impossible to check,20.01,9.98,0.00,9.98,0.00,the truck has no positions",
+      `"g","Acme","impossible to check","20.01","0.00","0.00","0.00","0.00",`
+        + `"the road isn't on the map; there is no length to price"`,
+    ])
+  })
+}
+
+test "a supported claim's unseen end is paid, and what a long gap hides is held" with scenarios {
+  var lifting = falling_silent("T", 2700)
+  lifting.drive([(3000, 0)], "up")
+  lifting.stand()
+  logs = [lifting, falling_silent("U", 1500)]
+  claims = at_midnight(["a,Acme,T,Main,east,,", "b,Acme,U,Main,east,,", "c,Acme,U,Main,east,,"])
+  gap = "no positions after 2027-01-05T00:02:30Z"
+  with_tool(() => {
+    expect run_settle(logs, claims, "contractor,per_km\nAcme,10.01", "--csv") == printed([
+      payment_columns,
+      "a,Acme,supported,10.01,30.03,30.03,0.00,0.00,",
+      "b,Acme,partial,10.01,30.03,15.02,15.01,0.00,{gap}",
+      `"c","Acme","impossible to check","10.01","30.03","0.00","30.03","0.00",`
+        + "\"the pass at that time already supports b; {gap}\"",
+    ])
+  })
+}
+
+// Plows 1.2 km of Main, is next seen `unseen` meters on with its blade up, and drives to the end.
+fn giving_up(truck: Str, unseen: Int) -> Log {
+  var log = falling_silent(truck, 1200)
+  log.report((1200 + unseen, 0), "up", unseen / 10)
+  log.drive([(3000, 0)], "up")
+  log.stand()
+  log
+}
+
+test "a few unchecked meters go with the verdict, and more are held" with scenarios {
+  logs = [giving_up("T", 80), giving_up("U", 300), giving_up("V", 80)]
+  claims = at_midnight(["a,Acme,T,Main,east,,", "b,Acme,U,Main,east,,", "c,Acme,V,Main,east,1.2,3"])
+  rate_sheet = "contractor,per_km\nAcme,20"
+  notes =
+    `"the blade was up; a stretch was driven, but the positions don't show whether it was plowed"`
+  with_tool(() => {
+    expect run_settle(logs, claims, rate_sheet, "--csv") == printed([
+      payment_columns,
+      `"a","Acme","partial","20.00","60.00","25.60","0.00","34.40",` + notes,
+      `"b","Acme","partial","20.00","60.00","24.00","6.00","30.00",` + notes,
+      `"c","Acme","contradicted","20.00","36.00","0.00","0.00","36.00",` + notes,
+    ])
+    expect run_settle(logs, claims, rate_sheet, "--gps-error 7").stdout
+      .ends_with("3 claims: pay 48.00, hold 9.20, refuse 98.80.\n")
+  })
+}
+
+test "a bad rate, or the first claim with no rate, gives exit code 2 and no report" with scenarios {
+  claims =
+    at_midnight(["B-16,Acme,T,Main,east,,", "B-17,Acme,U,Main,east,,", "B-18,Acme,V,Main,,,"])
+  (rows, message) = each(
+    ("Acme,T,40\nBirch,,30", "claim B-17 has no rate (contractor Acme, truck U, road Main)"),
+    ("Acme,,40.001", "per_km: must be from 0.01 to 100000, with at most two decimals, on line 2"),
+    (
+      "Acme,,40\nAcme,,30",
+      "per_km: is a second rate for the same contractor, truck and road, on line 3",
+    ),
+  )
+  with_tool(() => {
+    expect run_settle([], claims, "contractor,truck,per_km\n{rows}")
+      == CommandResult { exit_code: 2, stderr: "plowcheck: rates: {message}\n" }
   })
 }

@@ -45,7 +45,21 @@ fn parse_rate(text: Str) -> Rate? {
   Rate.of(try Money.read(text))
 }
 
-pub fn Rates.for_claim(self, billed: Claim) -> Rate? {
+pub data NoRate { billed: Claim }
+
+pub NoRate is Shown {
+  fn text(self) -> LogLine {
+    Claim { id, contractor, truck, road, .. } = @billed
+    "claim {id} has no rate (contractor {contractor}, truck {truck}, road {road})"
+  }
+}
+
+// Returns each claim's rate, in the same order, or fails at the first that has none.
+pub fn Rates.for_claims(self, claims: [Claim]) -> List<Rate> {
+  claims.map(billed => @for_claim(billed) else fail NoRate { billed })
+}
+
+fn Rates.for_claim(self, billed: Claim) -> Rate? {
   Claim { contractor, truck, road, .. } = billed
   @by_scope.get(Scope { contractor, truck, road })
     else @by_scope.get(Scope { contractor, road })

@@ -98,7 +98,7 @@ fn summary(audit: Audit) -> Text {
 
 // A table whose columns of words come before its columns of numbers. It's left out if it has no
 // rows.
-fn section(title: Str, words: [Text], numbers: [Text], rows: [List<Text>]) -> Text {
+pub fn section(title: Str, words: [Text], numbers: [Text], rows: [List<Text>]) -> Text {
   if rows.is_empty() { return "" }
   alignments = List.filled(words.size, Align.left) + List.filled(numbers.size, Align.right)
   "{title}\n{unicode.format_table([words + numbers] + rows, alignments)}"
@@ -154,7 +154,7 @@ fn stretches(parts: [Span]) -> Text {
   parts.sorted_by(span => span.low).map(span => "{km(span.low)}-{km(span.high)}").join(" ")
 }
 
-fn reasons(finding: Finding) -> List<Text> {
+pub fn reasons(finding: Finding) -> List<Text> {
   if finding.verdict is :supported { [] } else { finding.reasons.map(describe) }
 }
 
