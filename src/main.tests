@@ -513,3 +513,46 @@ test "a bad rate, or the first claim with no rate, gives exit code 2 and no repo
       == CommandResult { exit_code: 2, stderr: "plowcheck: rates: {message}\n" }
   })
 }
+
+// Plows all of Main at midnight. After a silence, it's tracked standing from this minute on.
+fn plowing_before(truck: Str, minute: Int) -> Log {
+  var log = plowing(truck, 3000)
+  log.report((3000, 0), "up", 60 * (minute - 13))
+  for _ in 0..3 { log.stand() }
+  log
+}
+
+test "a row with the wrong times is held, but not its copy or one that's over two hours off"
+    with scenarios {
+  logs = [plowing_before("T", 24), plowing_before("U", 119)]
+  claims: List<Text> = [
+    "a,Acme,T,Main,west,,,{times(1800, 2100)}",
+    "b,Acme,T,Main,east,,,{times(1800, 2100)}",
+    "c,Acme,T,Main,east,,,{times(1800, 2100)}",
+    "d,Acme,U,Main,east,,,{times(7560, 7800)}",
+  ]
+  with_tool(() => {
+    expect run_settle(logs, claims, flat_rate) == printed([
+      "Payments",
+      "Claim  Contractor  Verdict        Rate   Price   Pay    Hold  Refuse",
+      "a      Acme        contradicted  40.00  120.00  0.00    0.00  120.00",
+      "b      Acme        contradicted  40.00  120.00  0.00  120.00    0.00",
+      "c      Acme        contradicted  40.00  120.00  0.00    0.00  120.00",
+      "d      Acme        contradicted  40.00  120.00  0.00    0.00  120.00",
+      "",
+      "Notes",
+      "Claim  Note",
+      "a      the truck's route leaves out a claimed stretch",
+      "b      the truck's route leaves out a claimed stretch",
+      "b      may be the unclaimed pass at 2027-01-05T00:00:00Z",
+      "c      the truck's route leaves out a claimed stretch",
+      "d      the truck's route leaves out a claimed stretch",
+      "",
+      "Totals",
+      "Contractor   Price   Pay    Hold  Refuse",
+      "Acme        480.00  0.00  120.00  360.00",
+      "",
+      "4 claims: pay 0.00, hold 120.00, refuse 360.00.",
+    ])
+  })
+}

@@ -7,6 +7,11 @@ pub fn Period.duration(self) -> Duration { @end - @start }
 
 pub fn Period.overlaps(self, other: Period) -> Bool { @start <= other.end and other.start <= @end }
 
+// The time between two periods, which is 0 if they overlap.
+pub fn Period.time_apart(self, other: Period) -> Duration {
+  max(max(other.start - @end, @start - other.end), 0s)
+}
+
 pub fn Period.widened(self, margin: Duration) -> Period {
   Period { start: @start - margin, end: @end + margin }
 }

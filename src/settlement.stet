@@ -2,12 +2,14 @@
 import ./audit { Audit, Finding }
 import ./claims { Claim }
 import ./rates { Money, Rate, worth }
+import ./stand_ins
 import ./tolerances { Tolerances }
 
 // `pay`, `hold` and `refuse` add up to `price`.
 pub data Split { price: Money, pay: Money, hold: Money, refuse: Money }
 
-pub data Payment { rate: Rate, split: Split }
+// `stand_in` is a pass's index in the audit.
+pub data Payment { rate: Rate, split: Split, stand_in: Size? }
 
 // `rates` and the result have an item for each claim, in the same order.
 pub fn settle(
@@ -16,9 +18,11 @@ pub fn settle(
   rates: [Rate],
   tolerances: Tolerances,
 ) -> List<Payment> {
+  chosen = stand_ins.choose(claims, audit, tolerances)
   List.filled_by(claims.size, at => {
-    split = split_price(claims[at].span.length(), audit.findings[at], rates[at], tolerances)
-    Payment { rate: rates[at], split }
+    var split = split_price(claims[at].span.length(), audit.findings[at], rates[at], tolerances)
+    if chosen[at] is not none { split = split.held_in_full() }
+    Payment { rate: rates[at], split, stand_in: chosen[at] }
   })
 }
 
@@ -41,3 +45,5 @@ fn meters_paid_and_held(claimed: Size, finding: Finding, tolerances: Tolerances)
     :partial | :contradicted => (supported, unchecked)
   }
 }
+
+fn Split.held_in_full(self) -> Split { Split { price: @price, pay: 0, hold: @price, refuse: 0 } }

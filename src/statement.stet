@@ -2,6 +2,7 @@
 import csv
 import ./audit { Audit }
 import ./claims { Claim }
+import ./period { stamp }
 import ./rates { Money }
 import ./report { reasons, section }
 import ./settlement { Payment }
@@ -75,5 +76,9 @@ fn Statement.row(self, at: Size) -> List<Text> {
 fn Statement.notes(self, at: Size) -> List<Text> {
   var notes = reasons(@audit.findings[at])
   if @claims[at].span.length() == 0 { notes.push("there is no length to price") }
+  if @payments[at].stand_in is some(pass) {
+    notes.push("may be the unclaimed pass at {stamp(@audit.passes[pass].period.start)}")
+  }
+
   notes
 }

@@ -1,0 +1,58 @@
+// Finds the unclaimed pass that a contradicted claim may have billed with the wrong times.
+import ./audit { Audit }
+import ./claims { Claim }
+import ./network { RoadId }
+import ./pairing { unsupported }
+import ./passes { Pass }
+import ./spans
+import ./tolerances { Tolerances }
+
+const max_time_apart = 2h
+
+// Returns the pass that stands in for each claim, if one does, by its index in `audit.passes`.
+pub fn choose(claims: [Claim], audit: Audit, tolerances: Tolerances) -> List<Size?> {
+  listed = unclaimed_by_truck_and_road(audit)
+  var taken = Set.of(audit.findings.flat_map(finding => finding.passes))
+  var chosen = List<Size?>()
+  for at, billed in claims {
+    var choice: Size? = none
+    if audit.findings[at].verdict is :contradicted
+        and billed.place is :mapped(site)
+        and listed.get((billed.truck, site.road)) is some(on_road) {
+      choice =
+        nearest(on_road.filter(pass => not taken.has(pass)), audit.passes, billed, tolerances)
+    }
+
+    if choice is some(pass) { taken.add(pass) }
+    chosen.push(choice)
+  }
+
+  chosen
+}
+
+fn unclaimed_by_truck_and_road(audit: Audit) -> Map<(Text, RoadId), List<Size>> {
+  var listed = Map<(Text, RoadId), List<Size>>()
+  for work in audit.unclaimed {
+    pass = audit.passes[work.pass]
+    listed.get_or_insert((pass.truck, pass.road), []).push(work.pass)
+  }
+
+  listed
+}
+
+// Of the free passes that fit the claim, the nearest in time, and the earlier on a tie.
+fn nearest(free: [Size], passes: [Pass], billed: Claim, tolerances: Tolerances) -> Size? {
+  fitting = free.filter(at => fits(passes, at, billed, tolerances))
+  fitting.min_by(at => (passes[at].period.time_apart(billed.period), passes[at].period.start))
+}
+
+fn fits(passes: [Pass], at: Size, billed: Claim, tolerances: Tolerances) -> Bool {
+  pass = passes[at]
+  claimed = billed.span.length()
+  pass.period.time_apart(billed.period) <= max_time_apart
+    and pass.truck == billed.truck
+    and billed.place is :mapped(site)
+    and site.includes(pass.road, pass.direction)
+    and (claimed - spans.total(unsupported(billed, passes, [at]))) * 100
+      >= claimed * tolerances.enough
+}
