@@ -9,6 +9,7 @@ import ./rates
 import ./report
 import ./road_file
 import ./route_file
+import ./rulings { Ruling }
 import ./settlement
 import ./statement { Statement }
 import ./tolerances { Percent, Tolerances }
@@ -30,10 +31,15 @@ type Command =
   | audit(roads: cli.File, positions: cli.File, claims: cli.File, Output)
   | routes(roads: cli.File, positions: cli.File)  // print the fitted routes as GeoJSON
   // say what to pay, hold and refuse of each claim
-  | settle(roads: cli.File, positions: cli.File, claims: cli.File, rates: cli.File, Output)
+  | settle(roads: cli.File, positions: cli.File, claims: cli.File, rates: cli.File, Settling)
 
 data Output {
   csv: Bool,  // print one sheet, as CSV
+}
+
+data Settling {
+  rulings: cli.File?,  // your own decisions to pay or refuse claims
+  csv: Bool,           // print just a row for each claim, as CSV
 }
 
 type GpsError = Int where 1 <= it <= 100
@@ -43,6 +49,8 @@ type Slack = Duration where it >= 0s, "can't be negative"
 Options is cli.Cli {
   gps_error as "--gps-error METERS", enough as "--enough PERCENT", command as "COMMAND"
 }
+
+Settling is cli.Cli { rulings as "--rulings FILE" }
 
 data BadInput { message: Text }
 
@@ -77,16 +85,22 @@ fn run(options: Options) -> Text {
       by_truck = load(positions_file, positions.parse)
       route_file.write(network, trail.fit_all(network, by_truck, tolerances))
     }
-    :settle(roads_file, positions_file, claims_file, rates_file, output) => {
+    :settle(roads_file, positions_file, claims_file, rates_file, settling) => {
       network = load(roads_file, road_file.parse)
       by_truck = load(positions_file, positions.parse)
       billed = load(claims_file, text => claims.parse(text, network))
       per_km = load(rates_file, text => rates.parse(text).for_claims(billed))
+      ruled = if settling.rulings is some(rulings_file) {
+        load(rulings_file, text => rulings.parse(text, billed))
+      } else {
+        Map<Text, Ruling>()
+      }
+
       trails = trail.fit_all(network, by_truck, tolerances)
       result = audit.audit(network, trails, billed, tolerances)
-      payments = settlement.settle(billed, result, per_km, tolerances)
+      payments = settlement.settle(billed, result, per_km, ruled, tolerances)
       settled = Statement { claims: billed, audit: result, payments }
-      if output.csv { settled.as_csv() } else { settled.as_text() }
+      if settling.csv { settled.as_csv() } else { settled.as_text() }
     }
   }
 }

@@ -556,3 +556,71 @@ test "a row with the wrong times is held, but not its copy or one that's over tw
     ])
   })
 }
+
+test "a ruling pays a claim's whole price, or refuses what was held" with scenarios {
+  var blade_up = Log((0, 0), blade: "up")
+  blade_up.drive([(3000, 0)], "up")
+  blade_up.stand()
+  logs = [blade_up, falling_silent("U", 1500)]
+  claims = at_midnight([
+    "a,Acme,T,Main,east,,", "b,Acme,U,Main,east,,", "c,Acme,V,North,east,,", "d,Acme,V,Main,east,,",
+  ])
+  rulings_sheet = """
+    claim,ruling,reason
+    c,pay,the foreman saw it
+    a,pay,the blade sensor was broken
+    b,refuse,the truck broke down
+    """
+  with_tool(() => {
+    write_file("rulings", rulings_sheet)
+    expect run_settle(logs, claims, flat_rate, "--rulings rulings") == printed([
+      "Payments",
+      "Claim  Contractor  Verdict               Rate   Price     Pay    Hold  Refuse",
+      "a      Acme        contradicted         40.00  120.00  120.00    0.00    0.00",
+      "b      Acme        partial              40.00  120.00   60.00    0.00   60.00",
+      "c      Acme        impossible to check  40.00  120.00  120.00    0.00    0.00",
+      "d      Acme        impossible to check  40.00  120.00    0.00  120.00    0.00",
+      "",
+      "Notes",
+      "Claim  Note",
+      "a      the blade was up",
+      "a      ruled pay: the blade sensor was broken",
+      "b      no positions after 2027-01-05T00:02:30Z",
+      "b      ruled refuse: the truck broke down",
+      "c      the truck has no positions",
+      "c      ruled pay: the foreman saw it",
+      "d      the truck has no positions",
+      "",
+      "Totals",
+      "Contractor   Price     Pay    Hold  Refuse",
+      "Acme        480.00  300.00  120.00   60.00",
+      "",
+      "4 claims: pay 300.00, hold 120.00, refuse 60.00.",
+    ])
+  })
+}
+
+test "a ruling doesn't free a claim's stand-in for the next claim" with scenarios {
+  (word, amounts) = each(("pay", "120.00,0.00,0.00"), ("refuse", "0.00,0.00,120.00"))
+  claims = ["a", "b"].map(id => "{id},Acme,T,Main,east,,,{times(1800, 2100)}")
+  reason = "the truck's route leaves out a claimed stretch"
+  with_tool(() => {
+    write_file("rulings", "claim,ruling,reason\na,{word},I asked")
+    result = run_settle([plowing_before("T", 24)], claims, flat_rate, "--rulings rulings --csv")
+    expect csv.rows(result.stdout, ',')[1..].map(row => row[5..].join(",")) == [
+      "{amounts},{reason}; may be the unclaimed pass at 2027-01-05T00:00:00Z; ruled {word}: I asked",
+      "0.00,0.00,120.00,{reason}",
+    ]
+  })
+}
+
+test "a ruling on an unknown claim gives exit code 2 and no report" with scenarios {
+  with_tool(() => {
+    write_file("rulings", "claim,ruling,reason\nB-61,pay,the foreman saw it\n")
+    expect run_settle([], at_midnight(["B-16,Acme,T,Main,east,,"]), flat_rate, "--rulings rulings")
+      == CommandResult {
+        exit_code: 2,
+        stderr: "plowcheck: rulings: claim: isn't in the claims sheet, on line 2\n",
+      }
+  })
+}

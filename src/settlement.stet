@@ -2,6 +2,7 @@
 import ./audit { Audit, Finding }
 import ./claims { Claim }
 import ./rates { Money, Rate, worth }
+import ./rulings { Decision, Ruling }
 import ./stand_ins
 import ./tolerances { Tolerances }
 
@@ -9,20 +10,23 @@ import ./tolerances { Tolerances }
 pub data Split { price: Money, pay: Money, hold: Money, refuse: Money }
 
 // `stand_in` is a pass's index in the audit.
-pub data Payment { rate: Rate, split: Split, stand_in: Size? }
+pub data Payment { rate: Rate, split: Split, stand_in: Size?, ruling: Ruling? }
 
 // `rates` and the result have an item for each claim, in the same order.
 pub fn settle(
   claims: [Claim],
   audit: Audit,
   rates: [Rate],
+  rulings: Map<Text, Ruling>,
   tolerances: Tolerances,
 ) -> List<Payment> {
   chosen = stand_ins.choose(claims, audit, tolerances)
   List.filled_by(claims.size, at => {
     var split = split_price(claims[at].span.length(), audit.findings[at], rates[at], tolerances)
     if chosen[at] is not none { split = split.held_in_full() }
-    Payment { rate: rates[at], split, stand_in: chosen[at] }
+    ruling = rulings.get(claims[at].id)
+    if ruling is some(given) { split = split.ruled(given.decision) }
+    Payment { rate: rates[at], split, stand_in: chosen[at], ruling }
   })
 }
 
@@ -47,3 +51,10 @@ fn meters_paid_and_held(claimed: Size, finding: Finding, tolerances: Tolerances)
 }
 
 fn Split.held_in_full(self) -> Split { Split { price: @price, pay: 0, hold: @price, refuse: 0 } }
+
+fn Split.ruled(self, decision: Decision) -> Split {
+  match decision {
+    :pay => Split { price: @price, pay: @price, hold: 0, refuse: 0 }
+    :refuse => Split { ..self, hold: 0, refuse: @refuse + @hold }
+  }
+}

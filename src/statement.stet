@@ -80,5 +80,9 @@ fn Statement.notes(self, at: Size) -> List<Text> {
     notes.push("may be the unclaimed pass at {stamp(@audit.passes[pass].period.start)}")
   }
 
+  if @payments[at].ruling is some(ruling) {
+    notes.push("ruled {ruling.decision.name}: {ruling.reason}")
+  }
+
   notes
 }
