@@ -2,7 +2,7 @@
 
 Fits snowplow trucks' noisy positions to a road network, and compares the blade-down passes with what
 contractors billed. It marks each claim supported, partial, contradicted or impossible to check, and
-lists the work that nobody claimed.
+lists the work that nobody claimed. Given rates, it says what to pay, hold and refuse.
 
     stet build -o tmp/plowcheck
     tmp/plowcheck audit example/roads.geojson example/positions.csv example/claims.csv
@@ -24,8 +24,8 @@ GeoJSON, to look at on a map:
     tmp/plowcheck audit example/roads.geojson example/positions.csv example/claims.csv --csv
     tmp/plowcheck routes example/roads.geojson example/positions.csv
 
-Times are printed in UTC. The exit code is 0 whatever the verdicts are, 2 for a bad option or file,
-3 if the output couldn't be written, and 141 if its reader went away.
+Times are printed in UTC. The exit code is 0 whatever the verdicts are, 2 for a bad option or file
+or a claim with no rate, 3 if the output couldn't be written, and 141 if its reader went away.
 
 ## Verdicts
 Each claimed meter is one of these:
@@ -53,12 +53,57 @@ row can add up. If two rows bill that trip alike, the first gets all of it.
 | `--slack TIME` | 5m | how far off a claim's times may be |
 | `--enough PERCENT` | 80 | how much of a supported claim must be seen plowed |
 
+## Settling the bills
+`settle` takes the audit's options, and turns its findings into money:
+
+    tmp/plowcheck settle example/roads.geojson example/positions.csv example/claims.csv \
+      example/rates.csv --rulings example/rulings.csv
+
+    Payments
+    Claim  Contractor  Verdict               Rate   Price     Pay   Hold  Refuse
+    C1     Northland   supported            45.50  136.50  136.50   0.00    0.00
+    C2     Northland   contradicted         45.50  136.50    0.00   0.00  136.50
+    C3     Northland   contradicted         40.00   80.00    0.00   0.00   80.00
+    C4     Northland   contradicted         45.50   45.50    0.00  18.97   26.53
+    C5     Northland   partial              40.00   80.00   32.24  11.64   36.12
+    C6     Birch       supported            31.50   63.00   63.00   0.00    0.00
+    C7     Birch       impossible to check  31.50   63.00   63.00   0.00    0.00
+
+[The whole settlement](example/settlement.txt) goes on to the notes and each contractor's totals. C7
+would be held but for its ruling. `--csv` prints just a row for each claim.
+
+A length is worth its meters at the claim's rate, to the nearest cent, with halves rounded up. The
+price is the worth of the claimed length. Pay is the worth of the paid meters, pay and hold together
+are the worth of the paid and held meters, and the rest of the price is refused.
+
+| Verdict | Supported meters | Unchecked meters | Contradicted meters |
+|-|-|-|-|
+| supported | paid | paid | |
+| partial | paid | held, or paid if there are at most 100 | refused |
+| contradicted | | held, or refused if there are at most 100 | refused |
+| impossible to check | | held | |
+
+That 100 is ten times `--gps-error`.
+
+**Wrong times.** A contradicted claim is held in full if a pass stands in for it. That pass must:
+- be listed as unclaimed, and support no claim;
+- be by the claim's truck, on its road and in its direction;
+- have plowed at least `--enough` of its stretch;
+- have at most 2 hours between its times and the claim's, without slack.
+
+Claims choose in sheet order. Each takes the nearest such pass in time that's still free, and the
+earlier on a tie. Unclaimed work earns nothing else. One pass alone can stand in, so a broken trip may
+not: its pieces aren't added up. Look at the audit's unclaimed work before you refuse such a bill.
+
+**Rulings** are your own decisions. `pay` pays a claim's whole price, and `refuse` refuses what was
+held. They apply last, and change no other claim.
+
 ## Files
 **Roads** are a GeoJSON FeatureCollection with one LineString for each road. Its properties are `id`
 and, optionally, `oneway`: `yes` for forward only, `-1` for backward only, or `no`. Forward is the
 order of the line's points. Roads connect only where they share a point, so a bridge is no junction.
 
-The other two files are CSV, with columns in any order. Other columns are ignored. Times need a zone,
+The other files are CSV, with columns in any order. Other columns are ignored. Times need a zone,
 as in `2027-01-05T03:00:00Z` or `2027-01-04T21:00:00-06:00`.
 
 **Positions** have `truck`, `time`, `lat`, `lon` and `blade`, which is `down` (or `1` or `true`), `up`
@@ -80,6 +125,14 @@ A stretch can't run through the start of a ring's line. On a ring, a row whose `
 than its `to_km` is impossible to check, unless its direction is `backward`. A backward row always
 means the part between its two distances, so one that ran through the start is checked against the
 rest of the ring, and may be contradicted.
+
+**Rates** have `contractor`, `per_km` and, optionally, `truck` and `road`. A rate is from 0.01 to
+100000, with at most two decimals. A claim takes its contractor's row that names both its truck and
+its road, else just its road, else just its truck, else neither. Every claim needs a rate, and no two
+rows may have the same contractor, truck and road.
+
+**Rulings** have `claim`, `ruling`, which is `pay` or `refuse`, and a `reason` that isn't empty. Each
+is on a claim in the claims sheet, and no claim may have two.
 
 ## What's proved, and what isn't
 The proofs start from the roads, positions and claims as they were read, and stop at the findings,

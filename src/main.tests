@@ -8,12 +8,21 @@ const example_roads: Str = embed "../example/roads.geojson"
 const example_positions: Str = embed "../example/positions.csv"
 const example_claims: Str = embed "../example/claims.csv"
 const example_report: Str = embed "../example/report.txt"
+const example_rates: Str = embed "../example/rates.csv"
+const example_rulings: Str = embed "../example/rulings.csv"
+const example_settlement: Str = embed "../example/settlement.txt"
 
 fn with_tool(scene: fn()) {
   scenarios.run(
     main,
     autostart: false,
-    files: [("roads", example_roads), ("positions", example_positions), ("claims", example_claims)],
+    files: [
+      ("roads", example_roads),
+      ("positions", example_positions),
+      ("claims", example_claims),
+      ("rates", example_rates),
+      ("rulings", example_rulings),
+    ],
     scene,
   )
 }
@@ -622,5 +631,35 @@ test "a ruling on an unknown claim gives exit code 2 and no report" with scenari
         exit_code: 2,
         stderr: "plowcheck: rulings: claim: isn't in the claims sheet, on line 2\n",
       }
+  })
+}
+
+const settle_example = "settle roads positions claims rates --rulings rulings"
+
+test "settle prints the example's settlement" with scenarios {
+  with_tool(() => {
+    expect run_command(settle_example) == CommandResult { stdout: example_settlement }
+  })
+}
+
+test "a settlement's text can't run as a formula or control the terminal" with scenarios {
+  with_tool(() => {
+    write_file("claims", example_claims.replace("C5", "=1+1"))
+    write_file("rulings", example_rulings.replace("foreman", "\u{1b}[2J"))
+    expect run_command("{settle_example} --csv").stdout.contains("'=1+1")
+    expect run_command(settle_example).stdout.contains("\u{fffd}[2J")
+  })
+}
+
+test "damaged rates or rulings are used or refused, and never crash the tool" (at: u8, byte: u8?)
+    with scenarios {
+  (name, text) = each(("rates", example_rates), ("rulings", example_rulings))
+  var damaged = copy text.bytes
+  index = Int(at) % damaged.size
+  if byte is some(new_byte) { damaged[index] = new_byte } else { damaged.truncate(index) }
+  with_tool(() => {
+    write_file(name, damaged)
+    result = run_command(settle_example)
+    expect result.exit_code == if result.stderr.starts_with("plowcheck: {name}: ") { 2 } else { 0 }
   })
 }

@@ -23,6 +23,10 @@ example=$(dirname "$0")/../example
 expect_exit 0 "$PROGRAM" audit "$example/roads.geojson" "$example/positions.csv" "$example/claims.csv"
 diff "$example/report.txt" out
 
+expect_exit 0 "$PROGRAM" settle "$example/roads.geojson" "$example/positions.csv" \
+  "$example/claims.csv" "$example/rates.csv" --rulings "$example/rulings.csv"
+diff "$example/settlement.txt" out
+
 expect_exit 0 "$PROGRAM" routes "$example/roads.geojson" "$example/positions.csv"
 expect_text out '"truck":"T2","route":1,"road":"Frontage Rd","direction":"forward","blade":"down"'
 

@@ -1,0 +1,2 @@
+claim,ruling,reason
+C7,pay,the foreman saw it plowed
