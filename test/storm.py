@@ -4,7 +4,7 @@
 Trucks wander each of the counties in counties.py, and bill what they plowed along with several
 kinds of lie.
 
-With the arguments COUNTY TRUCKS HOURS SECONDS, it audits one storm of that size instead.
+With the arguments COUNTY TRUCKS HOURS SECONDS, it audits and settles one storm of that size instead.
 """
 import collections
 import csv
@@ -22,6 +22,7 @@ import counties
 START = datetime.datetime(2027, 1, 5, tzinfo=datetime.timezone.utc)
 TOP_SPEED = 13  # in meters a second
 ONE_METER = 1e-5  # in degrees, roughly
+RATE = 3333  # in cents a kilometer
 
 
 class Drive(collections.namedtuple("Drive", "road first last start end is_down")):
@@ -34,8 +35,15 @@ class Drive(collections.namedtuple("Drive", "road first last start end is_down")
         return "forward" if self.is_forward() else "backward"
 
 
-# A claim, and what's really so. `has_outage` says that one touches its times.
-Truth = collections.namedtuple("Truth", "kind truck drive has_outage is_alone")
+class Truth(collections.namedtuple("Truth", "kind truck drive outages is_alone")):
+    """A claim, and what's really so."""
+
+    def has_outage(self):
+        return any(a <= self.drive.end and self.drive.start <= b for a, b in self.outages)
+
+    def billed_late(self, seconds):
+        drive = self.drive
+        return self._replace(drive=drive._replace(start=drive.start + seconds, end=drive.end + seconds))
 
 
 def lon_lat(place):
@@ -159,9 +167,8 @@ def write_storm(county, trucks, hours, interval):
         reported, outages = track(rng, drives, interval)
         positions += [[truck, *each] for each in reported]
         for kind, drive in bill(rng, county, drives):
-            has_outage = any(a <= drive.end and drive.start <= b for a, b in outages)
             alone = is_alone(drive, drive.road, drives)
-            truths.append(Truth(kind, str(truck), drive, has_outage, alone))
+            truths.append(Truth(kind, str(truck), drive, outages, alone))
     write_roads(county)
     write_sheet("positions.csv", "truck time lon lat blade", positions)
     return truths
@@ -256,7 +263,7 @@ def expect_unbilled_listed(truths, interval):
     for truth in unbilled:
         length = abs(truth.drive.last - truth.drive.first)
         listed = sum(meters(row["unclaimed_km"]) for row in unclaimed if is_about(row, truth))
-        assert truth.has_outage or listed >= length - hidden, (truth, listed)
+        assert truth.has_outage() or listed >= length - hidden, (truth, listed)
         plowed, found = plowed + length, found + listed
 
     # A wild position that lands on a road looks like a trip there, and sparse ones can fit the wrong
@@ -274,10 +281,11 @@ def verdict_shares(truths, cells, stretches):
     assert len(used) == len(set(used)), "a pass supports two claims"
 
     counts, totals = collections.Counter(), collections.Counter()
-    for row, (kind, _, _, has_outage, _) in zip(rows, truths):
+    for row, truth in zip(rows, truths):
+        kind = truth.kind
         assert float(row["supported_km"]) <= float(row["claimed_km"]), row
         is_accused = float(row["contradicted_km"]) > 0 or row["verdict"] == "contradicted"
-        assert not (has_outage and is_accused), row
+        assert not (truth.has_outage() and is_accused), row
         totals[kind] += 1
         counts[kind, row["verdict"]] += 1
         counts[kind, "accused"] += is_accused
@@ -295,6 +303,82 @@ def expect_right(shares, least_supported):
         assert shares[lie, "contradicted"] >= 0.5, lie
 
 
+def settle(truths):
+    """Settles the claims that were last audited, and checks the rules that always hold.
+
+    Returns each claim's cents to pay, hold and refuse, and the start of its stand-in or "".
+    """
+    write_sheet("rates.csv", "contractor per_km", [["Acme", RATE / 100]])
+    started = time.monotonic()
+    sheet = run("settle", "roads.geojson", "positions.csv", "claims.csv", "rates.csv", "--csv")
+    print(f"    settled in {time.monotonic() - started:.1f} s")
+    rows, payments = list(csv.DictReader(sheet.splitlines())), []
+    assert len(rows) == len(truths)
+    for row, truth in zip(rows, truths):
+        price, pay, hold, refuse = (int(row[each].replace(".", "")) for each in "price pay hold refuse".split())
+        assert min(pay, hold, refuse) >= 0 and pay + hold + refuse == price, row
+        assert not (truth.has_outage() and refuse), row
+        payments.append((pay, hold, refuse, row["notes"].partition("may be the unclaimed pass at ")[2]))
+    return payments
+
+
+def meters_in(row):
+    ends = (map(meters, each.split("-")) for each in row["stretch_km"].split())
+    return {meter for low, high in ends for meter in range(low, high)}
+
+
+def seconds_apart(row, other):
+    first_end, last_start = min(row["end"], other["end"]), max(row["start"], other["start"])
+    end, start = (datetime.datetime.fromisoformat(each[:19]) for each in (first_end, last_start))
+    return max((start - end).total_seconds(), 0)
+
+
+def may_stand_in(work, row):
+    return (
+        row["verdict"] == "contradicted"
+        and all(work[column] == row[column] for column in ["truck", "road", "direction"])
+        and seconds_apart(work, row) <= 7200
+        and 100 * len(meters_in(work) & meters_in(row)) >= 80 * len(meters_in(row))
+    )
+
+
+def settle_by_hand(rows, unclaimed):
+    """Yields what `settle` should return, going only by the audit's sheet."""
+    used = {each for row in rows for each in row["passes"].split("; ")}
+    free = [work for work in unclaimed if work["passes"] not in used]
+    for row in rows:
+        claimed, paid, held = (meters(row[f"{each}_km"]) for each in ["claimed", "supported", "unchecked"])
+        fitting, stand_in = [work for work in free if may_stand_in(work, row)], ""
+        if fitting:
+            nearest = min(fitting, key=lambda work: (seconds_apart(work, row), work["start"]))
+            free.remove(nearest)
+            held, stand_in = claimed, nearest["start"]
+        elif row["verdict"] == "supported" or (row["verdict"] == "partial" and held <= 100):
+            paid, held = paid + held, 0
+        elif row["verdict"] == "contradicted" and held <= 100:
+            held = 0
+        pay, kept, price = (math.floor(each * RATE / 1000 + 0.5) for each in (paid, paid + held, claimed))
+        yield pay, kept - pay, price - kept, stand_in
+
+
+def expect_settled(truths):
+    expected = settle_by_hand(*audit(truths, exact_cells))
+    payments = settle(truths)
+    for at, (payment, by_hand) in enumerate(zip(payments, expected)):
+        assert payment == by_hand, (at, payment, by_hand)
+    return payments
+
+
+def expect_late_sheet_held(truths):
+    """Honest rows lose nothing if they're on time, and keep most if they're 20 minutes late."""
+    for seconds, most_refused in [(0, 0), (1200, 0.15)]:
+        payments = expect_settled([each.billed_late(seconds) for each in truths])
+        honest = [each for each, truth in zip(payments, truths) if truth.kind == "honest"]
+        pay, hold, refuse = (sum(each[column] for each in honest) for column in range(3))
+        print(f"    honest cents: pay {pay}, hold {hold}, refuse {refuse}")
+        assert refuse <= most_refused * (pay + hold + refuse)
+
+
 def simulate(county, trucks, hours, interval):
     """Returns the truth of a new storm's claims, and its fitted routes."""
     print(f"In the {county.name}, a position every {interval} s:")
@@ -307,6 +391,7 @@ def main():
     if len(sys.argv) > 1:
         truths, stretches = simulate(getattr(counties, sys.argv[1])(), *map(int, sys.argv[2:]))
         verdict_shares(truths, exact_cells, stretches)
+        settle(truths)
         return
 
     # The sparser the positions, the more of each end of a pass goes unseen. Drives in the hills are
@@ -325,6 +410,10 @@ def main():
     truths, stretches = simulate(counties.hills(), 20, 6, 120)
     shares = verdict_shares(truths, exact_cells, stretches)
     assert shares["honest", "supported"] >= 0.5 and shares["honest", "accused"] <= 0.01
+
+    for county in [counties.grid(), counties.hills()]:
+        truths, _ = simulate(county, 20, 6, 30)
+        expect_late_sheet_held(truths)
 
 
 main()
