@@ -129,14 +129,15 @@ rest of the ring, and may be contradicted.
 **Rates** have `contractor`, `per_km` and, optionally, `truck` and `road`. A rate is from 0.01 to
 100000, with at most two decimals. A claim takes its contractor's row that names both its truck and
 its road, else just its road, else just its truck, else neither. Every claim needs a rate, and no two
-rows may have the same contractor, truck and road.
+rows may have the same contractor, truck and road. A misspelled `truck` or `road` heading isn't
+caught: that column is ignored, so its rates apply to any truck or road.
 
 **Rulings** have `claim`, `ruling`, which is `pay` or `refuse`, and a `reason` that isn't empty. Each
 is on a claim in the claims sheet, and no claim may have two.
 
 ## What's proved, and what isn't
-The proofs start from the roads, positions and claims as they were read, and stop at the findings,
-before they are printed. They hold whichever route is fitted.
+The proofs start from the roads, positions and claims as they were read, and stop at the findings
+and payments, before they are printed. They hold whichever route is fitted.
 
 **Proved, of routes and passes:**
 - Each move of a route is timed between two of its truck's positions, with no long gap between them.
@@ -166,6 +167,18 @@ before they are printed. They hold whichever route is fitted.
   is one or the other, unless all that's left of its pass is at most 100 m and half of its road.
 
 That 100 m is ten times `--gps-error`.
+
+**Proved, of the payments:**
+- A claim's pay, hold and refuse are never negative, and add up to its price. That's its claimed
+  length at its rate, to the nearest cent, with halves rounded up. Which rate it takes is only tested.
+- Without a ruling, nothing is refused on a claim whose times a long gap touches, or on any other
+  with no contradicted meters.
+- Whatever the rulings are, a supported claim is paid in full, and a partial one at least the worth of
+  its supported meters. Without a ruling, no other claim is paid anything. The exact split beyond
+  that is only tested, and so is what a ruling or a stand-in does to it.
+- A pass that stands in for a claim supports none, and stands in for no other. That claim is
+  contradicted, and the pass meets the four conditions above. That a claim gets the nearest such
+  pass, or gets any, is only tested.
 
 **Checked on every run:** each fitted route uses only connected roads, in their allowed directions.
 It's proved that every route has passed that check, and that the check matches the rule. The program

@@ -195,7 +195,7 @@ spec fn was_seen_plowed(
   }
 }
 
-spec fn adds_up(finding: Finding, billed: Claim) -> Bool {
+pub spec fn adds_up(finding: Finding, billed: Claim) -> Bool {
   claimed = billed.span.high - billed.span.low
   0 <= finding.supported <= claimed
     and finding.contradicted >= 0
@@ -215,11 +215,11 @@ spec fn is_fair(finding: Finding, tolerances: Tolerances) -> Bool {
   }
 }
 
-spec fn accuses_nobody(finding: Finding) -> Bool {
+pub spec fn accuses_nobody(finding: Finding) -> Bool {
   finding.contradicted == 0 and finding.verdict is not :contradicted
 }
 
-spec fn is_unwatched(billed: Claim, trails: Map<Text, Trail>, tolerances: Tolerances) -> Bool {
+pub spec fn is_unwatched(billed: Claim, trails: Map<Text, Trail>, tolerances: Tolerances) -> Bool {
   trail = trails.get(billed.truck) else return true
   has_long_gap(trail.positions, billed.period.widened(tolerances.slack), tolerances.max_gap)
 }

@@ -1,13 +1,18 @@
 // Turns an audit's findings into money: what to pay, hold and refuse of each claim.
-import ./audit { Audit, Finding }
+import ./audit { Audit, Finding, accuses_nobody, adds_up, is_unwatched }
 import ./claims { Claim }
-import ./rates { Money, Rate, worth }
+import ./network { Network }
+import ./rates { Money, Rate, is_worth, worth }
 import ./rulings { Decision, Ruling }
 import ./stand_ins
 import ./tolerances { Tolerances }
+import ./trail { Trail }
 
-// `pay`, `hold` and `refuse` add up to `price`.
 pub data Split { price: Money, pay: Money, hold: Money, refuse: Money }
+
+spec fn Split.is_whole(self) -> Bool {
+  @pay >= 0 and @hold >= 0 and @refuse >= 0 and @pay + @hold + @refuse == @price
+}
 
 // `stand_in` is a pass's index in the audit.
 pub data Payment { rate: Rate, split: Split, stand_in: Size?, ruling: Ruling? }
@@ -20,6 +25,48 @@ pub fn settle(
   rulings: Map<Text, Ruling>,
   tolerances: Tolerances,
 ) -> List<Payment> {
+  proved require audit.findings.size == claims.size and rates.size == claims.size
+  proved require every at, finding in audit.findings { adds_up(finding, claims[at]) }
+  claim result.size == claims.size
+
+  // Pay, hold and refuse are never negative, and add up to the worth of the claimed length.
+  claim every at, payment in result {
+    payment.split.is_whole() and is_worth(payment.split.price, claims[at].span.length(), rates[at])
+  }
+
+  // Without a ruling, only a claim that has contradicted meters loses anything.
+  claim every at, payment in result {
+    if accuses_nobody(audit.findings[at]) and not rulings.has(claims[at].id) {
+      payment.split.refuse == 0
+    }
+  }
+
+  // No ruling takes away the pay for work that was seen, and a supported claim is paid in full.
+  claim every at, payment in result {
+    finding = audit.findings[at]
+    if finding.verdict is :partial { payment.split.pay >= worth(finding.supported, rates[at]) }
+  }
+
+  claim every at, payment in result {
+    if audit.findings[at].verdict is :supported { payment.split.pay == payment.split.price }
+  }
+
+  // Only a ruling pays a claim that's contradicted or impossible to check.
+  claim every at, payment in result {
+    if audit.findings[at].verdict is :contradicted | :uncheckable
+        and not rulings.has(claims[at].id) {
+      payment.split.pay == 0
+    }
+  }
+
+  // One observed pass supports, or stands in for, at most one claim.
+  claim every at, payment in result {
+    if payment.stand_in is some(pass) {
+      (every earlier in 0..at { result[earlier].stand_in != pass })
+        and every finding in audit.findings { not finding.passes.has(pass) }
+    }
+  }
+
   chosen = stand_ins.choose(claims, audit, tolerances)
   List.filled_by(claims.size, at => {
     var split = split_price(claims[at].span.length(), audit.findings[at], rates[at], tolerances)
@@ -28,6 +75,26 @@ pub fn settle(
     if ruling is some(given) { split = split.ruled(given.decision) }
     Payment { rate: rates[at], split, stand_in: chosen[at], ruling }
   })
+}
+
+// Without a ruling, nothing is refused on a claim whose times a long gap touches.
+pub proof fn a_long_gap_costs_nothing(
+  network: Network,
+  trails: Map<Text, Trail>,
+  claims: [Claim],
+  found: Audit,
+  rates: [Rate],
+  rulings: Map<Text, Ruling>,
+  tolerances: Tolerances,
+) {
+  require rates.size == claims.size
+  require every _, fitted in trails { fitted.is_witnessed(tolerances.max_gap) }
+  require identical(found, audit.audit(network, trails, claims, tolerances))
+  claim every at, payment in settle(claims, found, rates, rulings, tolerances) {
+    if is_unwatched(claims[at], trails, tolerances) and not rulings.has(claims[at].id) {
+      payment.split.refuse == 0
+    }
+  }
 }
 
 fn split_price(claimed: Size, finding: Finding, rate: Rate, tolerances: Tolerances) -> Split {
@@ -45,8 +112,9 @@ fn meters_paid_and_held(claimed: Size, finding: Finding, tolerances: Tolerances)
     :supported => (claimed, 0)
     :uncheckable => (0, claimed)
     :partial if is_noise => (supported + unchecked, 0)
-    :contradicted if is_noise => (supported, 0)
-    :partial | :contradicted => (supported, unchecked)
+    :partial => (supported, unchecked)
+    :contradicted if is_noise => (0, 0)
+    :contradicted => (0, unchecked)
   }
 }
 

@@ -2,19 +2,53 @@
 import ./audit { Audit }
 import ./claims { Claim }
 import ./network { RoadId }
-import ./pairing { unsupported }
+import ./pairing { is_as_claimed, meters_plowed, unsupported }
 import ./passes { Pass }
 import ./spans
 import ./tolerances { Tolerances }
 
 const max_time_apart = 2h
 
+// README.md's conditions, apart from that the pass is still free.
+spec fn may_stand_in(audit: Audit, at: Size, billed: Claim, tolerances: Tolerances) -> Bool {
+  pass = audit.passes.get(at) else return false
+  audit.unclaimed.any(work => work.pass == at)
+    and is_as_claimed(pass, billed, 2h)
+    and 100 * meters_plowed(billed.span, audit.passes, [at])
+      >= tolerances.enough * billed.span.length()
+}
+
+spec fn is_free(pass: Size, audit: Audit, chosen: [Size?]) -> Bool {
+  not chosen.has(pass) and every finding in audit.findings { not finding.passes.has(pass) }
+}
+
 // Returns the pass that stands in for each claim, if one does, by its index in `audit.passes`.
 pub fn choose(claims: [Claim], audit: Audit, tolerances: Tolerances) -> List<Size?> {
+  claim result.size == claims.size
+  claim every at, choice in result {
+    if choice is some(pass) {
+      audit.findings[at].verdict is :contradicted
+        and may_stand_in(audit, pass, claims[at], tolerances)
+    }
+  }
+
+  // A pass that stands in for a claim supports none, and stands in for no other.
+  claim every at, choice in result {
+    if choice is some(pass) { is_free(pass, audit, result[..at]) }
+  }
+
   listed = unclaimed_by_truck_and_road(audit)
   var taken = Set.of(audit.findings.flat_map(finding => finding.passes))
   var chosen = List<Size?>()
   for at, billed in claims {
+    invariant every finding in audit.findings {
+      every pass in finding.passes { taken.has(pass) }
+    }
+
+    invariant every turn, made in chosen {
+      if made is some(pass) { taken.has(pass) and is_free(pass, audit, chosen[..turn]) }
+    }
+
     var choice: Size? = none
     if audit.findings[at].verdict is :contradicted
         and billed.place is :mapped(site)
@@ -31,6 +65,10 @@ pub fn choose(claims: [Claim], audit: Audit, tolerances: Tolerances) -> List<Siz
 }
 
 fn unclaimed_by_truck_and_road(audit: Audit) -> Map<(Text, RoadId), List<Size>> {
+  claim every _, passes in result {
+    every pass in passes { audit.unclaimed.any(work => work.pass == pass) }
+  }
+
   var listed = Map<(Text, RoadId), List<Size>>()
   for work in audit.unclaimed {
     pass = audit.passes[work.pass]
@@ -47,6 +85,11 @@ fn nearest(free: [Size], passes: [Pass], billed: Claim, tolerances: Tolerances) 
 }
 
 fn fits(passes: [Pass], at: Size, billed: Claim, tolerances: Tolerances) -> Bool {
+  claim result
+    == (is_as_claimed(passes[at], billed, 2h)
+      and 100 * meters_plowed(billed.span, passes, [at])
+        >= tolerances.enough * billed.span.length())
+
   pass = passes[at]
   claimed = billed.span.length()
   pass.period.time_apart(billed.period) <= max_time_apart
