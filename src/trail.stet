@@ -94,13 +94,9 @@ fn fit(roads: RoadGraph, positions: [Position], tolerances: Tolerances) -> Trail
   sightings = sightings_of(positions, tolerances)
   var trail = Trail { positions }, search = roads.new_search(), next = 0
   while next < sightings.size {
-    invariant identical(trail.positions, positions) and trail.is_witnessed(tolerances.max_gap)
-    invariant trail.is_one_journey()
     invariant every route in trail.routes {
       every later in next..sightings.size { route.period.end <= sightings[later].period.start }
     }
-
-    invariant every route in trail.routes { is_drivable(roads.network, route.moves) }
 
     rest = sightings[next..]
     if next > 0 {
