@@ -206,6 +206,12 @@ Some more false claims come out partial: 2, 234, 1 and 5 in those four storms.
 In 2 minutes a truck can go up a dead end and back, or raise and lower its blade, unseen. With
 positions that sparse, look at `routes` before you dispute a bill for a short road.
 
+test/storm.py also compares settlements with a plain model. With 20 trucks and a position every 30 s,
+honest rows have 95% of their price paid, and none refused. If the whole sheet is 20 minutes late, 11
+to 15% is still refused. Mostly no free pass has enough of the row's stretch, or the row catches part
+of another trip and comes out partial, so that nothing can stand in.
+
 It hasn't been tried on real trackers' data. 6.6 million positions and 113,000 claims
-(slow/county.sh) take about 16 seconds and 1 GB on four cores. Pairing slows down sharply if one
-truck's claims on one road all overlap in time: 2,000 of those take about 10 seconds.
+(slow/county.sh) take about 16 seconds and 1 GB on four cores, to audit or to settle. Pairing slows
+down sharply if one truck's claims on one road all overlap in time: 2,000 of those take about 10
+seconds.
