@@ -1,9 +1,11 @@
 # Notes
 
 ## Open questions
-- **Should a rates sheet be refused if it seems to misspell `truck` or `road`?** Today a heading such
-  as `truck id` is ignored like any other, since the ticket lists no such failure. Its rows then
-  apply to every truck, unless that makes two of them clash. A claims sheet has such a check.
+- **Should a contractor's report leave out all free text that could point to someone else?** The
+  ticket wants each claim's reasons and notes, but no other contractor's name. A reason can cite
+  another's claim by an id such as `acme-0001`, and a ruling's reason can say anything. Today each is
+  left out only if it spells another contractor's whole name. So `birch-01` is shown though Birch Bros
+  billed it, and so is an amount that the dispatcher typed in a ruling's reason.
 
 ## Rules that must always hold
 1. A truck's route uses only connected roads, in their allowed directions.
@@ -17,6 +19,8 @@
    alone.
 8. A claim's pay, hold and refuse are never negative, and add up to its price to the cent.
 9. Without a ruling, nothing is refused on a claim whose times a long gap touches.
+10. A contractor's report shows no other contractor's name, rate or money.
+11. The totals in a contractor's report are the sums of its own rows.
 
 ## Other rules
 The 50 m and 100 m below are 5 and 10 times `--gps-error`.
@@ -75,7 +79,7 @@ The 50 m and 100 m below are 5 and 10 times `--gps-error`.
 - A backward row on a ring means the part between its two distances, in whichever order it gives
   them. So one from 0.4 to 1.8 is contradicted if the truck drove the rest of the ring.
 - Ids of roads, trucks and claims, and contractors' names, must match exactly, apart from spaces
-  around them.
+  around them. So must the name after `--contractor`.
 - Truck ids are unique in the county. If two contractors bill one truck's pass alike, the earlier row
   is supported and the other contradicted.
 - A rate is written in digits, with at most two after its point. So `40.000`, `4e1` and `$40` are bad.
@@ -85,4 +89,8 @@ The 50 m and 100 m below are 5 and 10 times `--gps-error`.
 - The time between a pass and a claim runs from the end of the one to the start of the other, and is
   0 if they overlap. It counts fractions of a second, which aren't printed.
 - A claim with a ruling keeps the pass that stands in for it, so no later claim gets that pass.
+- With `--contractor`, everyone's claims still compete for passes and stand-ins, even those with no
+  rate. So each claim gets the verdict and the money that it gets in the whole report.
+- A ruling on a claim that isn't in the claims sheet is a bad row, even with `--contractor`.
+- A rates sheet is refused if a heading's first word is `truck` or `road`, and it has no such column.
 - The thresholds in README.md are the county's.
