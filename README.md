@@ -129,8 +129,11 @@ rest of the ring, and may be contradicted.
 **Rates** have `contractor`, `per_km` and, optionally, `truck` and `road`. A rate is from 0.01 to
 100000, with at most two decimals. A claim takes its contractor's row that names both its truck and
 its road, else just its road, else just its truck, else neither. Every claim needs a rate, and no two
-rows may have the same contractor, truck and road. A misspelled `truck` or `road` heading isn't
-caught: that column is ignored, so its rates apply to any truck or road.
+rows may have the same contractor, truck and road.
+
+A rates sheet is refused if a heading's first word is `truck` with no `truck` column, or `road` with no
+`road` column. So `Truck ID` and `road_name` are caught. A misspelling with any other first word goes
+uncaught, as `trucks` and `route` do. That column is ignored, so its rates apply to any truck or road.
 
 **Rulings** have `claim`, `ruling`, which is `pay` or `refuse`, and a `reason` that isn't empty. Each
 is on a claim in the claims sheet, and no claim may have two.

@@ -1,6 +1,5 @@
 // The contractors' claims, read from CSV. Each row bills one pass.
 import csv
-import unicode
 import ./geo
 import ./network { Direction, Network, Road, RoadId }
 import ./period { Period }
@@ -53,12 +52,10 @@ data Row {
 
 Row is csv.Csv { id as "claim" }
 
-type OptionalColumn = direction | from_km | to_km
-
-table column_meant_by(first_word: Str) -> OptionalColumn? {
-  "dir" or "direction" => :direction
-  "from"               => :from_km
-  "to"                 => :to_km
+table column_meant_by(first_word: Str) -> Literal? {
+  "dir" or "direction" => "direction"
+  "from"               => "from_km"
+  "to"                 => "to_km"
   else                 => none
 }
 
@@ -68,13 +65,13 @@ type Heading = either | forward | backward | north | east | south | west
 const max_overshoot = 100
 
 pub fn parse(text: Str, network: Network) -> List<Claim> {
-  refuse_misspellings(sheet.headings(text))
+  sheet.refuse_misspellings(text, column_meant_by)
 
   var road_ids = Map<Text, RoadId>()
   for id: RoadId, road in network.roads { road_ids[road.id] = id }
 
   var parsed = List<Claim>(), ids = Set<Text>()
-  sheet.each_row<Row>(text, OptionalColumn.all.map(column => column.name), (row, line) => {
+  sheet.each_row<Row>(text, ["direction", "from_km", "to_km"], (row, line) => {
     if ids.has(row.id) {
       fail csv.RecordError { column: "claim", line, message: "is the id of an earlier claim" }
     }
@@ -84,27 +81,6 @@ pub fn parse(text: Str, network: Network) -> List<Claim> {
   })
 
   parsed
-}
-
-// A misspelled column would be ignored, and its default would change what the rows bill.
-fn refuse_misspellings(headings: [Text]) {
-  names = headings.map(heading => heading.lower_ascii())
-  for at, name in names {
-    wanted = column_meant_by(leading_letters(name)) else continue
-    if not names.has(wanted.name) {
-      fail csv.RecordError {
-        column: headings[at],
-        line: 1,
-        message: "looks like a misspelling of {wanted}",
-      }
-    }
-  }
-}
-
-fn leading_letters(text: Str) -> Str {
-  (end, _) = unicode.char_indices(text).first_where(((_, each)) => not unicode.is_letter(each))
-    else return text
-  text[..end]
 }
 
 fn Row.to_claim(self, line: Int, network: Network, road: RoadId?) -> Claim {

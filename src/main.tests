@@ -523,6 +523,17 @@ test "a bad rate, or the first claim with no rate, gives exit code 2 and no repo
   })
 }
 
+test "a rates sheet that misspells truck or road is refused" with scenarios {
+  (heading, column) = each(("Truck ID", "truck"), ("road_name", "road"))
+  rate_sheet = "contractor,{heading},per_km\nAcme,A1,145.50\nBirch Bros,B1,30"
+  with_tool(() => {
+    expect run_settle([], at_midnight(["a,Acme,A1,Main,east,,"]), rate_sheet) == CommandResult {
+      exit_code: 2,
+      stderr: "plowcheck: rates: {heading}: looks like a misspelling of {column}, on line 1\n",
+    }
+  })
+}
+
 // Plows all of Main at midnight. After a silence, it's tracked standing from this minute on.
 fn plowing_before(truck: Str, minute: Int) -> Log {
   var log = plowing(truck, 3000)

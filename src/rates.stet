@@ -14,7 +14,15 @@ pub data Rates { by_scope: Map<Scope, Rate> }
 data Row { contractor: Name, truck: Text?, road: Text?, per_km: Text }
 Row is csv.Csv
 
+table column_meant_by(first_word: Str) -> Literal? {
+  "truck" => "truck"
+  "road"  => "road"
+  else    => none
+}
+
 pub fn parse(text: Str) -> Rates {
+  sheet.refuse_misspellings(text, column_meant_by)
+
   var by_scope = Map<Scope, Rate>()
   sheet.each_row<Row>(text, ["truck", "road"], (row, line) => {
     rate = parse_rate(row.per_km) else fail csv.RecordError {

@@ -25,6 +25,18 @@ test "a rates sheet is read like the others" {
   expect parse("contractor,per_km\n,40") fails csv.RecordError { column: "contractor", line: 2, .. }
 }
 
+test "a heading whose first word is truck or road is refused, unless that column is there too" {
+  (column, other) = each(("truck", "road"), ("road", "truck"))
+  heading = each(column, column.upper_ascii()) + each(" ID", "_name", "2", ".", "(s)")
+  expect parse("contractor,{other}, {heading} ,per_km") fails csv.RecordError { line: 1, .. }
+  expect rate_in("contractor,{heading}, {column.upper_ascii()} ,per_km\nAcme,x,,40") == 40
+}
+
+test "a heading with any other first word is ignored" {
+  heading = each("trucks", "route", "roadway", "truckid", "the truck", "#road", "from", "dir")
+  expect rate_in("contractor,{heading},per_km\nAcme,x,40") == 40
+}
+
 test "every rate in the range reads back" (rate: Rate) { expect parse_rate("{rate}") == rate }
 
 test parse_rate {
