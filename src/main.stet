@@ -3,7 +3,8 @@ import cli
 import io
 import system
 import ./audit
-import ./claims
+import ./claims { Claim }
+import ./excerpt { Excerpt }
 import ./positions
 import ./rates
 import ./report
@@ -11,6 +12,7 @@ import ./road_file
 import ./route_file
 import ./rulings { Ruling }
 import ./settlement
+import ./sheet
 import ./statement { Statement }
 import ./tolerances { Percent, Tolerances }
 import ./trail
@@ -34,7 +36,8 @@ type Command =
   | settle(roads: cli.File, positions: cli.File, claims: cli.File, rates: cli.File, Settling)
 
 data Output {
-  csv: Bool,  // print one sheet, as CSV
+  contractor: Text?,  // print just this contractor's claims
+  csv: Bool,          // print one sheet, as CSV
 }
 
 data Settling {
@@ -50,6 +53,7 @@ Options is cli.Cli {
   gps_error as "--gps-error METERS", enough as "--enough PERCENT", command as "COMMAND"
 }
 
+Output is cli.Cli { contractor as "--contractor NAME" }
 Settling is cli.Cli { rulings as "--rulings FILE" }
 
 data BadInput { message: Text }
@@ -57,6 +61,12 @@ data BadInput { message: Text }
 fn load<T: Owned, E: Shown>(file: cli.File, parse: fn(Str) -> T fails E) -> T {
   text = io.read_text(file.path()) catch e { fail BadInput { message: "{e.unquoted()}" } }
   parse(text) catch e { fail BadInput { message: "{file.text()}: {e}" } }
+}
+
+fn select(billed: [Claim], claims_file: cli.File, contractor: Text?) -> Excerpt {
+  Excerpt(billed, contractor.map(sheet.as_cell)) catch e {
+    fail BadInput { message: "{claims_file.text()}: {e}" }
+  }
 }
 
 fn run(options: Options) -> Text {
@@ -72,12 +82,13 @@ fn run(options: Options) -> Text {
       network = load(roads_file, road_file.parse)
       by_truck = load(positions_file, positions.parse)
       billed = load(claims_file, text => claims.parse(text, network))
+      shown = select(billed, claims_file, output.contractor)
       trails = trail.fit_all(network, by_truck, tolerances)
-      result = audit.audit(network, trails, billed, tolerances)
+      result = shown.of_audit(audit.audit(network, trails, billed, tolerances))
       if output.csv {
-        report.as_csv(network, billed, result)
+        report.as_csv(network, shown.claims, result)
       } else {
-        report.as_text(network, billed, result)
+        report.as_text(network, shown.claims, result)
       }
     }
     :routes(roads_file, positions_file) => {

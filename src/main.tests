@@ -358,7 +358,7 @@ fn run_settle(logs: [Log], claims: [Text], rate_sheet: Str, options: Str = "") -
     road("North", [(0, 2000), (3000, 2000)]),
   ]))
   write_file("positions", positions_of(logs))
-  write_file("claims", "{claim_columns}\n{claims.join("\n")}")
+  write_claims(claims)
   write_file("rates", rate_sheet)
   run_command("settle roads positions claims rates {options}")
 }
@@ -672,5 +672,122 @@ test "damaged rates or rulings are used or refused, and never crash the tool" (a
     write_file(name, damaged)
     result = run_command(settle_example)
     expect result.exit_code == if result.stderr.starts_with("plowcheck: {name}: ") { 2 } else { 0 }
+  })
+}
+
+// Acme's A1 and Birch Bros' B1 each plow a road and come back unbilled. Nobody bills for X9.
+fn with_two_contractors(scene: fn()) {
+  logs = [("A1", 0, 3000), ("B1", 2000, 1500)].map(((truck, north, meters)) => {
+    var log = Log((0, north), truck)
+    log.drive([(meters, north)])
+    log.report((meters, north), "up")
+    log.report((meters, north), "down")
+    log.drive([(0, north)])
+    for _ in 0..5 { log.stand() }
+    log
+  })
+
+  var stray = Log((0, 4000), "X9")
+  stray.drive([(1200, 4000)])
+  with_tool(() => {
+    write_file("roads", map_of([
+      road("Main St", [(0, 0), (3000, 0)]),
+      road("Elm", [(0, 2000), (1500, 2000)]),
+      road("Oak", [(0, 4000), (1200, 4000)]),
+    ]))
+    write_file("positions", positions_of(logs + [stray]))
+    write_claims([
+      "acme-0001,Acme,A1,Main St,east,,,{times(0, 300)}",
+      "b1,Birch Bros,B1,Elm,east,,,{times(0, 150)}",
+      "acme-0002,Acme,A1,Oak,east,,,{times(0, 120)}",
+      "b2,Birch Bros,B1,Elm,west,,,{times(1800, 1950)}",
+      "b3,Birch Bros,B2,Oak,east,,,{times(0, 120)}",
+    ])
+    scene()
+  })
+}
+
+fn write_claims(rows: [Text]) { write_file("claims", "{claim_columns}\n{rows.join("\n")}") }
+
+const audit_for = "audit roads positions claims --contractor"
+
+test "a contractor's audit has just their claims, and their trucks' unclaimed work" with scenarios {
+  name = each("'Birch Bros'", "' Birch Bros\t '")
+  with_two_contractors(() => {
+    expect run_command("{audit_for} {name}") == printed([
+      "Claims (km)",
+      "Claim  Truck  Road  Direction  Verdict              Claimed  Supported  Contradicted  Unchecked",
+      "b1     B1     Elm   east       supported              1.500      1.500         0.000      0.000",
+      "b2     B1     Elm   west       contradicted           1.500      0.000         1.500      0.000",
+      "b3     B2     Oak   east       impossible to check    1.200      0.000         0.000      1.200",
+      "",
+      "Where claims fall short",
+      "Claim  Reason",
+      "b2     the truck's route leaves out a claimed stretch",
+      "b3     the truck has no positions",
+      "",
+      "Unclaimed work (km)",
+      "Truck  Road  Direction  Start                 End                   Stretch      Plowed",
+      "B1     Elm   backward   2027-01-05T00:03:30Z  2027-01-05T00:06:00Z  0.000-1.500   1.500",
+      "",
+      "Totals (km)",
+      "Contractor  Claimed  Supported  Contradicted  Unchecked",
+      "Birch Bros    4.200      1.500         1.500      1.200",
+      "",
+      "3 claims: 1 supported, 0 partial, 1 contradicted, 1 impossible to check. "
+        + "1 pass has unclaimed work.",
+    ])
+  })
+}
+
+test "passes keep their numbers in a contractor's sheet" with scenarios {
+  with_two_contractors(() => {
+    expect run_command("{audit_for} 'Birch Bros' --csv") == printed([
+      "claim,contractor,truck,road,direction,start,end,stretch_km,verdict,claimed_km,supported_km,"
+        + "contradicted_km,unchecked_km,unclaimed_km,passes,reasons",
+      "b1,Birch Bros,B1,Elm,east,{times(0, 150)},0.000-1.500,supported,1.500,1.500,0.000,0.000,,"
+        + "P3 at 2027-01-05T00:00:00Z,",
+      "b2,Birch Bros,B1,Elm,west,{times(1800, 1950)},0.000-1.500,contradicted,1.500,0.000,1.500,"
+        + "0.000,,,the truck's route leaves out a claimed stretch",
+      "b3,Birch Bros,B2,Oak,east,{times(0, 120)},0.000-1.200,impossible to check,1.200,0.000,0.000,"
+        + "1.200,,,the truck has no positions",
+      ",,B1,Elm,backward,{times(210, 360)},0.000-1.500,unclaimed,,,,,1.500,"
+        + "P4 at 2027-01-05T00:03:30Z,",
+    ])
+  })
+}
+
+test "a contractor that no claim has gives exit code 2 and no report" with scenarios {
+  (name, shown) = each(("birch bros", `"birch bros"`), ("Birch", "Birch"), ("", `""`))
+  with_two_contractors(() => {
+    expect run_command("{audit_for} '{name}'") == CommandResult {
+      exit_code: 2,
+      stderr: "plowcheck: claims: no claim has the contractor {shown}\n",
+    }
+  })
+}
+
+test "a pass that went to another contractor is neither supported again nor unclaimed"
+    with scenarios {
+  with_two_contractors(() => {
+    write_claims([
+      "a1,Acme,B1,Elm,east,,,{times(0, 150)}",
+      "a2,Acme,B1,Elm,west,,,{times(210, 360)}",
+      "b1,Birch,B1,Elm,east,,,{times(0, 150)}",
+    ])
+    expect run_command("{audit_for} Birch --csv").stdout.lines()[1..] == [
+      "b1,Birch,B1,Elm,east,{times(0, 150)},0.000-1.500,contradicted,1.500,0.000,1.500,0.000,,,"
+        + "the pass at that time already supports a1",
+    ]
+  })
+}
+
+test "another contractor's bad claim still stops the audit" with scenarios {
+  with_tool(() => {
+    write_file("claims", example_claims.replace("west,2,3", "west,2,"))
+    expect run_command("{audit_for} Birch") == CommandResult {
+      exit_code: 2,
+      stderr: "plowcheck: claims: from_km: must be given with to_km, or both left empty, on line 5\n",
+    }
   })
 }

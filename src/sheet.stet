@@ -20,6 +20,11 @@ pub fn each_row<T: csv.Csv + Owned, E>(text: Str, optional: [Str], handle: fn(T,
   }
 }
 
+const padding = ascii_set(" \t")
+
+// What `each_row` would read from a cell that held this text.
+pub fn as_cell(text: Str) -> Text { text.trim_chars(padding) }
+
 // A misspelled optional column would be ignored, and its default would change what the rows mean.
 // `column_meant_by` gets each heading's first word, in lower case.
 pub fn refuse_misspellings(text: Str, column_meant_by: fn(Str) -> Literal?) {
