@@ -11,6 +11,13 @@ pub type Excerpt {
   pub readonly claims: List<Claim>,
 }
 
+// They're in sheet order, and none comes twice.
+pub spec fn are_rows_of(rows: [Size], billed: [Claim]) -> Bool {
+  every at, row in rows {
+    row < billed.size and every earlier in 0..at { rows[earlier] < row }
+  }
+}
+
 pub data NoClaims { contractor: Text }
 
 pub NoClaims is Shown {
@@ -18,6 +25,8 @@ pub NoClaims is Shown {
 }
 
 pub fn Excerpt.new(billed: [Claim], contractor: Text?) -> Excerpt {
+  claim if succeeds { are_rows_of(result.rows, billed) }
+
   rows = List
     .filled_by(billed.size, at => Size(at))
     .filter(at => contractor is none or contractor == billed[at].contractor)

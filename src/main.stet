@@ -41,6 +41,7 @@ data Output {
 }
 
 data Settling {
+  contractor: Text?,   // print just this contractor's claims, and need only their rates
   rulings: cli.File?,  // your own decisions to pay or refuse claims
   csv: Bool,           // print just a row for each claim, as CSV
 }
@@ -54,7 +55,10 @@ Options is cli.Cli {
 }
 
 Output is cli.Cli { contractor as "--contractor NAME" }
-Settling is cli.Cli { rulings as "--rulings FILE" }
+
+Settling is cli.Cli {
+  contractor as "--contractor NAME", rulings as "--rulings FILE"
+}
 
 data BadInput { message: Text }
 
@@ -100,7 +104,8 @@ fn run(options: Options) -> Text {
       network = load(roads_file, road_file.parse)
       by_truck = load(positions_file, positions.parse)
       billed = load(claims_file, text => claims.parse(text, network))
-      per_km = load(rates_file, text => rates.parse(text).for_claims(billed))
+      shown = select(billed, claims_file, settling.contractor)
+      per_km = load(rates_file, text => rates.parse(text).for_claims(shown.claims))
       ruled = if settling.rulings is some(rulings_file) {
         load(rulings_file, text => rulings.parse(text, billed))
       } else {
@@ -109,8 +114,9 @@ fn run(options: Options) -> Text {
 
       trails = trail.fit_all(network, by_truck, tolerances)
       result = audit.audit(network, trails, billed, tolerances)
-      payments = settlement.settle(billed, result, per_km, ruled, tolerances)
-      settled = Statement { claims: billed, audit: result, payments }
+      payments = settlement.settle(billed, result, shown.rows, per_km, ruled, tolerances)
+      found = shown.of_audit(result)
+      settled = Statement { claims: shown.claims, audit: found, payments }
       if settling.csv { settled.as_csv() } else { settled.as_text() }
     }
   }

@@ -791,3 +791,105 @@ test "another contractor's bad claim still stops the audit" with scenarios {
     }
   })
 }
+
+const settle_for = "settle roads positions claims rates --contractor"
+
+test "a contractor's settlement needs only their rates, and allows others' rulings" with scenarios {
+  with_two_contractors(() => {
+    write_file("rates", "contractor,road,per_km\nBirch Bros,,30\nBirch Bros,Oak,25.25")
+    write_file(
+      "rulings",
+      "claim,ruling,reason\nacme-0002,pay,the foreman saw it\nb3,pay,their tracker was in the shop",
+    )
+    expect run_command("{settle_for} 'Birch Bros' --rulings rulings") == printed([
+      "Payments",
+      "Claim  Contractor  Verdict               Rate  Price    Pay   Hold  Refuse",
+      "b1     Birch Bros  supported            30.00  45.00  45.00   0.00    0.00",
+      "b2     Birch Bros  contradicted         30.00  45.00   0.00  45.00    0.00",
+      "b3     Birch Bros  impossible to check  25.25  30.30  30.30   0.00    0.00",
+      "",
+      "Notes",
+      "Claim  Note",
+      "b2     the truck's route leaves out a claimed stretch",
+      "b2     may be the unclaimed pass at 2027-01-05T00:03:30Z",
+      "b3     the truck has no positions",
+      "b3     ruled pay: their tracker was in the shop",
+      "",
+      "Totals",
+      "Contractor   Price    Pay   Hold  Refuse",
+      "Birch Bros  120.30  75.30  45.00    0.00",
+      "",
+      "3 claims: pay 75.30, hold 45.00, refuse 0.00.",
+    ])
+  })
+}
+
+test "a contractor's sheet of payments shows nobody else's rate" with scenarios {
+  with_two_contractors(() => {
+    write_file(
+      "rates",
+      "contractor,road,per_km\nAcme,,145.50\nBirch Bros,,30\nBirch Bros,Oak,25.25",
+    )
+    expect run_command("{settle_for} Acme --csv") == printed([
+      payment_columns,
+      "acme-0001,Acme,supported,145.50,436.50,436.50,0.00,0.00,",
+      "acme-0002,Acme,contradicted,145.50,174.60,0.00,0.00,174.60,"
+        + "the truck's route leaves out a claimed stretch",
+    ])
+  })
+}
+
+test "a contractor's first claim with no rate stops their settlement, as does anyone's bad row"
+    with scenarios {
+  (name, text, message) = each(
+    (
+      "rates",
+      "contractor,road,per_km\nBirch Bros,Elm,30",
+      `rates: claim b3 has no rate (contractor "Birch Bros", truck B2, road Oak)`,
+    ),
+    (
+      "rates",
+      "contractor,per_km\nBirch Bros,30\nAcme,0",
+      "rates: per_km: must be from 0.01 to 100000, with at most two decimals, on line 3",
+    ),
+    (
+      "rates",
+      "contractor,Truck ID,per_km\nAcme,A1,145.50\nBirch Bros,B1,30",
+      "rates: Truck ID: looks like a misspelling of truck, on line 1",
+    ),
+    (
+      "rulings",
+      "claim,ruling,reason\nacme-0002,maybe,I'll ask",
+      "rulings: ruling: must be pay or refuse, on line 2",
+    ),
+    (
+      "rulings",
+      "claim,ruling,reason\nacme-0003,pay,I asked",
+      "rulings: claim: isn't in the claims sheet, on line 2",
+    ),
+    ("claims", claim_columns, `claims: no claim has the contractor "Birch Bros"`),
+  )
+  with_two_contractors(() => {
+    write_file("rates", "contractor,per_km\nBirch Bros,30")
+    write_file("rulings", "claim,ruling,reason")
+    write_file(name, text)
+    expect run_command("{settle_for} 'Birch Bros' --rulings rulings")
+      == CommandResult { exit_code: 2, stderr: "plowcheck: {message}\n" }
+  })
+}
+
+test "another contractor's claim keeps its stand-in, though it has no rate" with scenarios {
+  claims: List<Text> = [
+    "a,Acme,T,Main,east,,,{times(1800, 2100)}",
+    "b,Birch,T,Main,east,,,{times(1800, 2100)}",
+  ]
+  rate_sheet = "contractor,per_km\nBirch,30"
+  with_tool(() => {
+    expect run_settle([plowing_before("T", 24)], claims, rate_sheet, "--csv --contractor Birch")
+      == printed([
+        payment_columns,
+        "b,Birch,contradicted,30.00,90.00,0.00,0.00,90.00,"
+          + "the truck's route leaves out a claimed stretch",
+      ])
+  })
+}

@@ -1,6 +1,7 @@
 // Turns an audit's findings into money: what to pay, hold and refuse of each claim.
 import ./audit { Audit, Finding, accuses_nobody, adds_up, is_unwatched }
 import ./claims { Claim }
+import ./excerpt { are_rows_of }
 import ./network { Network }
 import ./rates { Money, Rate, is_worth, worth }
 import ./rulings { Decision, Ruling }
@@ -17,44 +18,48 @@ spec fn Split.is_whole(self) -> Bool {
 // `stand_in` is a pass's index in the audit.
 pub data Payment { rate: Rate, split: Split, stand_in: Size?, ruling: Ruling? }
 
-// `rates` and the result have an item for each claim, in the same order.
+// Settles the claims at these `rows`. `rates` and the result have an item for each, in the same
+// order. The other claims need no rate, but still take their stand-ins.
 pub fn settle(
   claims: [Claim],
   audit: Audit,
+  rows: [Size],
   rates: [Rate],
   rulings: Map<Text, Ruling>,
   tolerances: Tolerances,
 ) -> List<Payment> {
-  proved require audit.findings.size == claims.size and rates.size == claims.size
+  proved require audit.findings.size == claims.size and rates.size == rows.size
   proved require every at, finding in audit.findings { adds_up(finding, claims[at]) }
-  claim result.size == claims.size
+  proved require are_rows_of(rows, claims)
+  claim result.size == rows.size
 
   // Pay, hold and refuse are never negative, and add up to the worth of the claimed length.
   claim every at, payment in result {
-    payment.split.is_whole() and is_worth(payment.split.price, claims[at].span.length(), rates[at])
+    payment.split.is_whole()
+      and is_worth(payment.split.price, claims[rows[at]].span.length(), rates[at])
   }
 
   // Without a ruling, only a claim that has contradicted meters loses anything.
   claim every at, payment in result {
-    if accuses_nobody(audit.findings[at]) and not rulings.has(claims[at].id) {
+    if accuses_nobody(audit.findings[rows[at]]) and not rulings.has(claims[rows[at]].id) {
       payment.split.refuse == 0
     }
   }
 
   // No ruling takes away the pay for work that was seen, and a supported claim is paid in full.
   claim every at, payment in result {
-    finding = audit.findings[at]
+    finding = audit.findings[rows[at]]
     if finding.verdict is :partial { payment.split.pay >= worth(finding.supported, rates[at]) }
   }
 
   claim every at, payment in result {
-    if audit.findings[at].verdict is :supported { payment.split.pay == payment.split.price }
+    if audit.findings[rows[at]].verdict is :supported { payment.split.pay == payment.split.price }
   }
 
   // Only a ruling pays a claim that's contradicted or impossible to check.
   claim every at, payment in result {
-    if audit.findings[at].verdict is :contradicted | :uncheckable
-        and not rulings.has(claims[at].id) {
+    if audit.findings[rows[at]].verdict is :contradicted | :uncheckable
+        and not rulings.has(claims[rows[at]].id) {
       payment.split.pay == 0
     }
   }
@@ -68,12 +73,13 @@ pub fn settle(
   }
 
   chosen = stand_ins.choose(claims, audit, tolerances)
-  List.filled_by(claims.size, at => {
-    var split = split_price(claims[at].span.length(), audit.findings[at], rates[at], tolerances)
-    if chosen[at] is not none { split = split.held_in_full() }
-    ruling = rulings.get(claims[at].id)
+  List.filled_by(rows.size, at => {
+    row = rows[at]
+    var split = split_price(claims[row].span.length(), audit.findings[row], rates[at], tolerances)
+    if chosen[row] is not none { split = split.held_in_full() }
+    ruling = rulings.get(claims[row].id)
     if ruling is some(given) { split = split.ruled(given.decision) }
-    Payment { rate: rates[at], split, stand_in: chosen[at], ruling }
+    Payment { rate: rates[at], split, stand_in: chosen[row], ruling }
   })
 }
 
@@ -83,15 +89,16 @@ pub proof fn a_long_gap_costs_nothing(
   trails: Map<Text, Trail>,
   claims: [Claim],
   found: Audit,
+  rows: [Size],
   rates: [Rate],
   rulings: Map<Text, Ruling>,
   tolerances: Tolerances,
 ) {
-  require rates.size == claims.size
+  require rates.size == rows.size and are_rows_of(rows, claims)
   require every _, fitted in trails { fitted.is_witnessed(tolerances.max_gap) }
   require identical(found, audit.audit(network, trails, claims, tolerances))
-  claim every at, payment in settle(claims, found, rates, rulings, tolerances) {
-    if is_unwatched(claims[at], trails, tolerances) and not rulings.has(claims[at].id) {
+  claim every at, payment in settle(claims, found, rows, rates, rulings, tolerances) {
+    if is_unwatched(claims[rows[at]], trails, tolerances) and not rulings.has(claims[rows[at]].id) {
       payment.split.refuse == 0
     }
   }
