@@ -91,6 +91,8 @@ The 50 m and 100 m below are 5 and 10 times `--gps-error`.
 - A claim with a ruling keeps the pass that stands in for it, so no later claim gets that pass.
 - With `--contractor`, everyone's claims still compete for passes and stand-ins, even those with no
   rate. So each claim gets the verdict and the money that it gets in the whole report.
+- A name is looked for among the contractors in the claims sheet, and for a ruling's reason also among
+  those in the rates sheet. A contractor's own claim ids, trucks and roads are always shown as written.
 - A ruling on a claim that isn't in the claims sheet is a bad row, even with `--contractor`.
 - A rates sheet is refused if a heading's first word is `truck` or `road`, and it has no such column.
 - The thresholds in README.md are the county's.

@@ -1,12 +1,17 @@
 // Cuts a storm's results down to what one report shows. Contractors can bill the same pass, so the
 // results must be worked out from everyone's claims first.
-import ./audit { Audit }
+import ./audit { Audit, Finding }
 import ./claims { Claim }
+import ./names { Names }
+import ./rates { Rates }
+import ./rulings { Ruling }
+import ./shortfall { Reason }
 
 // `claims` are those that are shown, and `rows` are their indexes in the whole sheet. With no
 // `contractor`, everything is shown.
 pub type Excerpt {
   contractor: Text?,
+  billing: Set<Text>,  // every contractor who has a claim
   pub readonly rows: List<Size>,
   pub readonly claims: List<Claim>,
 }
@@ -31,7 +36,8 @@ pub fn Excerpt.new(billed: [Claim], contractor: Text?) -> Excerpt {
     .filled_by(billed.size, at => Size(at))
     .filter(at => contractor is none or contractor == billed[at].contractor)
   if contractor is some(name) and rows.is_empty() { fail NoClaims { contractor: name } }
-  Excerpt { contractor, claims: rows.map(row => billed[row]), rows }
+  billing = Set.of(billed.map(each => each.contractor))
+  Excerpt { contractor, billing, claims: rows.map(row => billed[row]), rows }
 }
 
 // All the passes stay, since they go by their indexes.
@@ -39,9 +45,61 @@ pub fn Excerpt.of_audit(self, take whole: Audit) -> Audit {
   if @contractor is none { return whole }
 
   trucks = Set.of(@claims.map(billed => billed.truck))
+  own_ids = Set.of(@claims.map(billed => billed.id))
+  others = @other_names(@billing)
   Audit {
-    findings: @rows.map(row => whole.findings[row]),
+    findings: @rows.map(row => without_names(whole.findings[row], own_ids, others)),
     unclaimed: whole.unclaimed.filter(work => trucks.has(whole.passes[work.pass].truck)),
     passes: whole.passes,
   }
+}
+
+// A reason may cite another contractor's claim, whose id may be made from their name.
+fn without_names(finding: Finding, own_ids: Set<Text>, others: Names) -> Finding {
+  var reasons = List<Reason>()
+  for reason in finding.reasons {
+    reasons.push_unique(match reason {
+      :shared_pass(id) => :shared_pass(citation(id, own_ids, others))
+      :already_billed(id) => :already_billed(citation(id, own_ids, others))
+      :unmapped(_)
+        | :gap(_)
+        | :lost(_)
+        | :too_short
+        | :blade_unsure
+        | :rival_route
+        | :between_positions
+        | :blade_up
+        | :other_direction
+        | :elsewhere => reason
+    })
+  }
+
+  Finding { ..finding, reasons }
+}
+
+fn citation(id: Str, own_ids: Set<Text>, others: Names) -> Text {
+  if not own_ids.has(id) and others.is_any_in(id) { "another contractor's claim" } else { id }
+}
+
+// All of a reason goes if it names someone else, since the rest may give their rate or money.
+pub fn Excerpt.of_rulings(
+  self,
+  take rulings: Map<Text, Ruling>,
+  rates: Rates,
+) -> Map<Text, Ruling> {
+  if @contractor is none { return rulings }
+
+  others = @other_names(@billing.union(rates.contractors()))
+  for _, edit ruling in rulings {
+    if others.is_any_in(ruling.reason) {
+      ruling.reason = "the reason is left out, as it names another contractor"
+    }
+  }
+
+  rulings
+}
+
+fn Excerpt.other_names(self, take contractors: Set<Text>) -> Names {
+  contractors.retain(name => @contractor != name)
+  Names(contractors)
 }

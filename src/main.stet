@@ -62,15 +62,17 @@ Settling is cli.Cli {
 
 data BadInput { message: Text }
 
+fn bad_input<E: Shown>(file: cli.File, problem: E) -> BadInput {
+  BadInput { message: "{file.text()}: {problem}" }
+}
+
 fn load<T: Owned, E: Shown>(file: cli.File, parse: fn(Str) -> T fails E) -> T {
   text = io.read_text(file.path()) catch e { fail BadInput { message: "{e.unquoted()}" } }
-  parse(text) catch e { fail BadInput { message: "{file.text()}: {e}" } }
+  parse(text) catch e { fail bad_input(file, e) }
 }
 
 fn select(billed: [Claim], claims_file: cli.File, contractor: Text?) -> Excerpt {
-  Excerpt(billed, contractor.map(sheet.as_cell)) catch e {
-    fail BadInput { message: "{claims_file.text()}: {e}" }
-  }
+  Excerpt(billed, contractor.map(sheet.as_cell)) catch e { fail bad_input(claims_file, e) }
 }
 
 fn run(options: Options) -> Text {
@@ -105,9 +107,10 @@ fn run(options: Options) -> Text {
       by_truck = load(positions_file, positions.parse)
       billed = load(claims_file, text => claims.parse(text, network))
       shown = select(billed, claims_file, settling.contractor)
-      per_km = load(rates_file, text => rates.parse(text).for_claims(shown.claims))
+      rate_sheet = load(rates_file, rates.parse)
+      per_km = rate_sheet.for_claims(shown.claims) catch e { fail bad_input(rates_file, e) }
       ruled = if settling.rulings is some(rulings_file) {
-        load(rulings_file, text => rulings.parse(text, billed))
+        shown.of_rulings(load(rulings_file, text => rulings.parse(text, billed)), rate_sheet)
       } else {
         Map<Text, Ruling>()
       }

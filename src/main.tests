@@ -893,3 +893,49 @@ test "another contractor's claim keeps its stand-in, though it has no rate" with
       ])
   })
 }
+
+// The last cell of each row below the headings, which holds a claim's reasons or notes.
+fn remarks(command: Str) -> List<Text> {
+  csv.rows(run_command("{command} --csv").stdout, ',')[1..].map(row => row[row.size - 1])
+}
+
+test "a contractor's report doesn't cite someone else's claim by an id that has their name"
+    with scenarios {
+  command = each("audit roads positions claims", "settle roads positions claims rates")
+  with_two_contractors(() => {
+    write_file("rates", "contractor,per_km\nAcme,40\nBirch,30")
+    write_claims([
+      "acme-0001,Acme,A1,Main St,east,0,2,{times(0, 300)}",
+      "b1,Birch,A1,Main St,east,0,2,{times(0, 300)}",
+      "b2,Birch,A1,Main St,east,2,3,{times(0, 300)}",
+      "for-acme,Birch,B1,Elm,east,,,{times(0, 150)}",
+      "b3,Birch,B1,Elm,east,,,{times(0, 150)}",
+    ])
+    for (option, cited) in [
+      ("", "acme-0001"),
+      ("--contractor Birch", "another contractor's claim"),
+    ] {
+      expect remarks("{command} {option}").filter(each => not each.is_empty()) == [
+        "the pass at that time already supports {cited}",
+        "a stretch was plowed, but in the pass that supports {cited}",
+        "the pass at that time already supports for-acme",
+      ]
+    }
+  })
+}
+
+test "a ruling's reason is left out of a contractor's report if it names someone else"
+    with scenarios {
+  reason = each("Acme got 145.50 for it", "see acme-0002", "Cedar has yet to bill it")
+  with_two_contractors(() => {
+    write_file("rates", "contractor,per_km\nAcme,145.50\nBirch Bros,30\nCedar,50")
+    write_file("rulings", "claim,ruling,reason\nb1,pay,Birch Bros did well\nb3,pay,{reason}")
+    expect run_command("{settle_example} --csv").stdout.contains("ruled pay: {reason}")
+    sheet = run_command("{settle_example} --csv --contractor 'Birch Bros'").stdout
+    rows = csv.rows(sheet, ',').map(row => row[4..].join(","))
+    expect rows[1] == "45.00,45.00,0.00,0.00,ruled pay: Birch Bros did well"
+    expect rows[3]
+      == "36.00,36.00,0.00,0.00,the truck has no positions; "
+        + "ruled pay: the reason is left out, as it names another contractor"
+  })
+}

@@ -53,6 +53,10 @@ fn parse_rate(text: Str) -> Rate? {
   Rate.of(try Money.read(text))
 }
 
+pub fn Rates.contractors(self) -> Set<Text> {
+  Set.of(@by_scope.map((scope, _) => scope.contractor))
+}
+
 pub data NoRate { billed: Claim }
 
 pub NoRate is Shown {

@@ -10,7 +10,7 @@ import ./spans { Span, length_of }
 import ./tolerances { Tolerances }
 import ./trail { Trail }
 
-// Why some of a claim isn't supported. A Text is the id of another claim.
+// Why some of a claim isn't supported. A Text cites another claim, as a rule by its id.
 pub type Reason =
   // The positions can't speak for the claim.
   | unmapped(Unmapped)
