@@ -24,8 +24,9 @@ GeoJSON, to look at on a map:
     tmp/plowcheck audit example/roads.geojson example/positions.csv example/claims.csv --csv
     tmp/plowcheck routes example/roads.geojson example/positions.csv
 
-Times are printed in UTC. The exit code is 0 whatever the verdicts are, 2 for a bad option or file
-or a claim with no rate, 3 if the output couldn't be written, and 141 if its reader went away.
+Times are printed in UTC. The exit code is 0 whatever the verdicts are, 2 for a bad option or file,
+a claim with no rate or a contractor with no claim, 3 if the output couldn't be written, and 141 if
+its reader went away.
 
 ## Verdicts
 Each claimed meter is one of these:
@@ -98,6 +99,40 @@ not: its pieces aren't added up. Look at the audit's unclaimed work before you r
 **Rulings** are your own decisions. `pay` pays a claim's whole price, and `refuse` refuses what was
 held. They apply last, and change no other claim.
 
+## A report for one contractor
+`--contractor NAME` makes either report one that you can send them, with or without `--csv`:
+
+    tmp/plowcheck settle example/roads.geojson example/positions.csv example/claims.csv \
+      example/rates.csv --rulings example/rulings.csv --contractor Birch
+
+    Payments
+    Claim  Contractor  Verdict               Rate  Price    Pay  Hold  Refuse
+    C6     Birch       supported            31.50  63.00  63.00  0.00    0.00
+    C7     Birch       impossible to check  31.50  63.00  63.00  0.00    0.00
+
+    Notes
+    Claim  Note
+    C7     no positions from 2027-01-05T03:34:00Z to 2027-01-05T04:00:00Z
+    C7     ruled pay: the foreman saw it plowed
+
+    Totals
+    Contractor   Price     Pay  Hold  Refuse
+    Birch       126.00  126.00  0.00    0.00
+
+    2 claims: pay 126.00, hold 0.00, refuse 0.00.
+
+It has just their claims, and its totals count only those. An audit lists unclaimed work only for the
+trucks that their claims name. Verdicts, money and the passes' numbers are as in the whole report.
+
+NAME must match the claims sheet exactly, apart from spaces around it. Only their claims need a rate,
+but a bad row in any sheet is still an error, whoever it belongs to.
+
+**Others' names.** If two contractors bill one pass, a reason can cite the other's claim by its id. An
+id that has another contractor's name, as `acme-0001` has Acme's, is shown as "another contractor's
+claim". A ruling's reason that has such a name is left out. That goes by whole words, whatever their
+case, spacing and punctuation. Part of a name goes uncaught, as `birch-01` does for Birch Bros, and so
+does an amount that you typed in a reason. So read the reasons and notes before you send them.
+
 ## Files
 **Roads** are a GeoJSON FeatureCollection with one LineString for each road. Its properties are `id`
 and, optionally, `oneway`: `yes` for forward only, `-1` for backward only, or `no`. Forward is the
@@ -128,8 +163,8 @@ rest of the ring, and may be contradicted.
 
 **Rates** have `contractor`, `per_km` and, optionally, `truck` and `road`. A rate is from 0.01 to
 100000, with at most two decimals. A claim takes its contractor's row that names both its truck and
-its road, else just its road, else just its truck, else neither. Every claim needs a rate, and no two
-rows may have the same contractor, truck and road.
+its road, else just its road, else just its truck, else neither. Every claim that's printed needs a
+rate, and no two rows may have the same contractor, truck and road.
 
 A rates sheet is refused if a heading's first word is `truck` with no `truck` column, or `road` with no
 `road` column. So `Truck ID` and `road_name` are caught. A misspelling with any other first word goes

@@ -11,6 +11,7 @@ const example_report: Str = embed "../example/report.txt"
 const example_rates: Str = embed "../example/rates.csv"
 const example_rulings: Str = embed "../example/rulings.csv"
 const example_settlement: Str = embed "../example/settlement.txt"
+const example_for_birch: Str = embed "../example/birch.txt"
 
 fn with_tool(scene: fn()) {
   scenarios.run(
@@ -647,9 +648,11 @@ test "a ruling on an unknown claim gives exit code 2 and no report" with scenari
 
 const settle_example = "settle roads positions claims rates --rulings rulings"
 
-test "settle prints the example's settlement" with scenarios {
+test "settle prints the example's settlement, and Birch's part of it" with scenarios {
   with_tool(() => {
     expect run_command(settle_example) == CommandResult { stdout: example_settlement }
+    expect run_command("{settle_example} --contractor Birch")
+      == CommandResult { stdout: example_for_birch }
   })
 }
 
