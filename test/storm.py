@@ -379,6 +379,53 @@ def expect_late_sheet_held(truths):
         assert refuse <= most_refused * (pay + hold + refuse)
 
 
+def share_out_claims(names):
+    """Gives the claims that were last audited to these contractors. The last bills only a few trucks."""
+    rng = random.Random(1)
+    with open("claims.csv", newline="") as file:
+        columns, *rows = csv.reader(file)
+    for row in rows:
+        row[1] = rng.choice(names if int(row[2]) < 3 else names[:-1])
+    write_sheet("claims.csv", " ".join(columns), rows)
+
+
+def expect_totals(report, name, rows, columns):
+    """The report's one row of totals has the sums of these columns."""
+    [line] = report.split("\n\n")[-2].splitlines()[2:]
+    sums = [sum(int(row[column].replace(".", "")) for row in rows) for column in columns.split()]
+    assert line.startswith(name), line
+    assert [int(each.replace(".", "")) for each in line[len(name) :].split()] == sums, line
+
+
+def expect_cut_by_hand():
+    """A contractor's sheets are the whole sheets less the others' rows, though they share trucks."""
+    rates = {"Acme": 145.5, "Birch Bros": 30, "Cedar": 52.25}
+    share_out_claims(list(rates))
+    write_sheet("rates.csv", "contractor per_km", rates.items())
+    files = ["roads.geojson", "positions.csv", "claims.csv"]
+
+    def sheet(*arguments):
+        return list(csv.DictReader(run(*arguments, "--csv").splitlines()))
+
+    findings, payments = sheet("audit", *files), sheet("settle", *files, "rates.csv")
+    for name, rate in rates.items():
+        started = time.monotonic()
+        write_sheet("rates.csv", "contractor per_km", [[name, rate]])
+        auditing = ["audit", *files, "--contractor", name]
+        settling = ["settle", *files, "rates.csv", "--contractor", name]
+        own, paid = ([row for row in rows if row["contractor"] == name] for rows in (findings, payments))
+        trucks = {row["truck"] for row in own}
+        unclaimed = [row for row in findings if row["verdict"] == "unclaimed" and row["truck"] in trucks]
+        assert sheet(*auditing) == own + unclaimed, name
+        assert sheet(*settling) == paid, name
+
+        report, statement = run(*auditing), run(*settling)
+        expect_totals(report, name, own, "claimed_km supported_km contradicted_km unchecked_km")
+        expect_totals(statement, name, paid, "price pay hold refuse")
+        assert not any(other in report + statement for other in rates if other != name), name
+        print(f"    {name}: four reports of {len(own)} claims in {time.monotonic() - started:.1f} s")
+
+
 def simulate(county, trucks, hours, interval):
     """Returns the truth of a new storm's claims, and its fitted routes."""
     print(f"In the {county.name}, a position every {interval} s:")
@@ -392,6 +439,7 @@ def main():
         truths, stretches = simulate(getattr(counties, sys.argv[1])(), *map(int, sys.argv[2:]))
         verdict_shares(truths, exact_cells, stretches)
         settle(truths)
+        expect_cut_by_hand()
         return
 
     # The sparser the positions, the more of each end of a pass goes unseen. Drives in the hills are
@@ -414,6 +462,7 @@ def main():
     for county in [counties.grid(), counties.hills()]:
         truths, _ = simulate(county, 20, 6, 30)
         expect_late_sheet_held(truths)
+        expect_cut_by_hand()
 
 
 main()
