@@ -30,7 +30,16 @@ pub NoClaims is Shown {
 }
 
 pub fn Excerpt.new(billed: [Claim], contractor: Text?) -> Excerpt {
+  claim fails == (contractor is some(name) and not billed.any(each => each.contractor == name))
   claim if succeeds { are_rows_of(result.rows, billed) }
+  claim if succeeds { result.claims == result.rows.map(row => billed[row]) }
+
+  // Each of the contractor's claims is shown, and nobody else's is.
+  claim if succeeds {
+    every row, each in billed {
+      result.rows.has(row) == (contractor is none or contractor == each.contractor)
+    }
+  }
 
   rows = List
     .filled_by(billed.size, at => Size(at))

@@ -68,6 +68,15 @@ pub NoRate is Shown {
 
 // Returns each claim's rate, in the same order, or fails at the first that has none.
 pub fn Rates.for_claims(self, claims: [Claim]) -> List<Rate> {
+  // Nobody is shown, or paid at, another contractor's rate.
+  claim if succeeds {
+    every at, rate in result {
+      any scope, agreed in @by_scope {
+        scope.contractor == claims[at].contractor and agreed == rate
+      }
+    }
+  }
+
   claims.map(billed => @for_claim(billed) else fail NoRate { billed })
 }
 

@@ -104,6 +104,38 @@ pub proof fn a_long_gap_costs_nothing(
   }
 }
 
+// A claim's payment is the same whichever others are settled with it, and whatever their rates and
+// rulings are. So it gives away nobody else's money, and a pass can't stand in once for each
+// contractor.
+pub proof fn a_payment_is_the_claims_own(
+  claims: [Claim],
+  found: Audit,
+  rows: [Size],
+  other_rows: [Size],
+  rates: [Rate],
+  other_rates: [Rate],
+  rulings: Map<Text, Ruling>,
+  other_rulings: Map<Text, Ruling>,
+  tolerances: Tolerances,
+) {
+  require found.findings.size == claims.size
+  require every at, finding in found.findings { adds_up(finding, claims[at]) }
+  require rates.size == rows.size and are_rows_of(rows, claims)
+  require other_rates.size == other_rows.size and are_rows_of(other_rows, claims)
+  claim every at, payment in settle(claims, found, rows, rates, rulings, tolerances) {
+    id = claims[rows[at]].id
+    every other_at, other in settle(
+      claims, found, other_rows, other_rates, other_rulings, tolerances,
+    ) {
+      if rows[at] == other_rows[other_at]
+          and rates[at] == other_rates[other_at]
+          and rulings.get(id) == other_rulings.get(id) {
+        payment == other
+      }
+    }
+  }
+}
+
 fn split_price(claimed: Size, finding: Finding, rate: Rate, tolerances: Tolerances) -> Split {
   (paid, held) = meters_paid_and_held(claimed, finding, tolerances)
 
