@@ -218,6 +218,17 @@ That 100 m is ten times `--gps-error`.
   contradicted, and the pass meets the four conditions above. That a claim gets the nearest such
   pass, or gets any, is only tested.
 
+**Proved, of a contractor's report:**
+- The claims chosen for it are all of theirs and nobody else's, once each and in sheet order.
+- Each of those claims takes a rate that the rates sheet gives to that contractor.
+- Given its rate and its ruling, a claim's payment is the same whichever claims are settled with it,
+  and whatever the others' rates and rulings are.
+- There are totals for just the contractors who have claims in it, and each is the sum of their rows.
+  That the rows which are added are the ones printed is only tested, and so is the summary.
+
+Picking out their findings and unclaimed work is only tested. So is keeping others' names out of the
+reasons and notes.
+
 **Checked on every run:** each fitted route uses only connected roads, in their allowed directions.
 It's proved that every route has passed that check, and that the check matches the rule. The program
 stops rather than use a route that fails it. The check goes by the junctions that were found in the

@@ -8,6 +8,7 @@ import ./network { Network }
 import ./period { stamp }
 import ./shortfall { Reason }
 import ./spans { Span }
+import ./totals
 
 pub fn as_text(network: Network, claims: [Claim], audit: Audit) -> Text {
   sections: List<Text> = [
@@ -76,14 +77,11 @@ fn unclaimed_section(network: Network, audit: Audit) -> Text {
 }
 
 fn contractors_section(claims: [Claim], audit: Audit) -> Text {
-  var totals = Map<Text, [Int; 4]>()
-  for at, billed in claims {
-    edit sums = totals.get_or_insert(billed.contractor, [0; 4])
-    for column, length in lengths(billed, audit.findings[at]) { sums[column] += length }
-  }
-
+  meters = List.filled_by(claims.size, at => lengths(claims[at], audit.findings[at]))
   var rows = List<List<Text>>()
-  for contractor, sums in totals { rows.push([contractor] + sums.map(km)) }
+  for contractor, sums in totals.by_contractor(claims, meters) {
+    rows.push([contractor] + sums.map(km))
+  }
 
   section("Totals (km)", ["Contractor"], length_headings, rows)
 }

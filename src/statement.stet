@@ -1,4 +1,5 @@
 // Words a settlement for the dispatcher, as tables to read or as a sheet.
+import arrays
 import csv
 import ./audit { Audit }
 import ./claims { Claim }
@@ -6,6 +7,7 @@ import ./period { stamp }
 import ./rates { Money }
 import ./report { reasons, section }
 import ./settlement { Payment }
+import ./totals
 
 // There's a finding and a payment for each claim, in the same order.
 pub data Statement { claims: [Claim], audit: read Audit, payments: [Payment] }
@@ -37,14 +39,11 @@ fn Statement.notes_section(self) -> Text {
 }
 
 fn Statement.totals_section(self) -> Text {
-  var totals = Map<Text, [Money; 4]>()
-  for at, billed in @claims {
-    edit sums = totals.get_or_insert(billed.contractor, [0; 4])
-    for column, amount in amounts(@payments[at]) { sums[column] += amount }
-  }
-
+  cents = @payments.map(payment => arrays.map(amounts(payment), amount => amount.units))
   var rows = List<List<Text>>()
-  for contractor, sums in totals { rows.push([contractor] + sums.map(sum => sum.text())) }
+  for contractor, sums in totals.by_contractor(@claims, cents) {
+    rows.push([contractor] + sums.map(sum => Money.units(sum).text()))
+  }
 
   section("Totals", ["Contractor"], amount_headings, rows)
 }
