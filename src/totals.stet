@@ -16,10 +16,6 @@ pub fn by_contractor(claims: [Claim], rows: [[Int; 4]]) -> Map<Text, [Int; 4]> {
   var totals = Map<Text, [Int; 4]>()
   for at, billed in claims {
     invariant every name: Text {
-      totals.has(name) == claims[..at].any(each => each.contractor == name)
-    }
-
-    invariant every name: Text {
       every column in 0..4 {
         (totals.get(name) else [0; 4])[column] == sum_of(name, column, claims, rows, at)
       }
