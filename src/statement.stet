@@ -1,5 +1,4 @@
 // Words a settlement for the dispatcher, as tables to read or as a sheet.
-import arrays
 import csv
 import ./audit { Audit }
 import ./claims { Claim }
@@ -19,10 +18,12 @@ pub fn Statement.as_text(self) -> Text {
 
 const amount_headings: List<Text> = ["Price", "Pay", "Hold", "Refuse"]
 
-fn amounts(payment: Payment) -> [Money; 4] {
+fn cents(payment: Payment) -> [Int; 4] {
   split = payment.split
-  [split.price, split.pay, split.hold, split.refuse]
+  [split.price.units, split.pay.units, split.hold.units, split.refuse.units]
 }
+
+fn money(amount: Int) -> Text { Money.units(amount).text() }
 
 fn Statement.payments_section(self) -> Text {
   rows = List.filled_by(@claims.size, at => @row(at))
@@ -39,10 +40,9 @@ fn Statement.notes_section(self) -> Text {
 }
 
 fn Statement.totals_section(self) -> Text {
-  cents = @payments.map(payment => arrays.map(amounts(payment), amount => amount.units))
   var rows = List<List<Text>>()
-  for contractor, sums in totals.by_contractor(@claims, cents) {
-    rows.push([contractor] + sums.map(sum => Money.units(sum).text()))
+  for contractor, sums in totals.by_contractor(@claims, @payments.map(cents)) {
+    rows.push([contractor] + sums.map(money))
   }
 
   section("Totals", ["Contractor"], amount_headings, rows)
@@ -69,7 +69,7 @@ pub fn Statement.as_csv(self) -> Text {
 fn Statement.row(self, at: Size) -> List<Text> {
   (billed, payment) = (@claims[at], @payments[at])
   words: List<Text> = [billed.id, billed.contractor, @audit.findings[at].verdict.label]
-  words + [payment.rate.text()] + amounts(payment).map(amount => amount.text())
+  words + [payment.rate.text()] + cents(payment).map(money)
 }
 
 fn Statement.notes(self, at: Size) -> List<Text> {
