@@ -174,69 +174,72 @@ uncaught, as `trucks` and `route` do. That column is ignored, so its rates apply
 is on a claim in the claims sheet, and no claim may have two.
 
 ## What's proved, and what isn't
-The proofs start from the roads, positions and claims as they were read, and stop at the findings
-and payments, before they are printed. They hold whichever route is fitted.
+The proofs start from the files as they were read, and stop before anything is printed. They hold
+whichever route is fitted. Reading, printing, the reasons, placing a claim on the map, and that the
+fitted route is the one driven are only tested. Each 100 m below is ten times `--gps-error`.
 
 **Proved, of routes and passes:**
-- Each move of a route is timed between two of its truck's positions, with no long gap between them.
-  It's blade-down only if both of those positions are, and any between them. A truck's moves never
-  overlap in time. Where a move is put on the map is only tested, and so is that the blade was down
-  at that place, and that positions with the same time don't make a drive look like two.
-- A truck's passes hold each meter of road, in each direction, exactly as often as its routes go over
-  it with the blade down, and no pass holds a meter twice. A pass's times include those of its
-  moves, and begin and end with a blade-down move on its road. Where one pass ends and the next
-  begins is only tested.
+- Each piece of a route is timed between two of its truck's positions, with no long gap between them.
+  It's blade-down only if those two are, and any between them.
+- No two pieces of a truck's routes overlap in time.
+- A truck's passes hold each meter of road, in each direction, exactly as often as its routes plow it.
+  No pass holds a meter twice.
+- A pass's times include all of its plowing, and it begins and ends with plowing on its road.
+
+Only tested: where each piece is put on the map, and so where the blade was down; where one pass ends
+and the next begins; and that positions with the same time don't make one drive look like two.
 
 **Proved, of the findings:**
-- Each claim gets one finding, and no observed pass supports two claims.
-- Each of a claim's passes is by its truck, on its road, in its direction and within the slack of
-  its times. Which of the passes that suit it a claim gets, and that it gets any, is only tested.
-  So is that a broken trip is kept together.
+- Each claim gets one verdict, and no observed pass supports two claims.
+- A pass supports a claim only if it's by that truck, on that road and in that direction. Some of the
+  pass must be within the claim's times and their slack, but the rest can be well outside them.
 - The supported length is exactly the meters of the claimed stretch that its passes plowed, each
   counted once. So it never exceeds the claimed length, and none of it was driven in a long gap.
 - The supported, contradicted and unchecked lengths are never negative, and add up to the claimed
-  length. How the unsupported part is split between contradicted and unchecked is only tested.
-- If a long gap touches a claim's times, neither the claim nor any meter of it is contradicted. That
-  a claim isn't contradicted because its pass went to another row with a gap, or because a stuck
-  tracker hid the gap, is only tested.
-- The verdict agrees with the lengths, as in the table above. Only one choice is left to tests: that
-  between supported and partial, when enough is supported and over 100 m is unchecked.
-- No meter of a pass both supports a claim and is listed as unclaimed, and none is listed twice. Each
-  is one or the other, unless all that's left of its pass is at most 100 m and half of its road.
+  length.
+- If a long gap touches a claim's times, neither the claim nor any meter of it is contradicted.
+- The verdict agrees with the lengths, as in the table of verdicts. But if enough is supported and
+  over 100 m is unchecked, the choice between supported and partial is only tested.
+- Each meter of a pass either supports a claim or is listed once as unclaimed, and never both. A
+  leftover may go unlisted only if it's at most 100 m, and at most half of its road.
 
-That 100 m is ten times `--gps-error`.
+It isn't proved that honest work is supported, or that false work is contradicted. Which passes a claim
+gets, if any, is only tested, and so is whether the rest of it is contradicted or unchecked. That
+includes keeping a broken trip together, and sparing a claim when a stuck tracker hides a gap, or when
+its pass went to another row that has a gap. [REVIEWS.md](REVIEWS.md) has cases where a double bill
+takes an honest row's passes.
 
 **Proved, of the payments:**
-- A claim's pay, hold and refuse are never negative, and add up to its price. That's its claimed
-  length at its rate, to the nearest cent, with halves rounded up. Which rate it takes is only tested.
+- A claim's price is its claimed length at its rate, to the nearest cent, with halves rounded up.
+- Its pay, hold and refuse are never negative, and add up to that price.
+- Whatever the rulings are, a supported claim is paid in full, and a partial one at least the worth of
+  its supported meters. Without a ruling, no other claim is paid anything.
 - Without a ruling, nothing is refused on a claim whose times a long gap touches, or on any other
   with no contradicted meters.
-- Whatever the rulings are, a supported claim is paid in full, and a partial one at least the worth of
-  its supported meters. Without a ruling, no other claim is paid anything. The exact split beyond
-  that is only tested, and so is what a ruling or a stand-in does to it.
-- A pass that stands in for a claim supports none, and stands in for no other. That claim is
-  contradicted, and the pass meets the four conditions above. That a claim gets the nearest such
-  pass, or gets any, is only tested.
+- A pass stands in only for a contradicted claim, and only if it meets the four conditions under
+  "Wrong times". It supports no claim, and stands in for no other.
+
+Only tested: which of its contractor's rates a claim takes; the rest of the split, including that
+contradicted meters are refused; what a ruling or a stand-in does to the split; and that a claim gets
+the nearest stand-in, or gets any.
 
 **Proved, of a contractor's report:**
 - The claims chosen for it are all of theirs and nobody else's, once each and in sheet order.
-- Each of those claims takes a rate that the rates sheet gives to that contractor.
-- Given its rate and its ruling, a claim's payment is the same whichever claims are settled with it,
-  and whatever the others' rates and rulings are.
+- Each of those claims takes one of that contractor's own rates.
+- Given its rate and its ruling, a claim is settled just as in the whole report, whatever the others'
+  rates and rulings are. The others' claims can still change what it's paid, since all of the sheet's
+  claims compete for passes.
 - There are totals for just the contractors who have claims in it, and each is the sum of their rows.
-  That the rows which are added are the ones printed is only tested, and so is the summary.
 
-Picking out their findings and unclaimed work is only tested. So is keeping others' names out of the
-reasons and notes.
+Only tested: picking out their verdicts, rulings and unclaimed work; that the rows which are added up
+are the ones printed; and the summary. It isn't proved that the report is free of others' names, rates
+and money. Those can get into its reasons and notes, as "Others' names" says above.
 
 **Checked on every run:** each fitted route uses only connected roads, in their allowed directions.
-It's proved that every route has passed that check, and that the check matches the rule. The program
-stops rather than use a route that fails it. The check goes by the junctions that were found in the
-map, and it's proved that two roads have one in common only if they share a point, to seven decimal
-places. Where a junction is along its road, and that none is missed, are tested on drawn maps.
-
-**Only tested,** besides what's named above: reading the files, placing a claim on the map, that the
-fitted route is the one driven, the reasons, and printing.
+The program stops rather than use a route that fails that check. It's proved that every route is
+checked, that the check matches the rule, and that two roads count as connected only if they share a
+point, to seven decimal places. Where a junction is along its road, and that none is missed, are only
+tested.
 
 A fitted route is the likeliest one, and can be wrong. test/storm.py simulates storms with 10 m of
 noise, wild positions and outages, and checks the routes, verdicts and unclaimed work against the
