@@ -942,3 +942,67 @@ test "a ruling's reason is left out of a contractor's report if it names someone
         + "ruled pay: the reason is left out, as it names another contractor"
   })
 }
+
+// The rows that `settle --csv` prints below its headings, without their quotes. The rate is 100.
+fn settled_rows(roads: [Text], positions: Str, claims: [Text], options: Str = "") -> List<Text> {
+  write_file("roads", map_of(roads))
+  write_file("positions", positions)
+  write_claims(claims)
+  write_file("rates", "contractor,per_km\nAcme,100\nBirch,100")
+  result = run_command("settle roads positions claims rates --csv {options}")
+  expect result.exit_code == 0
+  csv.rows(result.stdout, ',')[1..].map(row => row.join(","))
+}
+
+// H runs 12 km east, and F runs 30 m north of it. They are joined only at their ends.
+fn with_frontage() -> List<Text> {
+  [
+    road("H", [(0, 0), (12_000, 0)]),
+    road("F", [(0, 30), (12_000, 30)]),
+    road("W", [(0, 0), (0, 30)]),
+    road("E", [(12_000, 0), (12_000, 30)]),
+  ]
+}
+
+test "where a truck parks, or a wild last position, doesn't move its earlier plowing"
+    with scenarios {
+  var parking = Log((0, 0))
+  parking.drive([(6000, 0)], interval: 10)
+  parking.drive([(9900, 0)], "up", 10)
+  var wild = copy parking
+  wild.report((10_000, 60), "up", 10)
+  parking.drive([(10_000, 0), (10_000, 65)], "up", 10)
+  positions = each(parking.finished(), positions_of([wild]))
+  claims: List<Text> = [
+    "h,Acme,T,H,east,0,6,{times(0, 600)}",
+    "f,Acme,T,F,east,0,6,{times(0, 600)}",
+  ]
+  with_tool(() => {
+    expect settled_rows(with_frontage(), positions, claims) == [
+      "h,Acme,supported,100.00,600.00,600.00,0.00,0.00,",
+      "f,Acme,contradicted,100.00,600.00,0.00,0.00,600.00,"
+        + "the truck's route leaves out a claimed stretch",
+    ]
+  })
+}
+
+test "a truck that cuts across to a parallel road is paid for that road" with scenarios {
+  var log = Log((0, 0))
+  log.drive([(6000, 0)], interval: 10)
+  for _ in 0..79 { log.report((6000, 30), "up") }
+  log.report((6000, 30), "down")
+  log.drive([(9000, 30)], interval: 10)
+  claims: List<Text> = [
+    "h,Acme,T,H,east,0,6,{times(0, 600)}",
+    "f,Acme,T,F,east,6,9,{times(3000, 3300)}",
+    "false,Acme,T,H,east,6,9,{times(3000, 3300)}",
+  ]
+  with_tool(() => {
+    expect settled_rows(with_frontage(), log.finished(), claims) == [
+      "h,Acme,supported,100.00,600.00,600.00,0.00,0.00,",
+      "f,Acme,supported,100.00,300.00,300.00,0.00,0.00,",
+      "false,Acme,impossible to check,100.00,300.00,0.00,300.00,0.00,"
+        + "the truck's positions fit no route on the map at 2027-01-05T00:50:00Z",
+    ]
+  })
+}
