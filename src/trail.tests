@@ -171,3 +171,49 @@ test "noise at junctions doesn't send a route around by a parallel road" {
   expect fitted(drive(:down, [(-300, 0), (0, 15), (300, 15), (600, 0)]), map)
     == ["main 200-1100 down"]
 }
+
+// Two roads that run 12 km east, this many meters apart, and are joined only at their ends.
+fn side_by_side(apart: Int) -> Network {
+  Network([
+    line("south", [(0, 0), (12_000, 0)]),
+    line("north", [(0, apart), (12_000, apart)]),
+    line("west", [(0, 0), (0, apart)]),
+    line("east", [(12_000, 0), (12_000, apart)]),
+  ])
+}
+
+// A long run of positions, 100 m apart, that are exactly on one of those roads. Before it come a
+// few that are any number of meters north, as in a lot or a forecourt, or when they're wild.
+data Stint { aside: Aside, is_north: Bool, count: LongRun }
+type Aside = List<North> where it.size <= 3
+type North = Int where -100 <= it <= 150
+type LongRun = Int where 20 <= it <= 30
+type Stints = List<Stint> where it.size <= 3
+type Apart = Int where 25 <= it <= 60
+
+test "whatever comes before or after it, a long run of positions is put on its own road" (
+  apart: Apart,
+  stints: Stints,
+  last: Aside,
+) {
+  var norths = List<Int>(), expected = List<(Size, Span)>()
+  for stint in stints {
+    norths += stint.aside
+
+    // The first and last positions of a run may go with their neighbors.
+    low = 500 + 100 * norths.size
+    span = Span { low: low + 100, high: low + 100 * (stint.count - 2) }
+    expected.push((Int(stint.is_north), span))
+    norths += List.filled(stint.count, if stint.is_north { apart } else { 0 })
+  }
+
+  norths += last
+  positions = drive(:down, List.filled_by(norths.size, at => (500 + 100 * at, norths[at])))
+  routes = fit(RoadGraph(side_by_side(apart)), positions, Tolerances {}).routes
+  plowed = routes.flat_map(each => each.moves).filter(move => move.blade is :down)
+  for (road, span) in expected {
+    there = plowed.map(move => move.step).filter(step => step.span().overlaps(span))
+    expect there.all(step => Int(step.road) == road)
+    expect spans.outside([span], there.map(step => step.span())).is_empty()
+  }
+}
