@@ -21,6 +21,8 @@
 9. Without a ruling, nothing is refused on a claim whose times a long gap touches.
 10. A contractor's report shows no other contractor's name, rate or money.
 11. The totals in a contractor's report are the sums of its own rows.
+12. A truck isn't paid for a road that its positions plainly show it wasn't on. README.md gives the
+    threshold.
 
 ## Other rules
 The 50 m and 100 m below are 5 and 10 times `--gps-error`.
@@ -34,7 +36,8 @@ The 50 m and 100 m below are 5 and 10 times `--gps-error`.
 - A truck may turn around anywhere on a two-way road.
 - One wild position is ignored. After two in a row, the stretch between their neighbors is unchecked.
   But if those neighbors are a long gap apart, as with a position every 2 minutes, a wild position
-  is believed if the truck could have driven there. So is a route's first or last.
+  is believed if the truck could have driven there. So is a route's first or last, unless breaking
+  the route there fits better.
 - A position at 0, 0 or with no coordinates is dropped, as is an exact repeat.
 - The time before a truck's first position and after its last is a long gap.
 - Any long gap that touches a claim's times or their slack shields the whole claim, even if the truck

@@ -54,6 +54,18 @@ row can add up. If two rows bill that trip alike, the first gets all of it.
 | `--slack TIME` | 5m | how far off a claim's times may be |
 | `--enough PERCENT` | 80 | how much of a supported claim must be seen plowed |
 
+**Where a route breaks.** A truck can leave a road where the map has no link, as to park or to cut
+across to a frontage road. Its route is then broken, sooner than put a long run of positions on the
+wrong road. Each piece is still connected, nothing is paid for the way between them, and nothing
+nearby is contradicted at that time.
+
+The threshold is that a break must improve the fit by 20. A position counts half the square of its
+distance from its road, in units of `--gps-error`, and corners and detours count a little too. So by
+default it takes **five positions** that are exactly on a road 30 m away, or nine if the route has to
+break back again. Positions within 50 m of each other count as one. A shorter run can still be put on
+the wrong road, and paid there. So can a run of any length that fits no other road in an allowed
+direction, as on a lane that isn't on the map, since the map may just be a little off.
+
 ## Settling the bills
 `settle` takes the audit's options, and turns its findings into money:
 

@@ -3,7 +3,8 @@
 //
 // A cost is minus the logarithm of a likelihood, so a route that costs 5 more than another is about
 // 150 times less likely. A route pays for each position's distance from its road, for detours, for
-// corners, for turning around, and for each sighting that it ignores as a stray.
+// corners, for turning around, and for each sighting that it ignores as a stray. It may also pay to
+// break off and begin again, since a truck can leave a road where the map has no way off it.
 import graph
 import ./geo { Point }
 import ./period { Period }
@@ -14,6 +15,10 @@ const corner_cost = 1.0
 const u_turn_cost = 5.0
 const stray_cost = 10.0
 const max_strays_in_a_row = 2
+
+// README.md gives this threshold. A position that's 30 m from its road costs 4.5 by default, so
+// five of those outweigh a break. Turning around for the longest detour doesn't.
+const break_cost = 20.0
 
 // A detour costs 1 for each 1.5 meters a second that it adds to the straight line.
 const detour_speed = 1.5
@@ -42,18 +47,23 @@ fn was_stuck(sightings: [Sighting], tolerances: Tolerances) -> Bool {
     and not jumped.jumps_to(next, tolerances)
 }
 
-// The drive from one sighting to a later one, by their indexes.
-pub data Leg { from: Size, to: Size, start: Spot, end: Spot }
+// The drive from one sighting to a later one, by their indexes. If it's a break, nothing is known
+// to have been driven: one route ends at `start`, and the next begins at `end`.
+pub data Leg { from: Size, to: Size, start: Spot, end: Spot, is_break: Bool }
 
 // A way to reach a state from an earlier one. `start` is the earlier state's spot, turned around if
 // the truck turned there. `cost` is that of the whole route so far.
-data Arrival { layer: Size, state: Size, start: Spot, cost: F64 }
+data Arrival { layer: Size, state: Size, start: Spot, cost: F64, is_break: Bool = false }
+
+fn Arrival.leg(self, to: Size, end: Spot) -> Leg {
+  Leg { from: @layer, to, start: @start, end, is_break: @is_break }
+}
 
 // The cost is that of the best arrival, and is infinite until there is one, except in the first
 // layer. Arrivals that are nearly as good are kept too.
 data State { candidate: Candidate, cost: F64, arrivals: List<Arrival> = [] }
 
-// A layer of states for each sighting, as far as one connected route can go.
+// A layer of states for each sighting, as far as any drive can go.
 pub type Lattice { layers: List<List<State>>, tolerances: Tolerances }
 
 // Some route goes straight from one of these sightings to the other.
@@ -104,10 +114,17 @@ pub fn Lattice.new(
 
       elapsed = sighting.period.start - sightings[from].period.end
       if elapsed > tolerances.max_gap or was_stuck(sightings[from..], tolerances) { break }
+      if lattice.break_after(from) is some(broken) {
+        for edit state in layer {
+          state.offer(Arrival { ..broken, cost: broken.cost + lattice.noise_cost(state.candidate) })
+        }
+      }
+
       lattice.connect(roads, edit search, from, elapsed, edit layer)
     }
 
-    layer.retain(state => state.cost < F64.infinity())
+    // If no drive leads to the sighting, it's a stray, or the lattice ends before it.
+    if at > 0 and layer.all(state => state.arrivals.all(each => each.is_break)) { layer.clear() }
     if not layer.is_empty() { fitted = at + 1 }
     if fitted == 0 or at - fitted >= max_strays_in_a_row { break }
     lattice.layers.push(layer)
@@ -117,11 +134,22 @@ pub fn Lattice.new(
   lattice
 }
 
-// How many of the sightings the route runs through. It's 0 if the first is near no road.
+// How many of the sightings its legs run through. It's 0 if the first is near no road.
 pub fn Lattice.sighting_count(self) -> Size { @layers.size }
 
 fn Lattice.noise_cost(self, candidate: Candidate) -> F64 {
   0.5 * (candidate.distance / F64(@tolerances.gps_error)).powi(2)
+}
+
+// What it costs to skip the sightings between the layer `from` and the new one.
+fn Lattice.strays_cost(self, from: Size) -> F64 { F64(@layers.size - from - 1) * stray_cost }
+
+// The cheapest way to end a route at the layer `from`, and begin another at the new one.
+fn Lattice.break_after(self, from: Size) -> Arrival? {
+  index = try @layers[from].find_min_by(state => state.cost)
+  source = @layers[from][index]
+  cost = source.cost + @strays_cost(from) + break_cost
+  Arrival { layer: from, state: index, start: source.candidate.spot, cost, is_break: true }
 }
 
 // Tries each way from the layer `from` to the new one.
@@ -140,7 +168,6 @@ fn Lattice.connect(
   }
 
   detour_unit = F64(@tolerances.gps_error) + detour_speed * elapsed.float_seconds()
-  strays = @layers.size - from - 1
   targets = layer.map(state => state.candidate.spot)
   for index, source in @layers[from] {
     straight = layer.map(state => source.candidate.point.distance(state.candidate.point))
@@ -149,7 +176,7 @@ fn Lattice.connect(
     for turns in 0..=1 {
       spot = source.candidate.spot
       start = if turns == 0 { spot } else { roads.turned(spot) else continue }
-      so_far = source.cost + F64(strays) * stray_cost + F64(turns) * u_turn_cost
+      so_far = source.cost + @strays_cost(from) + F64(turns) * u_turn_cost
       if not layer.any(state => state.would_keep(so_far + @noise_cost(state.candidate))) {
         continue
       }
@@ -198,15 +225,14 @@ pub fn Lattice.best_legs(self) -> List<Leg> {
     invariant every at in 1..legs.size { legs[at].to == legs[at - 1].from }
     invariant every leg in legs { @joins(leg.from, leg.to) }
 
-    end = @layers[to][index].candidate.spot
-    legs.push(Leg { from: arrival.layer, to, start: arrival.start, end })
+    legs.push(arrival.leg(to, @layers[to][index].candidate.spot))
     (to, index) = (arrival.layer, arrival.state)
   }
 
   legs.reversed()
 }
 
-// The legs of every route that can't be ruled out, including the likeliest.
+// The legs of every route that can't be ruled out, including the likeliest, without their breaks.
 pub fn Lattice.plausible_legs(self) -> List<Leg> {
   require @layers.size > 0
 
@@ -224,7 +250,7 @@ pub fn Lattice.plausible_legs(self) -> List<Leg> {
         if regret > rival_margin { continue }
         edit earlier = regrets[arrival.layer][arrival.state]
         earlier = min(earlier, regret)
-        legs.push(Leg { from: arrival.layer, to, start: arrival.start, end: state.candidate.spot })
+        if not arrival.is_break { legs.push(arrival.leg(to, state.candidate.spot)) }
       }
     }
   }

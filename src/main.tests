@@ -1002,6 +1002,7 @@ test "a truck that cuts across to a parallel road is paid for that road" with sc
       "h,Acme,supported,100.00,600.00,600.00,0.00,0.00,",
       "f,Acme,supported,100.00,300.00,300.00,0.00,0.00,",
       "false,Acme,impossible to check,100.00,300.00,0.00,300.00,0.00,"
+        + "a stretch may have been plowed, but another route fits slightly better; "
         + "the truck's positions fit no route on the map at 2027-01-05T00:50:00Z",
     ]
   })

@@ -12,7 +12,8 @@ import ./spans { Span }
 import ./tolerances { Tolerances }
 
 // Positions and routes are in order of time. One route ends and another begins at a long gap, and
-// wherever the positions fit no legal drive. Nothing is assumed about the time between them.
+// wherever the positions fit no legal drive, or only one on roads that they plainly aren't on.
+// Nothing is assumed about the time between them.
 pub data Trail {
   positions: List<Position> = [],
   routes: List<Route> = [],
@@ -108,39 +109,61 @@ fn fit(roads: RoadGraph, positions: [Position], tolerances: Tolerances) -> Trail
     next += max(count, 1)
     if count == 0 { continue }
 
-    var moves = List<Move>()
+    var moves = List<Move>(), first = 0
     legs = fitted.best_legs()
     for at, leg in legs {
       invariant if at > 0 {
-        is_driven_during(moves, rest[0].period.start, rest[legs[at - 1].to].period.start)
+        first <= legs[at - 1].to
+          and is_driven_during(moves, rest[first].period.start, rest[legs[at - 1].to].period.start)
       } else {
-        moves.is_empty()
+        first == 0 and moves.is_empty()
       }
 
       invariant every move in moves { is_witnessed(move, positions, tolerances.max_gap) }
+      invariant every route in trail.routes { route.period.end <= rest[first].period.start }
 
-      moves.append(moves_of(roads, edit search, positions, rest, leg))
-      trail.strays.extend(rest[leg.from + 1..leg.to])
-    }
+      if leg.is_break {
+        trail.routes.push(route_between(roads.network, rest[first], rest[leg.from], moves))
+        for to in leg.from + 1..=leg.to {
+          trail.breaks.push(Break { from: rest[to - 1], to: rest[to] })
+        }
 
-    period = Period { start: rest[0].period.start, end: rest[count - 1].period.end }
-    best = Route.checked(roads.network, period, moves) else panic("a fitted route is drivable")
-    for leg in fitted.plausible_legs() {
-      for move in moves_of(roads, edit search, positions, rest, leg) {
-        if move.blade is not :up { trail.rivals.append(departures(move, best)) }
+        (moves, first) = ([], leg.to)
+      } else {
+        moves.append(moves_of(roads, edit search, positions, rest, leg))
+        trail.strays.extend(rest[leg.from + 1..leg.to])
       }
     }
 
-    trail.routes.push(best)
+    trail.routes.push(route_between(roads.network, rest[first], rest[count - 1], moves))
+    for leg in fitted.plausible_legs() {
+      for move in moves_of(roads, edit search, positions, rest, leg) {
+        if move.blade is not :up { trail.rivals.append(departures(move, trail.routes)) }
+      }
+    }
   }
 
   trail
 }
 
-// The parts of a move that the best route doesn't also drive at that time.
-fn departures(move: Move, best: Route) -> List<Rival> {
+fn route_between(
+  network: Network,
+  first: Sighting,
+  last: Sighting,
+  take moves: List<Move>,
+) -> Route {
+  proved require is_driven_during(moves, first.period.start, last.period.end)
+
+  period = Period { start: first.period.start, end: last.period.end }
+  Route.checked(network, period, moves) else panic("a fitted route is drivable")
+}
+
+// The parts of a move that the best routes don't also drive at that time.
+fn departures(move: Move, best: [Route]) -> List<Rival> {
   (road, direction) = (move.step.road, move.step.direction)
-  same_way = best.moves_during(move.period)
+  later = best[best.partition_point(each => each.period.end < move.period.start)..]
+  same_way = later[..later.partition_point(each => each.period.start <= move.period.end)]
+    .flat_map(each => copy each.moves_during(move.period))
     .filter(each => each.step.road == road and each.step.direction == direction)
   left = spans.outside([move.step.span()], same_way.map(each => each.step.span()))
   left.map(span => Rival { road, direction, span, period: move.period })

@@ -217,3 +217,21 @@ test "whatever comes before or after it, a long run of positions is put on its o
     expect spans.outside([span], there.map(step => step.span())).is_empty()
   }
 }
+
+test "five positions on a road 30 m away break the route, or nine if it has to break back" {
+  (count, after, expected) = each(
+    (4, 0, "south 500-3800 down"),
+    (5, 0, "south 500-3400 down; north 3500-3900 down"),
+    (8, 30, "south 500-7200 down"),
+    (9, 30, "south 500-3400 down; north 3500-4300 down; south 4400-7300 down"),
+  )
+  norths = List.filled(30, 0) + List.filled(count, 30) + List.filled(after, 0)
+  positions = drive(:down, List.filled_by(norths.size, at => (500 + 100 * at, norths[at])))
+  expect fitted(positions, side_by_side(30)).join("; ") == expected
+}
+
+test "a parallel road is a rival if breaking the route for it fits nearly as well" {
+  positions = drive(:down, List.filled_by(34, at => (500 + 100 * at, if at < 30 { 0 } else { 30 })))
+  rivals = fit(RoadGraph(side_by_side(30)), positions, Tolerances {}).rivals
+  expect spans.outside([Span { low: 3500, high: 3800 }], rivals.map(each => each.span)).is_empty()
+}
