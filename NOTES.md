@@ -23,6 +23,8 @@
 11. The totals in a contractor's report are the sums of its own rows.
 12. A truck isn't paid for a road that its positions plainly show it wasn't on. README.md gives the
     threshold.
+13. A copy of a row takes no pay from rows that already account for all the plowing. README.md says
+    when that's so.
 
 ## Other rules
 The 50 m and 100 m below are 5 and 10 times `--gps-error`.
@@ -58,6 +60,9 @@ The 50 m and 100 m below are 5 and 10 times `--gps-error`.
 - An unbroken drive that is billed in halves supports one row. The other is impossible to check, and
   its stretch is listed as unclaimed.
 - A claim may add up several passes, as after a detour. A stretch counts once, however many cover it.
+- A copy that the other rows leave nothing to bill gets no pass, and the rules below on who gets a pass
+  apply as if it weren't there. Directions are the same if they mean the same, as `east` and `forward`
+  may, and a copy may be another contractor's.
 - Claims compete for a pass by the length that it would support, then by how well the times agree,
   then by row. Times agree by how far the middle of the pass is outside the claim's.
 - Of two rows for the same truck, road, direction and stretch, the later never holds a pass that

@@ -47,6 +47,20 @@ Each claimed meter is one of these:
 A side street, a dropout or over 500 m with the blade up breaks a trip into several passes, which one
 row can add up. If two rows bill that trip alike, the first gets all of it.
 
+**Copies.** A copy is a row with an earlier row's truck, road, direction, stretch and times. Suppose
+that without it, all rows for that truck and road are supported, and none of that plowing is unclaimed.
+Then the copy changes no other row's verdict or pay. If several rows could be that copy, it's the last.
+Identical rows for separate trips are each supported.
+
+A copy can still take passes, and so pay, from another row:
+- if even without it, some row for that truck and road isn't supported, or some of that plowing is
+  unclaimed. One false row or one long gap anywhere in the sheet can be enough.
+- now and then, if that truck and road have several needless copies, and also identical rows for
+  separate trips. Not every way to tell them apart is tried.
+
+A row whose times or stretch differ at all is no copy, and competes like any other. So if a reason says
+that a pass "already supports" a double bill, strike that row and run the audit again.
+
 | Option | Default | Meaning |
 |-|-|-|
 | `--gps-error METERS` | 10 | a position's typical error |
@@ -217,9 +231,8 @@ and the next begins; and that positions with the same time don't make one drive 
 
 It isn't proved that honest work is supported, or that false work is contradicted. Which passes a claim
 gets, if any, is only tested, and so is whether the rest of it is contradicted or unchecked. That
-includes keeping a broken trip together, and sparing a claim when a stuck tracker hides a gap, or when
-its pass went to another row that has a gap. [REVIEWS.md](REVIEWS.md) has cases where a double bill
-takes an honest row's passes.
+includes keeping a broken trip together, keeping copies from other rows' passes, and sparing a claim
+when a stuck tracker hides a gap, or when its pass went to another row that has a gap.
 
 **Proved, of the payments:**
 - A claim's price is its claimed length at its rate, to the nearest cent, with halves rounded up.
@@ -278,4 +291,4 @@ of another trip and comes out partial, so that nothing can stand in.
 It hasn't been tried on real trackers' data. 6.6 million positions and 113,000 claims
 (slow/county.sh) take about 16 seconds and 1 GB on four cores, to audit or to settle. Pairing slows
 down sharply if one truck's claims on one road all overlap in time: 2,000 of those take about 10
-seconds.
+seconds. If some are copies, it's done again at least once, and at worst once for each copied row.

@@ -1,4 +1,6 @@
 // Gives each claim its verdict, and lists the work that nobody claimed.
+part copies
+
 import ./blind_spots
 import ./claims { Claim, Site }
 import ./gaps { Gap, has_long_gap }
@@ -110,23 +112,8 @@ pub fn audit(
   }
 
   passes = find_all(trails)
-  pairing = pair(claims, passes, tolerances)
-  var passes_on = Map<(Text, RoadId), List<Size>>()
-  for at, pass in passes {
-    passes_on.get_or_insert((pass.truck, pass.road), []).push(at)
-  }
-
-  storm = Storm {
-    network,
-    trails,
-    claims,
-    passes,
-    passes_on,
-    spare: pairing.spare(claims, passes),
-    pairing,
-    tolerances,
-  }
-
+  left_out = needless_copies(network, trails, claims, passes, tolerances)
+  storm = Storm(network, trails, claims, passes, left_out, tolerances)
   excused = storm.excused()
   findings =
     List.filled_by(claims.size, at => storm.judge(claims[at], storm.pairing.passes_of[at], excused))
@@ -233,7 +220,35 @@ data Storm {
   passes_on: Map<(Text, RoadId), List<Size>>,  // by truck and road
   spare: List<List<Span>>,
   pairing: Pairing,
+  left_out: Set<Size>,  // the rows that were kept from getting any pass
   tolerances: Tolerances,
+}
+
+fn Storm.new(
+  network: Network,
+  trails: Map<Text, Trail>,
+  claims: [Claim],
+  passes: [Pass],
+  take left_out: Set<Size>,
+  tolerances: Tolerances,
+) -> Storm {
+  pairing = pair(claims, passes, tolerances, left_out)
+  var passes_on = Map<(Text, RoadId), List<Size>>()
+  for at, pass in passes {
+    passes_on.get_or_insert((pass.truck, pass.road), []).push(at)
+  }
+
+  Storm {
+    network,
+    trails,
+    claims,
+    passes,
+    passes_on,
+    spare: pairing.spare(claims, passes),
+    pairing,
+    left_out,
+    tolerances,
+  }
 }
 
 fn Storm.judge(self, billed: Claim, held: [Size], excused: [List<Span>]) -> Finding {

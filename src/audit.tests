@@ -544,3 +544,37 @@ test "copies take nothing from rows that account for all the plowing" (
   expect together[..rows.size] == alone
   expect together[rows.size..].all(each => each.1 == 0)
 }
+
+// The truck plows all of the straight road this many times, and clears a dead end on each trip.
+fn back_and_forth(trips: Size) -> Shift {
+  errands = List.filled_by(trips, at => Errand {
+    goal: none,
+    cleared: [false, at == 0, at == 1, at >= 2, false],
+    is_either_way: true,
+    is_shift_long: false,
+  })
+
+  Shift { is_ring: false, start: 0, errands }
+}
+
+test "if either of two rows could be the copy, it's the later" {
+  early = claim_on("main", 0, 2400, seconds(0, 600), none)
+  late = claim_on("main", 0, 2400, seconds(300, 900), none)
+  rows = each([early, late, early, late], [early, late, late, early])
+  expect back_and_forth(3).judged(rows).0.map(each => each.1) == [2400, 2400, 2400, 0]
+}
+
+test "identical rows for separate trips are each supported, among copies that aren't" {
+  // Even with their slack, these times take in only the first trip.
+  once = claim_on("main", 0, 2400, seconds(-240, -10), none)
+  twice = claim_on("main", 0, 2400, seconds(660, 1200), none)
+  second = claim_on("main", 0, 2400, seconds(300, 600), none)
+  expect back_and_forth(4).judged([once, once, second, twice, twice, twice]).0.map(each => each.1)
+    == [2400, 0, 2400, 2400, 2400, 0]
+}
+
+test "identical rows for separate trips are each supported, though they're too short to be listed" {
+  positions = watched(drive(:down, [(300, 0), (390, 0), (300, 0)]))
+  rows = List.filled(each(2..=4), claim_on("main", 300, 390, seconds(0, 60), none))
+  expect audited(positions, rows).findings[..2].all(each => each.verdict is :supported)
+}

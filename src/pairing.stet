@@ -93,30 +93,41 @@ pub spec fn Pairing.is_fitting(self, claims: [Claim], passes: [Pass], slack: Dur
 }
 
 // The claims and passes of one truck on one road. Only these compete with each other.
-data Group { claims: List<Size> = [], passes: List<Size> = [] }
+pub data Group { claims: List<Size> = [], passes: List<Size> = [] }
 
-pub fn pair(claims: [Claim], passes: [Pass], tolerances: Tolerances) -> Pairing {
-  claim result.is_fitting(claims, passes, tolerances.slack)
-
-  var groups = Map<(Text, RoadId), Group>()
+pub fn groups(claims: [Claim], passes: [Pass]) -> List<Group> {
+  var found = Map<(Text, RoadId), Group>()
   for at, billed in claims {
     if billed.place is :mapped(site) {
-      groups.get_or_insert((billed.truck, site.road), Group {}).claims.push(at)
+      found.get_or_insert((billed.truck, site.road), Group {}).claims.push(at)
     }
   }
 
   for at, pass in passes {
-    groups.get_or_insert((pass.truck, pass.road), Group {}).passes.push(at)
+    found.get_or_insert((pass.truck, pass.road), Group {}).passes.push(at)
   }
+
+  found.values()
+}
+
+// The claims that are `left_out` get no pass, and the rest are paired as if those weren't there.
+pub fn pair(
+  claims: [Claim],
+  passes: [Pass],
+  tolerances: Tolerances,
+  left_out: Set<Size> = Set(),
+) -> Pairing {
+  claim result.is_fitting(claims, passes, tolerances.slack)
 
   var pairing = Pairing {
     passes_of: List.filled(claims.size, List<Size>()),
     claim_of: List.filled(passes.size, none),
   }
 
-  for _, group in groups {
+  for whole in groups(claims, passes) {
     invariant pairing.is_fitting(claims, passes, tolerances.slack)
 
+    group = Group { ..whole, claims: whole.claims.filter(at => not left_out.has(at)) }
     pairing.fill(group, claims, passes, tolerances)
     pairing.keep_trips_together(group, claims, passes, tolerances)
   }

@@ -58,7 +58,7 @@ fn Pairing.keep_trips_together(
 }
 
 // The sets of two or more rows that have one key.
-fn alike<K: Key + Copy>(rows: [Size], key: fn(Size) -> K) -> List<List<Size>> {
+pub fn alike<K: Key + Copy>(rows: [Size], key: fn(Size) -> K) -> List<List<Size>> {
   rows.group_by(key).values().filter(set => set.size > 1)
 }
 

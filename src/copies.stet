@@ -1,0 +1,138 @@
+// Finds the copied rows that bill nothing new, so that they can be kept from competing for passes.
+// A copy has an earlier row's truck, road, direction, stretch and times. It may be honest, since a
+// row's times can take in several trips, so the only way to tell is to try the sheet without it.
+part of audit
+
+fn needless_copies(
+  network: Network,
+  trails: Map<Text, Trail>,
+  claims: [Claim],
+  passes: [Pass],
+  tolerances: Tolerances,
+) -> Set<Size> {
+  var found = Set<Size>()
+  for group in pairing.groups(claims, passes) {
+    rows = group.claims.map(at => claims[at])
+    if copies_in(rows).is_empty() { continue }
+    own = group.passes.map(at => passes[at])
+    storm = Storm(network, trails, rows, own, Set(), tolerances)
+    found.extend(storm.needless_copies().map(at => group.claims[at]))
+  }
+
+  found
+}
+
+// The copies of each row that has any, in sheet order. The rows are all for one truck.
+fn copies_in(rows: [Claim]) -> List<List<Size>> {
+  all = List.filled_by(rows.size, at => Size(at))
+  identical = pairing.alike(all, at => (rows[at].place, rows[at].span, rows[at].period))
+  identical.map(set => copy set[1..])
+}
+
+// The storm has just one truck's rows and passes on one road.
+fn Storm.needless_copies(self) -> List<Size> {
+  if @supports_all() { return [] }
+
+  copies = copies_in(@claims)
+  spells = @spells()
+  suspects = copies.map(set => set[set.size - 1]).sorted()
+  for row in suspects.reversed() {
+    if may_balance(spells, @claims[row], @tolerances) and @adds_up_without([row]) { return [row] }
+  }
+
+  // There may be several, as when a whole sheet is sent twice. Trying each choice would take too
+  // long, so guess from what's spare without any copies.
+  all = copies.flat_map(set => set).sorted()
+  if all.size == 1 { return [] }
+  bare = @without(all)
+  var guesses: List<List<Size>> = [bare.surplus(all), bare.idle(all)]
+  guesses.dedup()
+  copy guesses.first_where(rows => rows.size > 1 and @adds_up_without(rows)) else []
+}
+
+fn Storm.without(self, rows: [Size]) -> Storm {
+  Storm(@network, @trails, @claims, @passes, Set.of(rows), @tolerances)
+}
+
+// Without these rows, all the others are supported, and no plowing is unclaimed.
+fn Storm.adds_up_without(self, rows: [Size]) -> Bool {
+  rest = @without(rows)
+  rest.unclaimed().is_empty() and rest.supports_all()
+}
+
+fn Storm.supports_all(self) -> Bool {
+  rows = List.filled_by(@claims.size, at => Size(at)).filter(at => not @left_out.has(at))
+  if rows.any(at => @pairing.passes_of[at].is_empty()) { return false }
+  excused = @excused()
+  rows.all(at => @judge(@claims[at], @pairing.passes_of[at], excused).verdict is :supported)
+}
+
+// The rest of these rows, once the first of them have billed about as many meters as are spare.
+fn Storm.surplus(self, rows: [Size]) -> List<Size> {
+  var left = @spare.sum(plowed => spans.total(plowed))
+  for at, row in rows {
+    length = @claims[row].span.length()
+    if 2 * left <= length { return copy rows[at..] }
+    left -= length
+  }
+
+  []
+}
+
+// Shares out the spare plowing among the rows that it suits, longest first, and returns those that
+// get at most half of their stretch.
+fn Storm.idle(self, rows: [Size]) -> List<Size> {
+  var spare = copy @spare, idle = List<Size>()
+  for row in rows.sorted_by(at => -@claims[at].span.length()) {
+    billed = @claims[row]
+    var wanted: List<Span> = [billed.span]
+    for pass in @suited(billed, []) {
+      (wanted, spare[pass]) =
+        (spans.outside(wanted, spare[pass]), spans.outside(spare[pass], wanted))
+    }
+
+    if 2 * spans.total(wanted) >= billed.span.length() { idle.push(row) }
+  }
+
+  idle.sorted()
+}
+
+// Counts the rows and passes that follow on from each other in time, and their meters. A row can
+// only get the passes of its own spell.
+data Spell { period: Period, rows: Int = 0, claimed: Int = 0, passes: Int = 0, plowed: Int = 0 }
+
+fn Storm.spells(self) -> List<Spell> {
+  of_rows = @claims.map(each => {
+    Spell { period: each.period.widened(@tolerances.slack), rows: 1, claimed: each.span.length() }
+  })
+
+  of_passes =
+    @passes.map(each => Spell { period: each.period, passes: 1, plowed: spans.total(each.plowed) })
+
+  var spells = List<Spell>()
+  for each in (of_rows + of_passes).sorted_by(spell => spell.period.start) {
+    if edit spells.last() is some(open) and open.period.overlaps(each.period) {
+      open.period.end = max(open.period.end, each.period.end)
+      open.rows += each.rows
+      open.claimed += each.claimed
+      open.passes += each.passes
+      open.plowed += each.plowed
+    } else {
+      spells.push(each)
+    }
+  }
+
+  spells
+}
+
+// Pairing a long sheet again for each copy would be slow. This rules out most of them by counting:
+// without the copy, each spell needs enough plowing for its rows, and enough rows for its plowing.
+fn may_balance(spells: [Spell], left_out: Claim, tolerances: Tolerances) -> Bool {
+  spells.all(spell => {
+    removed = Int(spell.period.overlaps(left_out.period))
+    claimed = spell.claimed - removed * left_out.span.length()
+    spell.rows - removed <= spell.passes
+      and claimed * tolerances.enough <= 100 * spell.plowed
+      and spell.plowed - spell.passes * tolerances.length_error() <= claimed
+  })
+}
