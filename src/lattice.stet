@@ -63,7 +63,8 @@ fn Arrival.leg(self, to: Size, end: Spot) -> Leg {
 // layer. Arrivals that are nearly as good are kept too.
 data State { candidate: Candidate, cost: F64, arrivals: List<Arrival> = [] }
 
-// A layer of states for each sighting, as far as any drive can go.
+// A layer of states for each sighting, up to a long gap, a stuck tracker's jump or a run of
+// sightings that are near no road.
 pub type Lattice { layers: List<List<State>>, tolerances: Tolerances }
 
 // Some route goes straight from one of these sightings to the other.
@@ -123,8 +124,7 @@ pub fn Lattice.new(
       lattice.connect(roads, edit search, from, elapsed, edit layer)
     }
 
-    // If no drive leads to the sighting, it's a stray, or the lattice ends before it.
-    if at > 0 and layer.all(state => state.arrivals.all(each => each.is_break)) { layer.clear() }
+    layer.retain(state => state.cost < F64.infinity())
     if not layer.is_empty() { fitted = at + 1 }
     if fitted == 0 or at - fitted >= max_strays_in_a_row { break }
     lattice.layers.push(layer)

@@ -235,3 +235,8 @@ test "a parallel road is a rival if breaking the route for it fits nearly as wel
   rivals = fit(RoadGraph(side_by_side(30)), positions, Tolerances {}).rivals
   expect spans.outside([Span { low: 3500, high: 3800 }], rivals.map(each => each.span)).is_empty()
 }
+
+test "a route breaks at once, sooner than ignore two good positions to stay connected" {
+  positions = drive(:down, List.filled_by(21, at => (500 + 100 * at, if at == 0 { 0 } else { 51 })))
+  expect fitted(positions, side_by_side(51)) == ["", "north 600-2500 down"]
+}
