@@ -240,3 +240,44 @@ test "a route breaks at once, sooner than ignore two good positions to stay conn
   positions = drive(:down, List.filled_by(21, at => (500 + 100 * at, if at == 0 { 0 } else { 51 })))
   expect fitted(positions, side_by_side(51)) == ["", "north 600-2500 down"]
 }
+
+// Two one-way roads, 30 m apart, with crossovers that let a truck make a short lap.
+fn divided_highway() -> Network {
+  easts = List.filled_by(16, at => 200 * at)
+  Network(
+    [
+      line("eastbound", easts.map(east => (east, 0)), :forward),
+      line("westbound", easts.map(east => (east, 30)), :backward),
+    ] + easts.map(east => line("crossover", [(east, 0), (east, 30)]))
+  )
+}
+
+// A truck stands for at least a minute on either side of one wild position. `drift` is how far its
+// positions after that are from those before.
+data Parked {
+  spot: Along,
+  wild: (Along, North),
+  drift: Drift,
+  interval: Interval,
+  longer: (Extra, Extra),
+}
+
+type Along = Int where 0 <= it <= 3000
+type Drift = Int where -45 <= it <= 45
+type Interval = Int where 1 <= it <= 90
+type Extra = Int where 0 <= it <= 10
+
+test "wherever one wild position lands, a parked truck plows nothing" (parked: Parked) {
+  Parked { spot, wild, drift, interval, longer } = parked
+  if (wild.0 - spot).abs() <= 100 { return }  // That's noise, and not a wild position.
+
+  count = 60.ceil_div(interval) + 1
+  var places = List.filled(count + longer.0, (Int(spot), 0))
+  places.push((wild.0, each(0, wild.1)))
+  places += List.filled(count + longer.1, (spot + drift, 0))
+  positions = List.filled_by(places.size, at => drive(:down, [places[at]], interval * at)[0])
+  routes = fit(RoadGraph(each(town(), divided_highway())), positions, Tolerances {}).routes
+  for move in routes.flat_map(each => each.moves) {
+    expect move.blade is not :down or move.step.span().length() == 0
+  }
+}
