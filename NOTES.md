@@ -36,10 +36,12 @@ The 50 m and 100 m below are 5 and 10 times `--gps-error`.
 - Of positions with the same time, only one is fitted, and the blade is known only if they agree. If
   they are over 50 m apart, nothing within 50 m of any of them is contradicted at that time.
 - A truck may turn around anywhere on a two-way road.
-- One wild position is ignored. After two in a row, the stretch between their neighbors is unchecked.
-  But if those neighbors are a long gap apart, as with a position every 2 minutes, a wild position
-  is believed if the truck could have driven there. So is a route's first or last, unless breaking
-  the route there fits better.
+- One wild position is ignored, unless it's on a road and fits a quick trip there and back. After two
+  in a row, the stretch between their neighbors is unchecked. But if those neighbors are a long gap
+  apart, as with a position every 2 minutes, a wild position is believed if the truck could have
+  driven there. So is a route's first or last, unless breaking the route there fits better.
+- The minute that a truck must stand on each side of a lone position, for that to be ignored, is fixed.
+  It's measured from the position's neighbor, and can't take in a long gap or another wild position.
 - A position at 0, 0 or with no coordinates is dropped, as is an exact repeat.
 - The time before a truck's first position and after its last is a long gap.
 - Any long gap that touches a claim's times or their slack shields the whole claim, even if the truck

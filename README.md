@@ -80,6 +80,11 @@ break back again. Positions within 50 m of each other count as one. A shorter ru
 the wrong road, and paid there. So can a run of any length that fits no other road in an allowed
 direction, as on a lane that isn't on the map, since the map may just be a little off.
 
+**A parked truck's wild position.** A lone position is ignored if the truck stands in one other spot,
+to within 50 m, for at least a minute both before and after it. So a real dash out and back, from a
+standstill and seen just once, is held too. The position is believed if its neighbors are a long gap
+apart. A dead end that's cleared in passing is still supported.
+
 ## Settling the bills
 `settle` takes the audit's options, and turns its findings into money:
 

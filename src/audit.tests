@@ -574,7 +574,7 @@ test "identical rows for separate trips are each supported, among copies that ar
 }
 
 test "identical rows for separate trips are each supported, though they're too short to be listed" {
-  positions = watched(drive(:down, [(300, 0), (390, 0), (300, 0)]))
-  rows = List.filled(each(2..=4), claim_on("main", 300, 390, seconds(0, 60), none))
+  positions = watched(drive(:down, [(300, 0), (390, 0), (390, 0), (300, 0)]))
+  rows = List.filled(each(2..=4), claim_on("main", 300, 390, seconds(0, 90), none))
   expect audited(positions, rows).findings[..2].all(each => each.verdict is :supported)
 }

@@ -29,8 +29,9 @@ const max_detour_cost = 8.0
 // A route that costs at most this much more than the best one can't be ruled out.
 const rival_margin = 5.0
 
-// The positions from index `first` to `last`, which all put the truck at about one point.
-pub data Sighting { first: Size, last: Size, point: Point, period: Period }
+// The positions from index `first` to `last`, which all put the truck at about one point. If it's
+// wild, the truck was parked elsewhere, so no route goes through it.
+pub data Sighting { first: Size, last: Size, point: Point, period: Period, is_wild: Bool = false }
 
 // No truck could have gone from this sighting to the later one in the time between them.
 pub fn Sighting.jumps_to(self, later: Sighting, tolerances: Tolerances) -> Bool {
@@ -101,7 +102,13 @@ pub fn Lattice.new(
       }
     }
 
-    var layer = roads.candidates(sighting.point, tolerances.radius()).map(candidate => State {
+    candidates: List<Candidate> = if sighting.is_wild {
+      []
+    } else {
+      roads.candidates(sighting.point, tolerances.radius())
+    }
+
+    var layer = candidates.map(candidate => State {
       candidate,
       cost: if at == 0 { lattice.noise_cost(candidate) } else { F64.infinity() },
     })

@@ -10,6 +10,7 @@ import ./road_graph { RoadGraph }
 import ./route { Move, Route, cut_at, is_drivable, is_driven_during }
 import ./spans { Span }
 import ./tolerances { Tolerances }
+import ./wild
 
 // Positions and routes are in order of time. One route ends and another begins at a long gap, and
 // wherever the positions fit no legal drive, or only one on roads that they plainly aren't on.
@@ -130,14 +131,14 @@ fn fit(roads: RoadGraph, positions: [Position], tolerances: Tolerances) -> Trail
 
         (moves, first) = ([], leg.to)
       } else {
-        moves.append(moves_of(roads, edit search, positions, rest, leg))
+        moves.append(moves_of(roads, edit search, positions, rest, leg, tolerances))
         trail.strays.extend(rest[leg.from + 1..leg.to])
       }
     }
 
     trail.routes.push(route_between(roads.network, rest[first], rest[count - 1], moves))
     for leg in fitted.plausible_legs() {
-      for move in moves_of(roads, edit search, positions, rest, leg) {
+      for move in moves_of(roads, edit search, positions, rest, leg, tolerances) {
         if move.blade is not :up { trail.rivals.append(departures(move, trail.routes)) }
       }
     }
@@ -199,7 +200,11 @@ fn sightings_of(positions: [Position], tolerances: Tolerances) -> List<Sighting>
     }
   }
 
-  sightings
+  sightings.map(each => Sighting {
+    ..each,
+    is_wild: each.period.duration() == 0s
+      and wild.stands_around(positions[..each.first], positions[each.last + 1..], tolerances),
+  })
 }
 
 // The moves along a leg, timed as if the truck kept a steady speed. Those of no length are kept,
@@ -210,6 +215,7 @@ fn moves_of(
   positions: [Position],
   sightings: [Sighting],
   leg: Leg,
+  tolerances: Tolerances,
 ) -> List<Move> {
   spec before = sightings[leg.from]
   spec after = sightings[leg.to]
@@ -226,14 +232,18 @@ fn moves_of(
   (from, to) = (sightings[leg.from], sightings[leg.to])
   whole = Period { start: from.period.end, end: to.period.start }
 
-  // One stray position is noise. With more, the truck may really have been off this road.
-  strays = to.first - from.last - 1
-  blade: Blade = if strays > 1 { :unsure } else { blade_between(positions, from, to) }
-
   way = roads.way(edit search, leg.start, leg.end) else panic("the lattice found this way")
   settled = blade_settles_after(positions[from.first..=from.last])
   steps = cut_at(way, settled)
   length = steps.sum(step => step.span().length())
+
+  // One stray position is noise. With more, the truck may really have been off this road. And it
+  // was parked around a wild one, though noise can make that look like a lap of one-way roads.
+  strays = to.first - from.last - 1
+  is_doubtful =
+    strays > 1 or (sightings[leg.from + 1].is_wild and length > tolerances.length_error())
+  blade: Blade = if is_doubtful { :unsure } else { blade_between(positions, from, to) }
+
   is_seen_on_road = steps.all(step => step.road == steps[0].road)
   var moves = List<Move>(), driven = 0, start = whole.start
   for step in steps {

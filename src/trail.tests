@@ -267,7 +267,7 @@ type Drift = Int where -45 <= it <= 45
 type Interval = Int where 1 <= it <= 90
 type Extra = Int where 0 <= it <= 10
 
-test "wherever one wild position lands, a parked truck plows nothing" (parked: Parked) {
+test "wherever one wild position lands, a parked truck plows no more than noise" (parked: Parked) {
   Parked { spot, wild, drift, interval, longer } = parked
   if (wild.0 - spot).abs() <= 100 { return }  // That's noise, and not a wild position.
 
@@ -277,7 +277,32 @@ test "wherever one wild position lands, a parked truck plows nothing" (parked: P
   places += List.filled(count + longer.1, (spot + drift, 0))
   positions = List.filled_by(places.size, at => drive(:down, [places[at]], interval * at)[0])
   routes = fit(RoadGraph(each(town(), divided_highway())), positions, Tolerances {}).routes
-  for move in routes.flat_map(each => each.moves) {
-    expect move.blade is not :down or move.step.span().length() == 0
-  }
+  plowed = routes.flat_map(each => each.moves).filter(move => move.blade is :down)
+  expect plowed.sum(move => move.step.span().length()) <= if drift == 0 { 0 } else { 100 }
+}
+
+test "a dash is believed unless the truck stands in one spot for a minute on both sides of it" {
+  (seconds, easts, is_believed) = each(
+    ([0, 60, 90, 120, 180], [2200, 2200, 2800, 2200, 2200], false),
+    ([1, 60, 90, 120, 180], [2200, 2200, 2800, 2200, 2200], true),
+    ([0, 60, 90, 120, 179], [2200, 2200, 2800, 2200, 2200], true),
+    ([0, 60, 90, 120, 180], [2050, 2200, 2800, 2200, 2200], true),
+    ([0, 60, 90, 120, 180], [2200, 2200, 2800, 2260, 2260], true),
+    ([0, 60, 150, 240, 300], [2200, 2200, 2800, 2200, 2200], false),
+    ([0, 60, 150, 241, 301], [2200, 2200, 2800, 2200, 2200], true),
+    ([0, 181, 210, 240, 300], [2200, 2200, 2800, 2200, 2200], true),
+  )
+  positions = List.filled_by(5, at => on_main(seconds[at], easts[at]))
+  expect fitted(positions).any(each => each.contains("-2800 down")) == is_believed
+}
+
+test "a dash from a standstill is believed if it's seen twice" {
+  parked = List.filled(3, (2200, 0))
+  expect fitted(drive(:down, parked + [(2800, 0), (2800, 0)] + parked))
+    == ["main 2200-2800 down, main 2800-2200 down"]
+}
+
+test "noise around a parked truck doesn't get its wild position believed" {
+  easts = [2170, 2200, 2230, 2800, 2230, 2200, 2170]
+  expect not fitted(drive(:down, easts.map(east => (east, 0)))).any(each => each.contains("2800"))
 }
