@@ -1076,3 +1076,32 @@ test "one wild position doesn't get a parked truck paid, but a dead end cleared 
       == ["e,Acme,{held}", "w,Acme,{held}", "d,Acme,supported,100.00,30.00,30.00,0.00,0.00,"]
   })
 }
+
+test "a contractor's report cites nobody else's claim by its id, whatever that is" with scenarios {
+  var log = Log((0, 0))
+  log.drive([(3000, 0)])
+  for (from, to) in [(3000, 0), (0, 3000)] {
+    for _ in 0..69 { log.report((from, 0), "up") }
+    log.report((from, 0), "down")
+    log.drive([(to, 0)])
+  }
+
+  claims: List<Text> = [
+    "acme-17,Acme Paving,T,M,east,,,{times(0, 300)}",
+    "b1,Birch,T,M,east,,,{times(0, 300)}",
+    "C7,Cole,T,M,west,,,{times(2400, 2700)}",
+    "b2,Birch,T,M,west,,,{times(2400, 2700)}",
+    "b3,Birch,T,M,east,,,{times(4800, 5100)}",
+    "b4,Birch,T,M,east,,,{times(4800, 5100)}",
+  ]
+  roads = [road("M", [(0, 0), (3000, 0)])]
+  refused = "contradicted,100.00,300.00,0.00,0.00,300.00,the pass at that time already supports"
+  with_tool(() => {
+    expect settled_rows(roads, log.finished(), claims, "--contractor Birch") == [
+      "b1,Birch,{refused} another contractor's claim",
+      "b2,Birch,{refused} another contractor's claim",
+      "b3,Birch,supported,100.00,300.00,300.00,0.00,0.00,",
+      "b4,Birch,{refused} b3",
+    ]
+  })
+}
