@@ -49,8 +49,32 @@ pub fn Excerpt.new(billed: [Claim], contractor: Text?) -> Excerpt {
   Excerpt { contractor, billing, claims: rows.map(row => billed[row]), rows }
 }
 
+// The reason gives no id but that of one of these claims. Every case is listed, so that a new one
+// has to say what it cites.
+spec fn cites_only(reason: Reason, own: [Claim]) -> Bool {
+  match reason {
+    :shared_pass(cited) | :already_billed(cited) => cited == "another contractor's claim"
+      or any billed in own { billed.id == cited }
+    :unmapped(_)
+      | :gap(_)
+      | :lost(_)
+      | :too_short
+      | :blade_unsure
+      | :rival_route
+      | :between_positions
+      | :blade_up
+      | :other_direction
+      | :elsewhere => true
+  }
+}
+
 // All the passes stay, since they go by their indexes.
 pub fn Excerpt.of_audit(self, take whole: Audit) -> Audit {
+  // The program's own reasons never give a contractor another's claim id.
+  claim @contractor is none or every finding in result.findings {
+    every reason in finding.reasons { cites_only(reason, @claims) }
+  }
+
   if @contractor is none { return whole }
 
   trucks = Set.of(@claims.map(billed => billed.truck))
