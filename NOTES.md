@@ -1,11 +1,7 @@
 # Notes
 
 ## Open questions
-- **Should a contractor's report leave out all free text that could point to someone else?** The
-  ticket wants each claim's reasons and notes, but no other contractor's name. A reason can cite
-  another's claim by an id such as `acme-0001`, and a ruling's reason can say anything. Today each is
-  left out only if it spells another contractor's whole name. So `birch-01` is shown though Birch Bros
-  billed it, and so is an amount that the dispatcher typed in a ruling's reason.
+None.
 
 ## Rules that must always hold
 1. A truck's route uses only connected roads, in their allowed directions.
@@ -19,12 +15,14 @@
    alone.
 8. A claim's pay, hold and refuse are never negative, and add up to its price to the cent.
 9. Without a ruling, nothing is refused on a claim whose times a long gap touches.
-10. A contractor's report shows no other contractor's name, rate or money.
+10. A contractor's report shows no other contractor's name, rate or money, apart from what the
+    dispatcher typed in a ruling's reason. README.md gives that limit.
 11. The totals in a contractor's report are the sums of its own rows.
 12. A truck isn't paid for a road that its positions plainly show it wasn't on. README.md gives the
     threshold.
 13. A copy of a row takes no pay from rows that already account for all the plowing. README.md says
     when that's so.
+14. The program's own reasons never give a contractor another's claim id.
 
 ## Other rules
 The 50 m and 100 m below are 5 and 10 times `--gps-error`.
@@ -101,8 +99,8 @@ The 50 m and 100 m below are 5 and 10 times `--gps-error`.
 - A claim with a ruling keeps the pass that stands in for it, so no later claim gets that pass.
 - With `--contractor`, everyone's claims still compete for passes and stand-ins, even those with no
   rate. So each claim gets the verdict and the money that it gets in the whole report.
-- A name is looked for among the contractors in the claims sheet, and for a ruling's reason also among
-  those in the rates sheet. A contractor's own claim ids, trucks and roads are always shown as written.
+- A name in a ruling's reason is looked for among the contractors in the claims sheet and the rates
+  sheet. A contractor's own claim ids, trucks and roads are always shown as written.
 - A ruling on a claim that isn't in the claims sheet is a bad row, even with `--contractor`.
 - A rates sheet is refused if a heading's first word is `truck` or `road`, and it has no such column.
 - The thresholds in README.md are the county's.

@@ -158,11 +158,11 @@ trucks that their claims name. Verdicts, money and the passes' numbers are as in
 NAME must match the claims sheet exactly, apart from spaces around it. Only their claims need a rate,
 but a bad row in any sheet is still an error, whoever it belongs to.
 
-**Others' names.** If two contractors bill one pass, a reason can cite the other's claim by its id. An
-id that has another contractor's name, as `acme-0001` has Acme's, is shown as "another contractor's
-claim". A ruling's reason that has such a name is left out. That goes by whole words, whatever their
-case, spacing and punctuation. Part of a name goes uncaught, as `birch-01` does for Birch Bros, and so
-does an amount that you typed in a reason. So read the reasons and notes before you send them.
+**Others' names.** If two contractors bill one pass, a reason cites the other's claim as "another
+contractor's claim", whatever its id. A ruling's reason is your own text, and is left out only if it has
+another contractor's whole name. That goes by whole words, whatever their case, spacing and punctuation.
+Part of a name goes uncaught, as `Acme` does for Acme Paving, and so does a claim's id or an amount that
+you typed. So read the rulings' reasons before you send them.
 
 ## Files
 **Roads** are a GeoJSON FeatureCollection with one LineString for each road. Its properties are `id`
@@ -206,7 +206,7 @@ is on a claim in the claims sheet, and no claim may have two.
 
 ## What's proved, and what isn't
 The proofs start from the files as they were read, and stop before anything is printed. They hold
-whichever route is fitted. Reading, printing, the reasons, placing a claim on the map, and that the
+whichever route is fitted. Reading, printing, which reasons are given, placing a claim on the map, and that the
 fitted route is the one driven are only tested. Each 100 m below is ten times `--gps-error`.
 
 **Proved, of routes and passes:**
@@ -259,11 +259,12 @@ the nearest stand-in, or gets any.
 - Given its rate and its ruling, a claim is settled just as in the whole report, whatever the others'
   rates and rulings are. The others' claims can still change what it's paid, since all of the sheet's
   claims compete for passes.
+- The reasons in their findings cite no claim id but their own.
 - There are totals for just the contractors who have claims in it, and each is the sum of their rows.
 
 Only tested: picking out their verdicts, rulings and unclaimed work; that the rows which are added up
 are the ones printed; and the summary. It isn't proved that the report is free of others' names, rates
-and money. Those can get into its reasons and notes, as "Others' names" says above.
+and money. Those can get into a ruling's reason, as "Others' names" says above.
 
 **Checked on every run:** each fitted route uses only connected roads, in their allowed directions.
 The program stops rather than use a route that fails that check. It's proved that every route is

@@ -49,12 +49,12 @@ pub fn Excerpt.new(billed: [Claim], contractor: Text?) -> Excerpt {
   Excerpt { contractor, billing, claims: rows.map(row => billed[row]), rows }
 }
 
-// The reason gives no id but that of one of these claims. Every case is listed, so that a new one
-// has to say what it cites.
-spec fn cites_only(reason: Reason, own: [Claim]) -> Bool {
+// The reason gives no id but one of these. Every case is listed, so that a new one has to say what
+// it cites.
+spec fn cites_only(reason: Reason, ids: Set<Text>) -> Bool {
   match reason {
-    :shared_pass(cited) | :already_billed(cited) => cited == "another contractor's claim"
-      or any billed in own { billed.id == cited }
+    :shared_pass(cited) | :already_billed(cited) =>
+      cited == "another contractor's claim" or ids.has(cited)
     :unmapped(_)
       | :gap(_)
       | :lost(_)
@@ -72,28 +72,29 @@ spec fn cites_only(reason: Reason, own: [Claim]) -> Bool {
 pub fn Excerpt.of_audit(self, take whole: Audit) -> Audit {
   // The program's own reasons never give a contractor another's claim id.
   claim @contractor is none or every finding in result.findings {
-    every reason in finding.reasons { cites_only(reason, @claims) }
+    every reason in finding.reasons { cites_only(reason, Set.of(@claims.map(billed => billed.id))) }
   }
 
   if @contractor is none { return whole }
 
   trucks = Set.of(@claims.map(billed => billed.truck))
   own_ids = Set.of(@claims.map(billed => billed.id))
-  others = @other_names(@billing)
   Audit {
-    findings: @rows.map(row => without_names(whole.findings[row], own_ids, others)),
+    findings: @rows.map(row => without_others_ids(whole.findings[row], own_ids)),
     unclaimed: whole.unclaimed.filter(work => trucks.has(whole.passes[work.pass].truck)),
     passes: whole.passes,
   }
 }
 
 // A reason may cite another contractor's claim, whose id may be made from their name.
-fn without_names(finding: Finding, own_ids: Set<Text>, others: Names) -> Finding {
+fn without_others_ids(finding: Finding, own_ids: Set<Text>) -> Finding {
+  claim every reason in result.reasons { cites_only(reason, own_ids) }
+
   var reasons = List<Reason>()
   for reason in finding.reasons {
     reasons.push_unique(match reason {
-      :shared_pass(id) => :shared_pass(citation(id, own_ids, others))
-      :already_billed(id) => :already_billed(citation(id, own_ids, others))
+      :shared_pass(id) => :shared_pass(citation(id, own_ids))
+      :already_billed(id) => :already_billed(citation(id, own_ids))
       :unmapped(_)
         | :gap(_)
         | :lost(_)
@@ -110,8 +111,8 @@ fn without_names(finding: Finding, own_ids: Set<Text>, others: Names) -> Finding
   Finding { ..finding, reasons }
 }
 
-fn citation(id: Str, own_ids: Set<Text>, others: Names) -> Text {
-  if not own_ids.has(id) and others.is_any_in(id) { "another contractor's claim" } else { id }
+fn citation(id: Str, own_ids: Set<Text>) -> Text {
+  if own_ids.has(id) { id } else { "another contractor's claim" }
 }
 
 // All of a reason goes if it names someone else, since the rest may give their rate or money.
@@ -122,7 +123,9 @@ pub fn Excerpt.of_rulings(
 ) -> Map<Text, Ruling> {
   if @contractor is none { return rulings }
 
-  others = @other_names(@billing.union(rates.contractors()))
+  var contractors = @billing.union(rates.contractors())
+  contractors.retain(name => @contractor != name)
+  others = Names(contractors)
   for _, edit ruling in rulings {
     if others.is_any_in(ruling.reason) {
       ruling.reason = "the reason is left out, as it names another contractor"
@@ -130,9 +133,4 @@ pub fn Excerpt.of_rulings(
   }
 
   rulings
-}
-
-fn Excerpt.other_names(self, take contractors: Set<Text>) -> Names {
-  contractors.retain(name => @contractor != name)
-  Names(contractors)
 }

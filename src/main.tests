@@ -780,7 +780,7 @@ test "a pass that went to another contractor is neither supported again nor uncl
     ])
     expect run_command("{audit_for} Birch --csv").stdout.lines()[1..] == [
       "b1,Birch,B1,Elm,east,{times(0, 150)},0.000-1.500,contradicted,1.500,0.000,1.500,0.000,,,"
-        + "the pass at that time already supports a1",
+        + "the pass at that time already supports another contractor's claim",
     ]
   })
 }

@@ -13,6 +13,7 @@ import json
 import math
 import os
 import random
+import re
 import subprocess
 import sys
 import time
@@ -397,6 +398,20 @@ def expect_totals(report, name, rows, columns):
     assert [int(each.replace(".", "")) for each in line[len(name) :].split()] == sums, line
 
 
+def rows_for(name, rows, column):
+    """The contractor's rows, without the ids of others' claims in this column of remarks."""
+    own = [row for row in rows if row["contractor"] == name]
+    ids = {row["claim"] for row in own}
+
+    def cite(found):
+        return found[0] if found[0] in ids else "another contractor's claim"
+
+    def reworded(remarks):
+        return "; ".join(dict.fromkeys(re.sub(r"(?<=supports )\d+", cite, remarks).split("; ")))
+
+    return [{**row, column: reworded(row[column])} for row in own]
+
+
 def expect_cut_by_hand():
     """A contractor's sheets are the whole sheets less the others' rows, though they share trucks."""
     rates = {"Acme": 145.5, "Birch Bros": 30, "Cedar": 52.25}
@@ -413,7 +428,7 @@ def expect_cut_by_hand():
         write_sheet("rates.csv", "contractor per_km", [[name, rate]])
         auditing = ["audit", *files, "--contractor", name]
         settling = ["settle", *files, "rates.csv", "--contractor", name]
-        own, paid = ([row for row in rows if row["contractor"] == name] for rows in (findings, payments))
+        own, paid = rows_for(name, findings, "reasons"), rows_for(name, payments, "notes")
         trucks = {row["truck"] for row in own}
         unclaimed = [row for row in findings if row["verdict"] == "unclaimed" and row["truck"] in trucks]
         assert sheet(*auditing) == own + unclaimed, name
