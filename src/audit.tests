@@ -578,3 +578,27 @@ test "identical rows for separate trips are each supported, though they're too s
   rows = List.filled(each(2..=4), claim_on("main", 300, 390, seconds(0, 90), none))
   expect audited(positions, rows).findings[..2].all(each => each.verdict is :supported)
 }
+
+// A truck that's only ever seen standing, on Main or on the ring. After `wait` seconds it's too far
+// east to have driven there, by `excess` meters.
+data StuckTruck { is_on_ring: Bool, east: Stuck, wait: Wait, excess: Excess }
+type Stuck = Int where 0 <= it <= 600
+type Wait = Int where 1 <= it <= 180
+type Excess = Int where 60 <= it <= 6000
+type Ends = (Hundreds, Hundreds)
+type Hundreds = Int where 0 <= it <= 20
+
+test "whatever an impossible jump hides is held, and is put down to that jump" (
+  truck: StuckTruck,
+  ends: Ends,
+) {
+  north = if truck.is_on_ring { 2000 } else { 0 }
+  jumped = truck.east + 34 * truck.wait + 100 + truck.excess
+  positions = drive(:down, List.filled(21, (truck.east, north)))
+    + drive(:down, [(jumped, north)], start: 600 + truck.wait)
+  (low, high) = (100 * min(ends.0, ends.1), 100 * max(ends.0, ends.1) + 200)
+  billed = claim_on(each("main", "ring"), low, high, seconds(0, 600), each(:forward, none))
+  finding = audited(watched(positions), [billed]).findings[0]
+  expect finding.outcome() == (:uncheckable, 0, 0, high - low)
+  expect finding.reasons == [:lost(at_second(600))]
+}
