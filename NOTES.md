@@ -1,7 +1,9 @@
 # Notes
 
 ## Open questions
-None.
+- **Should a stretch that an impossible jump hides keep a claim from being supported?** The ticket
+  changes only its reason. So as before, a claim that's otherwise enough seen is supported and paid in
+  full, though a long gap over that stretch would make it partial.
 
 ## Rules that must always hold
 1. A truck's route uses only connected roads, in their allowed directions.
@@ -50,6 +52,9 @@ The 50 m and 100 m below are 5 and 10 times `--gps-error`.
 - Nothing is contradicted if, at the claim's times, the positions fit no route near the claimed road,
   or the trail breaks with an impossible jump. It always breaks if the truck seemed to stand for over
   3 minutes, then jumps and carries on from there, as when a stuck tracker recovers.
+- If only an impossible jump hides a stretch, its reason is that the positions fit no route, with the
+  time of the last position before the jump. That goes for a jump to a wild position too. Of several
+  jumps, the first that passes over such a stretch is named, or else the first of all.
 - Nothing on a ring is contradicted if the truck moved on it, with its blade not known to be up, and
   at 50 km/h could have gone over halfway around between two positions.
 - A pass ends when the truck leaves the road, turns around, completes a lap, doesn't plow for over

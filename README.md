@@ -44,6 +44,8 @@ Each claimed meter is one of these:
 | contradicted | Nothing is supported, and something is contradicted |
 | impossible to check | Nothing is supported or contradicted |
 
+That 100 m doesn't count a stretch that a tracker jumps over, from one position to the next.
+
 A side street, a dropout or over 500 m with the blade up breaks a trip into several passes, which one
 row can add up. If two rows bill that trip alike, the first gets all of it.
 

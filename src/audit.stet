@@ -319,7 +319,8 @@ fn weigh(evidence: Evidence, billed: Claim, passes: [Pass], held: [Size]) -> Fin
   var contradicted = 0, reasons = copy shortfall.doubts
   if falls_short {
     if blindness(evidence, billed.span) is some(reason) {
-      reasons = shortfall.faults.filter(fault => fault is not :elsewhere) + reasons + [reason]
+      reasons = shortfall.faults.filter(fault => fault is not :elsewhere) + reasons
+      reasons.push_unique(reason)
     } else {
       contradicted = shortfall.undone
       reasons = shortfall.faults + reasons

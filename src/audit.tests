@@ -602,3 +602,20 @@ test "whatever an impossible jump hides is held, and is put down to that jump" (
   expect finding.outcome() == (:uncheckable, 0, 0, high - low)
   expect finding.reasons == [:lost(at_second(600))]
 }
+
+test "after a jump, a stretch that could be driven between two positions is still called short" {
+  stuck = drive(:down, List.filled(21, (300, 0)))
+  ahead = drive(:down, [(1800, 0), (1800, 0), (2100, 0), (2400, 0), (2700, 0)], start: 630)
+  (low, high, reasons) = each<(Int, Int, List<Reason>)>(
+    (300, 3000, [:between_positions, :lost(at_second(600))]),
+    (2700, 2850, [:between_positions]),
+  )
+  billed = claim_on("main", low, high, seconds(0, 750))
+  expect audited(watched(stuck + ahead), [billed]).findings[0].reasons == reasons
+}
+
+test "a jump that hides one stretch, and casts doubt on another, is named once" {
+  positions = drive(:down, List.filled(21, (0, 0)) + [(1300, 0), (1600, 0)])
+  billed = claim_on("main", 0, 3000, seconds(0, 660))
+  expect audited(watched(positions), [billed]).findings[0].reasons == [:lost(at_second(600))]
+}

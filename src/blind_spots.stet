@@ -75,15 +75,13 @@ fn distance_to(stretch: [Point], point: Point) -> F64 {
 // with a cul-de-sac, the tip of a dead end or the other way around a block. Only pairs whose
 // blade state passes `counts` are tried.
 pub fn fits_between_positions(
-  trail: Trail,
+  hops: [Hop],
   road: Road,
   span: Span,
   direction: Direction?,
-  window: Period,
   tolerances: Tolerances,
   counts: fn(Blade) -> Bool,
 ) -> Bool {
-  hops = hops_during(trail, window, tolerances)
   fastest = hops.map(hop => hop.length() / hop.elapsed().float_seconds()).max() else return false
   pace = min(fastest, plowing_speed)
   (low, high) = (road.point_at(span.low), road.point_at(span.high))
@@ -100,10 +98,10 @@ pub fn fits_between_positions(
 
 // Whether the truck could have plowed over halfway around a ring between two positions. Those look
 // like a shorter drive the other way, so the route can't say which way it went, or how often.
-pub fn could_circle(trail: Trail, road: Road, window: Period, tolerances: Tolerances) -> Bool {
+pub fn could_circle(hops: [Hop], road: Road, tolerances: Tolerances) -> Bool {
   if not road.is_ring() { return false }
   ring = road.points_of(Span { low: 0, high: road.length })
-  hops_during(trail, window, tolerances).any(hop => {
+  hops.any(hop => {
     hop.blade() is not :up
       and hop.length() > tolerances.radius()
       and 2.0 * plowing_speed * hop.elapsed().float_seconds() > F64(road.length)
@@ -111,7 +109,7 @@ pub fn could_circle(trail: Trail, road: Road, window: Period, tolerances: Tolera
   })
 }
 
-data Hop { from: Position, to: Position }
+pub data Hop { from: Position, to: Position }
 
 fn Hop.length(self) -> F64 { @from.point.distance(@to.point) }
 
@@ -119,9 +117,14 @@ fn Hop.elapsed(self) -> Duration { @to.time - @from.time }
 
 fn Hop.blade(self) -> Blade { blade_throughout([@from, @to]) }
 
+// No truck could have gone that far in the time.
+pub fn Hop.is_jump(self, tolerances: Tolerances) -> Bool {
+  @length() > tolerances.reach(@elapsed())
+}
+
 // Each pair of positions in a row, and the pair around each stray, since a stray says nothing. Long
 // gaps are left out.
-fn hops_during(trail: Trail, window: Period, tolerances: Tolerances) -> List<Hop> {
+pub fn hops_during(trail: Trail, window: Period, tolerances: Tolerances) -> List<Hop> {
   positions = gaps.around(trail.positions, window)
   var hops = List<Hop>()
   for at in 1..positions.size {

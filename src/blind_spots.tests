@@ -15,11 +15,10 @@ fn is_lost_near(id: Str, positions: [Position], window: Period = seconds(0, 600)
 fn could_hide(id: Str, low: Size, high: Size, places: [(Int, Int)]) -> Bool {
   trail = trails_of(drive(:up, places))["T1"]
   fits_between_positions(
-    trail,
+    hops_during(trail, seconds(0, 600), Tolerances {}),
     town().roads[road_id(id)],
     Span { low, high },
     none,
-    seconds(0, 600),
     Tolerances {},
     _ => true,
   )
@@ -77,5 +76,6 @@ test "a truck could circle a ring unseen only if it moves on it, with time for o
     ("north", (0, 600), (600, 600), 120, false),
   )
   trail = trails_of(drive(:down, [from]) + drive(:down, [to], start: elapsed))["T1"]
-  expect could_circle(trail, town().roads[road_id(id)], seconds(0, 600), Tolerances {}) == expected
+  hops = hops_during(trail, seconds(0, 600), Tolerances {})
+  expect could_circle(hops, town().roads[road_id(id)], Tolerances {}) == expected
 }

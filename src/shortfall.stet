@@ -1,5 +1,5 @@
 // Accounts for the part of a claim that its own passes don't cover.
-import ./blind_spots
+import ./blind_spots { Hop }
 import ./claims { Site, Unmapped }
 import ./gaps { Gap }
 import ./network { Road }
@@ -105,25 +105,33 @@ fn Evidence.remove_doubts(self, missing: [Span], moves: [Move]) -> Tally {
   )
   @account(edit tally, :rival_route, rivals.map(each => each.span))
 
-  @account(edit tally, :between_positions, @hidden(tally.left, moves))
+  // An impossible jump hides a stretch too, but not because that's short.
+  left = copy tally.left
+  hops = blind_spots.hops_during(@trail, @window, @tolerances)
+  drivable = hops.filter(hop => not hop.is_jump(@tolerances))
+  @account(edit tally, :between_positions, @hidden(left, moves, drivable))
+  jumps = hops.filter(hop => hop.is_jump(@tolerances))
+  if jumps.is_empty() { return tally }
+
+  // If no jump passes over the stretches, the first still hides the truck's real pace.
+  jump = jumps.first_where(hop => not @hidden(tally.left, moves, [hop]).is_empty()) else jumps[0]
+  @account(edit tally, :lost(jump.from.time), @hidden(left, moves, hops))
   tally
 }
 
 // The stretches that could have been plowed between two positions. A blade can go down and up again
 // between two blade-up positions too, but that doesn't excuse a stretch that was seen driven with
 // the blade up.
-fn Evidence.hidden(self, stretches: [Span], moves: [Move]) -> List<Span> {
-  if blind_spots.could_circle(@trail, @road, @window, @tolerances) { return copy stretches }
-  while_up = stretches.filter(span => @could_hide(span, blade => blade is :up))
+fn Evidence.hidden(self, stretches: [Span], moves: [Move], hops: [Hop]) -> List<Span> {
+  if blind_spots.could_circle(hops, @road, @tolerances) { return copy stretches }
+  while_up = stretches.filter(span => @could_hide(span, hops, blade => blade is :up))
   seen_up = @driven(moves.filter(move => move.is_seen_on_road), :up)
-  stretches.filter(span => @could_hide(span, blade => blade is not :up))
+  stretches.filter(span => @could_hide(span, hops, blade => blade is not :up))
     + spans.outside(while_up, seen_up)
 }
 
-fn Evidence.could_hide(self, span: Span, counts: fn(Blade) -> Bool) -> Bool {
-  blind_spots.fits_between_positions(
-    @trail, @road, span, @site.direction, @window, @tolerances, counts,
-  )
+fn Evidence.could_hide(self, span: Span, hops: [Hop], counts: fn(Blade) -> Bool) -> Bool {
+  blind_spots.fits_between_positions(hops, @road, span, @site.direction, @tolerances, counts)
 }
 
 fn Evidence.faults(self, undone: [Span], moves: [Move]) -> List<Reason> {
