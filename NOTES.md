@@ -42,7 +42,10 @@ The 50 m and 100 m below are 5 and 10 times `--gps-error`.
   driven there. So is a route's first or last, unless breaking the route there fits better.
 - The minute that a truck must stand on each side of a lone position, for that to be ignored, is fixed.
   It's measured from the position's neighbor, and can't take in a long gap or another wild position.
-- A position at 0, 0 or with no coordinates is dropped, as is an exact repeat.
+- A position at 0, 0 or with no coordinates is dropped, even if it says that the blade is up. So is an
+  exact repeat.
+- If two roads share a line, the shared part may be fitted to either.
+- Noise alone can make laps for a truck that's parked on a divided highway, between close crossovers.
 - The time before a truck's first position and after its last is a long gap.
 - Any long gap that touches a claim's times or their slack shields the whole claim, even if the truck
   was too far away to reach the road. The claim gains no support from it.
@@ -69,7 +72,8 @@ The 50 m and 100 m below are 5 and 10 times `--gps-error`.
   apply as if it weren't there. Directions are the same if they mean the same, as `east` and `forward`
   may, and a copy may be another contractor's.
 - Claims compete for a pass by the length that it would support, then by how well the times agree,
-  then by row. Times agree by how far the middle of the pass is outside the claim's.
+  then by row. Times agree by how far the middle of the pass is outside the claim's. So a short honest row
+  can take a pass from a long one, whose stretch is then partly held.
 - Of two rows for the same truck, road, direction and stretch, the later never holds a pass that
   would add as much to the earlier, apart from noise, if the earlier's times agree with it at least
   as well. A pass that would add only noise to the earlier counts as adding nothing.
@@ -108,4 +112,8 @@ The 50 m and 100 m below are 5 and 10 times `--gps-error`.
   sheet. A contractor's own claim ids, trucks and roads are always shown as written.
 - A ruling on a claim that isn't in the claims sheet is a bad row, even with `--contractor`.
 - A rates sheet is refused if a heading's first word is `truck` or `road`, and it has no such column.
+- A quoted cell may run over several lines, so two ditto marks (`"`) swallow the rows between them.
+- A sheet that's cut short is accepted if its last row still reads, even in the middle of a number.
+- The map's property names must be in lower case. A road with no `id` property takes its feature's id.
+- If `--rulings` is given twice, only the last file is read.
 - The thresholds in README.md are the county's.

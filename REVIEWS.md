@@ -1,4 +1,6 @@
 # Reviews
+Each review is of the commit that it names. Bugs 1 to 5 have since been fixed, and a contractor's report
+no longer gives another's claim id. The owner settled the other questions as the program stood.
 
 ## 2027-01-09, of commit 091248d
 **Tried,** with the built program: odd, doubled and broken sheets, reports fed back in, far dates, and
