@@ -122,13 +122,12 @@ pub fn Lattice.new(
 
       elapsed = sighting.period.start - sightings[from].period.end
       if elapsed > tolerances.max_gap or was_stuck(sightings[from..], tolerances) { break }
+      lattice.connect(roads, edit search, from, elapsed, edit layer)
       if lattice.break_after(from) is some(broken) {
         for edit state in layer {
           state.offer(Arrival { ..broken, cost: broken.cost + lattice.noise_cost(state.candidate) })
         }
       }
-
-      lattice.connect(roads, edit search, from, elapsed, edit layer)
     }
 
     layer.retain(state => state.cost < F64.infinity())

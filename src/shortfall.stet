@@ -105,17 +105,23 @@ fn Evidence.remove_doubts(self, missing: [Span], moves: [Move]) -> Tally {
   )
   @account(edit tally, :rival_route, rivals.map(each => each.span))
 
-  // An impossible jump hides a stretch too, but not because that's short.
-  left = copy tally.left
+  if tally.left.is_empty() { return tally }
+
   hops = blind_spots.hops_during(@trail, @window, @tolerances)
-  drivable = hops.filter(hop => not hop.is_jump(@tolerances))
-  @account(edit tally, :between_positions, @hidden(left, moves, drivable))
+  hidden = @hidden(tally.left, moves, hops)
   jumps = hops.filter(hop => hop.is_jump(@tolerances))
-  if jumps.is_empty() { return tally }
+  if jumps.is_empty() {
+    @account(edit tally, :between_positions, hidden)
+    return tally
+  }
+
+  // An impossible jump hides a stretch too, but not because that's short.
+  short = @hidden(tally.left, moves, hops.filter(hop => not hop.is_jump(@tolerances)))
+  @account(edit tally, :between_positions, short)
 
   // If no jump passes over the stretches, the first still hides the truck's real pace.
   jump = jumps.first_where(hop => not @hidden(tally.left, moves, [hop]).is_empty()) else jumps[0]
-  @account(edit tally, :lost(jump.from.time), @hidden(left, moves, hops))
+  @account(edit tally, :lost(jump.from.time), hidden)
   tally
 }
 
