@@ -72,8 +72,8 @@ The 50 m and 100 m below are 5 and 10 times `--gps-error`.
   apply as if it weren't there. Directions are the same if they mean the same, as `east` and `forward`
   may, and a copy may be another contractor's.
 - Claims compete for a pass by the length that it would support, then by how well the times agree,
-  then by row. Times agree by how far the middle of the pass is outside the claim's. So a short honest row
-  can take a pass from a long one, whose stretch is then partly held.
+  then by row. Times agree by how far the middle of the pass is outside the claim's. So a short honest
+  row can take a pass from a long one, whose stretch is then partly held.
 - Of two rows for the same truck, road, direction and stretch, the later never holds a pass that
   would add as much to the earlier, apart from noise, if the earlier's times agree with it at least
   as well. A pass that would add only noise to the earlier counts as adding nothing.

@@ -44,7 +44,8 @@ Each claimed meter is one of these:
 | contradicted | Nothing is supported, and something is contradicted |
 | impossible to check | Nothing is supported or contradicted |
 
-That 100 m doesn't count a stretch that a tracker jumps over, from one position to the next.
+That 100 m doesn't count a stretch that lies between two positions with no long gap between them, even
+if the tracker jumped over it.
 
 A side street, a dropout or over 500 m with the blade up breaks a trip into several passes, which one
 row can add up. If two rows bill that trip alike, the first gets all of it.
@@ -208,8 +209,9 @@ is on a claim in the claims sheet, and no claim may have two.
 
 ## What's proved, and what isn't
 The proofs start from the files as they were read, and stop before anything is printed. They hold
-whichever route is fitted. Reading, printing, which reasons are given, placing a claim on the map, and that the
-fitted route is the one driven are only tested. Each 100 m below is ten times `--gps-error`.
+whichever route is fitted. Reading, printing, which reasons are given, placing a claim on the map, and
+that the fitted route is the one driven are only tested. That takes in where a route breaks, and which
+positions are wild. Each 100 m below is ten times `--gps-error`.
 
 **Proved, of routes and passes:**
 - Each piece of a route is timed between two of its truck's positions, with no long gap between them.
