@@ -54,11 +54,11 @@ pub fn Log.drive(edit self, places: [(Int, Int)], blade: Str = "down", interval:
   }
 }
 
-// The file, once the truck has lifted its blade and stood for eight minutes more.
-pub fn Log.finished(self) -> Text {
+// The log, once the truck has lifted its blade and stood for eight minutes more.
+pub fn Log.finished(self) -> Log {
   var log = copy self
   log.stand()
-  positions_of([log])
+  log
 }
 
 pub fn positions_of(logs: [Log]) -> Text {
