@@ -1,4 +1,7 @@
+import server/scenarios { CommandResult }
+import ./equator { Log, highway, road, times }
 import ./fixtures { Sketch, line, road_id, town }
+import ./main { rows_of, storm }
 import ./network { Centerline }
 
 const header = "claim,contractor,truck,start,end,road,direction,from_km,to_km\n"
@@ -169,4 +172,37 @@ test "however a column is misspelled after its first word, its default isn't use
   })
 
   expect with_headings(headings) == (complaints.first() else "accepted")
+}
+
+test "a sheet that misspells from_km and to_km is refused" with scenarios {
+  var log = Log((0, 0))
+  log.drive([(3000, 0)])
+  claims: List<Text> = [
+    "claim,contractor,truck,road,direction,from km,to km,start,end",
+    "a,Acme,T,M,east,0.000,3.000,{times(0, 300)}",
+  ]
+  files = storm(highway(), [log.finished()], []).replacing("claims", claims.join("\n"))
+  expect files.audit("--csv") == CommandResult {
+    exit_code: 2,
+    stderr: "plowcheck: claims: from km: looks like a misspelling of from_km, on line 1\n",
+  }
+}
+
+test "a row that runs on through a ring's start is impossible to check" with scenarios {
+  ring = road("R", [(0, 0), (600, 0), (600, 600), (0, 600), (0, 0)])
+  var log = Log((0, 600))
+  log.drive([(0, 0), (400, 0)], interval: 10)
+  claims: List<Text> = [
+    "a,Acme,T,R,forward,1.800,0.400,{times(0, 100)}",
+    "b,Acme,T,R,backward,1.800,0.400,{times(0, 100)}",
+  ]
+  files = storm([ring], [log.finished()], claims)
+  expect rows_of(files.audit("--csv")) == [
+    "a,Acme,T,R,forward,{times(0, 100)},0.400-1.800,impossible to check,1.400,0.000,0.000,1.400,"
+      + ",,the stretch could mean either part of the ring",
+    "b,Acme,T,R,backward,{times(0, 100)},0.400-1.800,contradicted,1.400,0.000,1.400,0.000,,,"
+      + "the truck's route leaves out a claimed stretch",
+    ",,T,R,forward,{times(0, 100)},0.000-0.400 1.800-2.400,unclaimed,,,,,1.000,"
+      + "P1 at 2027-01-05T00:00:00Z,",
+  ]
 }

@@ -1,4 +1,7 @@
+import server/scenarios
+import ./equator { highway, times, with_lift }
 import ./fixtures { along_ring, around_ring, at_second, drive, on_main, town, trails_of }
+import ./main { rows_of, storm }
 import ./positions { Blade, Position }
 
 fn found(positions: [Position]) -> List<Text> {
@@ -116,4 +119,34 @@ test "whatever the blade does, a drive is divided just where it's known to be up
 
   positions = in_legs(legs, if direction is :forward { 100 } else { 2900 }, direction)
   expect find_all(trails_of(positions)).map(pass => spans.total(pass.plowed)) == expected
+}
+
+test "the stretches on either side of a town support a row each" with scenarios {
+  claims: List<Text> = [
+    "a,Acme,T,M,east,0.000,1.800,{times(0, 180)}",
+    "b,Acme,T,M,east,3.600,6.000,{times(420, 660)}",
+  ]
+  files = storm(highway(), [with_lift(3600)], claims)
+  expect rows_of(files.audit("--csv")) == [
+    "a,Acme,T,M,east,{times(0, 180)},0.000-1.800,supported,1.800,1.800,0.000,0.000,,"
+      + "P1 at 2027-01-05T00:00:00Z,",
+    "b,Acme,T,M,east,{times(420, 660)},3.600-6.000,supported,2.400,2.400,0.000,0.000,,"
+      + "P2 at 2027-01-05T00:07:00Z,",
+  ]
+}
+
+test "the stretches on either side of a short lift are one pass, and support one row"
+    with scenarios {
+  claims: List<Text> = [
+    "a,Acme,T,M,east,0.000,1.800,{times(0, 180)}",
+    "b,Acme,T,M,east,2.100,6.000,{times(270, 660)}",
+  ]
+  files = storm(highway(), [with_lift(2100)], claims)
+  expect rows_of(files.audit("--csv")) == [
+    "a,Acme,T,M,east,{times(0, 180)},0.000-1.800,impossible to check,1.800,0.000,0.000,1.800,,,"
+      + "a stretch was plowed, but in the pass that supports b",
+    "b,Acme,T,M,east,{times(270, 660)},2.100-6.000,supported,3.900,3.900,0.000,0.000,,"
+      + "P1 at 2027-01-05T00:00:00Z,",
+    ",,T,M,forward,{times(0, 660)},0.000-1.800,unclaimed,,,,,1.800,P1 at 2027-01-05T00:00:00Z,",
+  ]
 }

@@ -1,4 +1,7 @@
+import server/scenarios { CommandResult }
+import ./equator { at_midnight, two_roads }
 import ./fixtures { claim_on, seconds }
+import ./main { payment_columns, printed, storm }
 
 // The rate of Acme's claim for T1 on main.
 fn rate_in(text: Str) -> Rate? {
@@ -68,4 +71,54 @@ test worth {
   499, 20.01          => 9.98
   500, 20.01          => 10.01
   40_000_000, 100_000 => 4_000_000_000
+}
+
+test "each claim is priced at its closest rate, to the nearest cent" with scenarios {
+  claims = at_midnight([
+    "a,Acme,T,Main,east,0.000,1.000",
+    "b,Acme,U,Main,east,0.000,1.000",
+    "c,Acme,T,North,east,0.000,1.000",
+    "d,Acme,U,North,east,0.000,1.000",
+    "e,Acme,V,North,east,0.000,0.500",
+    "f,Acme,V,North,east,0.000,0.499",
+    "g,Acme,V,Gone,either,,",
+  ])
+  rate_sheet = "contractor,truck,road,per_km\nAcme,,,20.01\nAcme,T,,30\nAcme,U,,35\n"
+    + "Acme,,Main,40\nAcme,T,Main,50\nBirch,U,North,99\n"
+  expect storm(two_roads(), [], claims, rate_sheet).settle("--csv") == printed([
+    payment_columns,
+    "a,Acme,impossible to check,50.00,50.00,0.00,50.00,0.00,the truck has no positions",
+    "b,Acme,impossible to check,40.00,40.00,0.00,40.00,0.00,the truck has no positions",
+    "c,Acme,impossible to check,30.00,30.00,0.00,30.00,0.00,the truck has no positions",
+    "d,Acme,impossible to check,35.00,35.00,0.00,35.00,0.00,the truck has no positions",
+    "e,Acme,impossible to check,20.01,10.01,0.00,10.01,0.00,the truck has no positions",
+    "f,Acme,impossible to check,20.01,9.98,0.00,9.98,0.00,the truck has no positions",
+    `"g","Acme","impossible to check","20.01","0.00","0.00","0.00","0.00",`
+      + `"the road isn't on the map; there is no length to price"`,
+  ])
+}
+
+test "a bad rate, or the first claim with no rate, gives exit code 2 and no report" with scenarios {
+  claims =
+    at_midnight(["B-16,Acme,T,Main,east,,", "B-17,Acme,U,Main,east,,", "B-18,Acme,V,Main,,,"])
+  (rows, message) = each(
+    ("Acme,T,40\nBirch,,30", "claim B-17 has no rate (contractor Acme, truck U, road Main)"),
+    ("Acme,,40.001", "per_km: must be from 0.01 to 100000, with at most two decimals, on line 2"),
+    (
+      "Acme,,40\nAcme,,30",
+      "per_km: is a second rate for the same contractor, truck and road, on line 3",
+    ),
+  )
+  expect storm(two_roads(), [], claims, "contractor,truck,per_km\n{rows}").settle()
+    == CommandResult { exit_code: 2, stderr: "plowcheck: rates: {message}\n" }
+}
+
+test "a rates sheet that misspells truck or road is refused" with scenarios {
+  (heading, column) = each(("Truck ID", "truck"), ("road_name", "road"))
+  rate_sheet = "contractor,{heading},per_km\nAcme,A1,145.50\nBirch Bros,B1,30"
+  files = storm(two_roads(), [], at_midnight(["a,Acme,A1,Main,east,,"]), rate_sheet)
+  expect files.settle() == CommandResult {
+    exit_code: 2,
+    stderr: "plowcheck: rates: {heading}: looks like a misspelling of {column}, on line 1\n",
+  }
 }

@@ -1,5 +1,8 @@
+import server/scenarios
 import ./audit { Finding, Unclaimed, Verdict }
+import ./equator { flat_rate, plowing_before, times, two_roads }
 import ./fixtures { claim_on, road_id, seconds }
+import ./main { printed, storm }
 import ./spans { Span }
 
 const hour = 3600
@@ -89,4 +92,37 @@ test "a pass doesn't stand in if it supports a claim elsewhere, or isn't listed"
   found.findings[1] = Finding { ..found.findings[1], verdict: :supported, passes: [0] }
   found.unclaimed.remove(1)
   expect choose([row(), row()], found, Tolerances {}) == [2, none]
+}
+
+test "a row with the wrong times is held, but not its copy or one that's over two hours off"
+    with scenarios {
+  logs = [plowing_before("T", 24), plowing_before("U", 119)]
+  claims: List<Text> = [
+    "a,Acme,T,Main,west,,,{times(1800, 2100)}",
+    "b,Acme,T,Main,east,,,{times(1800, 2100)}",
+    "c,Acme,T,Main,east,,,{times(1800, 2100)}",
+    "d,Acme,U,Main,east,,,{times(7560, 7800)}",
+  ]
+  expect storm(two_roads(), logs, claims, flat_rate).settle() == printed([
+    "Payments",
+    "Claim  Contractor  Verdict        Rate   Price   Pay    Hold  Refuse",
+    "a      Acme        contradicted  40.00  120.00  0.00    0.00  120.00",
+    "b      Acme        contradicted  40.00  120.00  0.00  120.00    0.00",
+    "c      Acme        contradicted  40.00  120.00  0.00    0.00  120.00",
+    "d      Acme        contradicted  40.00  120.00  0.00    0.00  120.00",
+    "",
+    "Notes",
+    "Claim  Note",
+    "a      the truck's route leaves out a claimed stretch",
+    "b      the truck's route leaves out a claimed stretch",
+    "b      may be the unclaimed pass at 2027-01-05T00:00:00Z",
+    "c      the truck's route leaves out a claimed stretch",
+    "d      the truck's route leaves out a claimed stretch",
+    "",
+    "Totals",
+    "Contractor   Price   Pay    Hold  Refuse",
+    "Acme        480.00  0.00  120.00  360.00",
+    "",
+    "4 claims: pay 0.00, hold 120.00, refuse 360.00.",
+  ])
 }

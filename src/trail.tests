@@ -1,4 +1,7 @@
+import server/scenarios
+import ./equator { Log, times, with_frontage }
 import ./fixtures { Sketch, drive, line, on_main, place, road_id, town }
+import ./main { rows_of, storm }
 
 // Describes each route, joining the moves that carry on along one road.
 fn fitted(positions: [Position], map: Network = town()) -> List<Text> {
@@ -305,4 +308,46 @@ test "a dash from a standstill is believed if it's seen twice" {
 test "noise around a parked truck doesn't get its wild position believed" {
   easts = [2170, 2200, 2230, 2800, 2230, 2200, 2170]
   expect not fitted(drive(:down, easts.map(east => (east, 0)))).any(each => each.contains("2800"))
+}
+
+test "where a truck parks, or a wild last position, doesn't move its earlier plowing"
+    with scenarios {
+  var parking = Log((0, 0))
+  parking.drive([(6000, 0)], interval: 10)
+  parking.drive([(9900, 0)], "up", 10)
+  var wild = copy parking
+  wild.report((10_000, 60), "up", 10)
+  parking.drive([(10_000, 0), (10_000, 65)], "up", 10)
+  log = each(parking.finished(), wild)
+  claims: List<Text> = [
+    "h,Acme,T,H,east,0,6,{times(0, 600)}",
+    "f,Acme,T,F,east,0,6,{times(0, 600)}",
+  ]
+  files = storm(with_frontage(), [log], claims)
+  expect rows_of(files.settle("--csv")) == [
+    "h,Acme,supported,100.00,600.00,600.00,0.00,0.00,",
+    "f,Acme,contradicted,100.00,600.00,0.00,0.00,600.00,"
+      + "the truck's route leaves out a claimed stretch",
+  ]
+}
+
+test "a truck that cuts across to a parallel road is paid for that road" with scenarios {
+  var log = Log((0, 0))
+  log.drive([(6000, 0)], interval: 10)
+  for _ in 0..79 { log.report((6000, 30), "up") }
+  log.report((6000, 30), "down")
+  log.drive([(9000, 30)], interval: 10)
+  claims: List<Text> = [
+    "h,Acme,T,H,east,0,6,{times(0, 600)}",
+    "f,Acme,T,F,east,6,9,{times(3000, 3300)}",
+    "false,Acme,T,H,east,6,9,{times(3000, 3300)}",
+  ]
+  files = storm(with_frontage(), [log.finished()], claims)
+  expect rows_of(files.settle("--csv")) == [
+    "h,Acme,supported,100.00,600.00,600.00,0.00,0.00,",
+    "f,Acme,supported,100.00,300.00,300.00,0.00,0.00,",
+    "false,Acme,impossible to check,100.00,300.00,0.00,300.00,0.00,"
+      + "a stretch may have been plowed, but another route fits slightly better; "
+      + "the truck's positions fit no route on the map at 2027-01-05T00:50:00Z",
+  ]
 }
