@@ -1,7 +1,7 @@
 import server/scenarios { CommandResult }
-import ./equator { Log, highway, road, times }
+import ./equator { Log, at_midnight, highway, road, times }
 import ./fixtures { Sketch, line, road_id, town }
-import ./main { rows_of, storm }
+import ./main { printed, rows_of, storm }
 import ./network { Centerline }
 
 const header = "claim,contractor,truck,start,end,road,direction,from_km,to_km\n"
@@ -205,4 +205,46 @@ test "a row that runs on through a ring's start is impossible to check" with sce
     ",,T,R,forward,{times(0, 100)},0.000-0.400 1.800-2.400,unclaimed,,,,,1.000,"
       + "P1 at 2027-01-05T00:00:00Z,",
   ]
+}
+
+test "the report says why each claim that doesn't fit the map is impossible to check"
+    with scenarios {
+  roads = [
+    road("M", [(0, 0), (3000, 0)]),
+    road("Hook", [(0, 2000), (1000, 2000), (1000, 2400), (-2000, 2400)]),
+  ]
+  var log = Log((0, 0))
+  log.drive([(3000, 0)], interval: 60)
+  claims = at_midnight([
+    "a,Acme,T,Elm,east,0.000,1.000", "b,Acme,T,M,east,0.000,3.101", "c,Acme,T,M,north,,",
+    "d,Acme,T,Hook,east,0.000,1.000", "e,Acme,T,M,west,,",
+  ])
+  expect storm(roads, [log.finished()], claims).audit() == printed([
+    "Claims (km)",
+    "Claim  Truck  Road  Direction  Verdict              Claimed  Supported  Contradicted  Unchecked",
+    "a      T      Elm   east       impossible to check    1.000      0.000         0.000      1.000",
+    "b      T      M     east       impossible to check    3.101      0.000         0.000      3.101",
+    "c      T      M     north      impossible to check    3.000      0.000         0.000      3.000",
+    "d      T      Hook  east       impossible to check    1.000      0.000         0.000      1.000",
+    "e      T      M     west       contradicted           3.000      0.000         3.000      0.000",
+    "",
+    "Where claims fall short",
+    "Claim  Reason",
+    "a      the road isn't on the map",
+    "b      the stretch runs past the end of the road on the map",
+    "c      the road doesn't run that way on the map",
+    "d      the stretch runs against the road as a whole, so the heading could mean either way",
+    "e      the truck plowed in the other direction",
+    "",
+    "Unclaimed work (km)",
+    "Truck  Road  Direction  Start                 End                   Stretch      Plowed",
+    "T      M     forward    2027-01-05T00:00:00Z  2027-01-05T00:05:00Z  0.000-3.000   3.000",
+    "",
+    "Totals (km)",
+    "Contractor  Claimed  Supported  Contradicted  Unchecked",
+    "Acme         11.101      0.000         3.000      8.101",
+    "",
+    "5 claims: 0 supported, 0 partial, 1 contradicted, 4 impossible to check. "
+      + "1 pass has unclaimed work.",
+  ])
 }

@@ -21,19 +21,19 @@ pub fn times(start: Int, end: Int) -> Text { "{time_at(start)},{time_at(end)}" }
 
 fn time_at(second: Int) -> Text { stamp(Moment.from_seconds(1_799_107_200 + second)) }
 
-// The positions of a truck, which stands for eight minutes and sets its blade at midnight.
+// The positions of a truck, which stands for some minutes and sets its blade at midnight.
 pub type Log { truck: Text, text: Text, second: Int, place: (Int, Int) }
 
-pub fn Log.new(place: (Int, Int), truck: Str = "T", blade: Str = "down") -> Log {
-  var log = Log { truck, text: "", second: -510, place }
-  log.stand()
+pub fn Log.new(place: (Int, Int), truck: Str = "T", blade: Str = "down", minutes: Int = 8) -> Log {
+  var log = Log { truck, text: "", second: -60 * minutes - 30, place }
+  log.stand(minutes)
   log.report(place, blade)
   log
 }
 
-// Stands for eight minutes, with the blade up.
-pub fn Log.stand(edit self) {
-  for _ in 0..16 { @report(@place, "up") }
+// Stands with the blade up.
+pub fn Log.stand(edit self, minutes: Int = 8) {
+  for _ in 0..2 * minutes { @report(@place, "up") }
 }
 
 pub fn Log.report(edit self, place: (Int, Int), blade: Str, wait: Int = 30) {

@@ -257,3 +257,27 @@ test "a contractor's report cites nobody else's claim by its id, whatever that i
     "b4,Birch,{refused} b3",
   ]
 }
+
+test "a contractor's notes hide another's claim and name together, and keep their own name"
+    with scenarios {
+  roads = [road("M", [(0, 0), (1500, 0), (3000, 0)]), road("S", [(1500, 0), (1500, 300)])]
+  var broken = Log((0, 0)), whole = Log((0, 0), "U")
+  broken.drive([(1500, 0), (1500, 300), (1500, 0), (3000, 0)])
+  whole.drive([(3000, 0)], interval: 60)
+  claims: List<Text> = [
+    "a1,Acme,T,M,east,0.000,1.500,{times(0, 150)}",
+    "c1,Cole,T,M,east,1.500,3.000,{times(210, 360)}",
+    "b1,Birch,T,M,east,0.000,1.400,{times(0, 360)}",
+    "b2,Birch,U,M,east,,,{times(0, 300)}",
+  ]
+  rulings_sheet =
+    "claim,ruling,reason\nb1,refuse,ACME's driver made this pass\nb2,pay,Birch sent photos"
+  files =
+    storm(roads, [broken.finished(), whole.finished()], claims).replacing("rulings", rulings_sheet)
+  expect rows_of(files.settle("--rulings rulings --csv --contractor Birch")) == [
+    "b1,Birch,contradicted,100.00,140.00,0.00,0.00,140.00,"
+      + "the pass at that time already supports another contractor's claim; "
+      + "ruled refuse: the reason is left out, as it names another contractor",
+    "b2,Birch,supported,100.00,300.00,300.00,0.00,0.00,ruled pay: Birch sent photos",
+  ]
+}

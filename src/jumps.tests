@@ -1,6 +1,6 @@
 // What a claim comes to when its truck seems to go further than any truck could.
 import server/scenarios
-import ./equator { Log, highway, times }
+import ./equator { Log, highway, road, times }
 import ./main { rows_of, storm }
 
 test "a stretch that a stuck tracker jumps over isn't called short" with scenarios {
@@ -11,5 +11,26 @@ test "a stretch that a stuck tracker jumps over isn't called short" with scenari
   expect rows_of(files.settle("--csv")) == [
     "a,Acme,impossible to check,100.00,600.00,0.00,600.00,0.00,"
       + "the truck's positions fit no route on the map at 2027-01-05T00:10:00Z",
+  ]
+}
+
+test "a claim that's enough seen is supported if a jump hides the rest, but not if a long gap does"
+    with scenarios {
+  logs = [("T", 30), ("U", 270)].map(((truck, wait)) => {
+    var log = Log((0, 0), truck)
+    log.drive([(6000, 0)], interval: 150)
+    log.report((7500, 0), "down", wait)
+    log.drive([(12_000, 0)], interval: 150)
+    log.finished()
+  })
+
+  files = storm([road("M", [(0, 0), (12_000, 0)])], logs, [
+    "jump,Acme,T,M,east,,,{times(0, 1080)}",
+    "gap,Acme,U,M,east,,,{times(0, 1320)}",
+  ])
+  expect rows_of(files.settle("--csv")) == [
+    "jump,Acme,supported,100.00,1200.00,1200.00,0.00,0.00,",
+    "gap,Acme,partial,100.00,1200.00,1050.00,150.00,0.00,"
+      + "no positions from 2027-01-05T00:10:00Z to 2027-01-05T00:14:30Z",
   ]
 }

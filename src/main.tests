@@ -2,7 +2,7 @@
 // Those here try the command line. The tests of each rule are beside the module that has the rule.
 import csv
 import server/scenarios { CommandResult, run_command, start_command }
-import ./equator { Log, map_of, positions_of }
+import ./equator { Log, map_of, positions_of, road, times }
 
 const example_roads: Str = embed "../example/roads.geojson"
 const example_positions: Str = embed "../example/positions.csv"
@@ -103,6 +103,31 @@ test "each option changes the verdicts" with scenarios {
     ("--gps-error 40", "2 supported, 1 partial, 2 contradicted, 2 impossible"),
   )
   expect example().audit(option).stdout.contains(counts)
+}
+
+test "settle takes each option, so claims that need them are paid" with scenarios {
+  var sparse = Log((0, 0), "T", minutes: 13), early = Log((0, 0), "U", minutes: 13)
+  var lifting = Log((0, 0), "V", minutes: 13), aside = Log((0, 70), "W", minutes: 13)
+  sparse.report((2400, 0), "down", 240)
+  early.drive([(3000, 0)], interval: 60)
+  lifting.drive([(2100, 0)], interval: 70)
+  lifting.report((3000, 0), "up", 90)
+  aside.drive([(3000, 70)], interval: 60)
+  var logs = [sparse, early, lifting, aside]
+  for edit log in logs { log.stand(13) }
+  files = storm([road("M", [(0, 0), (3000, 0)])], logs, [
+    "gap,Acme,T,M,east,0.000,2.400,{times(0, 240)}",
+    "late,Acme,U,M,east,,,{times(900, 1200)}",
+    "part,Acme,V,M,east,,,{times(0, 300)}",
+    "off,Acme,W,M,east,,,{times(0, 300)}",
+  ])
+  expect files.settle("--csv --max-gap 4m --slack 10m --enough 70 --gps-error 20") == printed([
+    payment_columns,
+    "gap,Acme,supported,100.00,240.00,240.00,0.00,0.00,",
+    "late,Acme,supported,100.00,300.00,300.00,0.00,0.00,",
+    "part,Acme,supported,100.00,300.00,300.00,0.00,0.00,",
+    "off,Acme,supported,100.00,300.00,300.00,0.00,0.00,",
+  ])
 }
 
 test "a damaged file is audited or refused, and never crashes the tool" (

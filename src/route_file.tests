@@ -1,6 +1,7 @@
 import server/scenarios
+import ./equator { Log, road }
 import ./fixtures { drive, town }
-import ./main { example }
+import ./main { example, printed, storm }
 import ./positions { Position }
 import ./tolerances { Tolerances }
 
@@ -40,4 +41,57 @@ test "routes prints where each truck drove" with scenarios {
     "T2 Frontage Rd forward",
     "T2 East Ave forward",
   ]
+}
+
+// A line of what `routes` prints for truck T, between these times in the first hour of the day.
+fn line_for(properties: Str, start: Str, end: Str, points: Str) -> Text {
+  `{"type":"Feature","properties":{"truck":"T",`
+    + properties
+    + ",\"start\":\"2027-01-05T00:{start}Z\",\"end\":\"2027-01-05T00:{end}Z\"},"
+    + "\"geometry\":\{\"type\":\"LineString\",\"coordinates\":{points}}}"
+}
+
+test "routes prints a feature for each road and blade, and numbers a truck's routes"
+    with scenarios {
+  one_way = road("B", [(1110, 0), (1110, 1110)]).replace(`"id":"B"`, `"id":"B","oneway":"yes"`)
+  var log = Log((810, 0), minutes: 0)
+  log.report((1010, 0), "down", 20)
+  log.report((1110, 100), "down", 20)
+  log.drive([(1110, 500)], "up", 20)
+  log.report((700, 0), "down", 520)
+  log.report((500, 0), "down", 20)
+  features = [
+    line_for(
+      `"route":1,"road":"A","direction":"forward","blade":"down","from_m":810,"to_m":1110`,
+      "00:00",
+      "00:30",
+      "[[30.007276,0],[30.008309,0],[30.009971,0]]",
+    ),
+    line_for(
+      `"route":1,"road":"B","direction":"forward","blade":"down","from_m":0,"to_m":100`,
+      "00:30",
+      "00:40",
+      "[[30.009971,0],[30.009971,0.000904]]",
+    ),
+    line_for(
+      `"route":1,"road":"B","direction":"forward","blade":"unsure","from_m":100,"to_m":300`,
+      "00:40",
+      "01:00",
+      "[[30.009971,0.000904],[30.009971,0.001673],[30.009971,0.002713]]",
+    ),
+    line_for(
+      `"route":1,"road":"B","direction":"forward","blade":"up","from_m":300,"to_m":500`,
+      "01:00",
+      "01:20",
+      "[[30.009971,0.002713],[30.009971,0.003346],[30.009971,0.004522]]",
+    ),
+    line_for(
+      `"route":2,"road":"A","direction":"backward","blade":"down","from_m":700,"to_m":500`,
+      "10:00",
+      "10:20",
+      "[[30.006288,0],[30.004986,0],[30.004492,0]]",
+    ),
+  ]
+  expect storm([road("A", [(0, 0), (1110, 0)]), one_way], [log], []).run("routes roads positions")
+    == printed([`{"type":"FeatureCollection","features":[`, features.join(",\n"), "]}"])
 }

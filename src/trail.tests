@@ -1,7 +1,7 @@
 import server/scenarios
 import ./equator { Log, times, with_frontage }
 import ./fixtures { Sketch, drive, line, on_main, place, road_id, town }
-import ./main { rows_of, storm }
+import ./main { printed, rows_of, storm }
 
 // Describes each route, joining the moves that carry on along one road.
 fn fitted(positions: [Position], map: Network = town()) -> List<Text> {
@@ -350,4 +350,24 @@ test "a truck that cuts across to a parallel road is paid for that road" with sc
       + "a stretch may have been plowed, but another route fits slightly better; "
       + "the truck's positions fit no route on the map at 2027-01-05T00:50:00Z",
   ]
+}
+
+test "four positions on a parallel road are listed on the first road, and five on their own"
+    with scenarios {
+  logs = [("T", 4300), ("U", 4400)].map(((truck, end)) => {
+    var log = Log((3000, 0), truck, minutes: 0)
+    log.drive([(3900, 0), (end, 30)], interval: 10)
+    log
+  })
+
+  expect storm(with_frontage(), logs, []).audit() == printed([
+    "Unclaimed work (km)",
+    "Truck  Road  Direction  Start                 End                   Stretch      Plowed",
+    "T      H     forward    2027-01-05T00:00:00Z  2027-01-05T00:02:10Z  3.000-4.300   1.300",
+    "U      H     forward    2027-01-05T00:00:00Z  2027-01-05T00:01:30Z  3.000-3.900   0.900",
+    "U      F     forward    2027-01-05T00:01:40Z  2027-01-05T00:02:20Z  4.000-4.400   0.400",
+    "",
+    "0 claims: 0 supported, 0 partial, 0 contradicted, 0 impossible to check. "
+      + "3 passes have unclaimed work.",
+  ])
 }
