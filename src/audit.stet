@@ -2,7 +2,7 @@
 part copies
 
 import ./blind_spots
-import ./claims { Claim, Site }
+import ./claims { Claim }
 import ./gaps { Gap, has_long_gap }
 import ./network { Network, RoadId }
 import ./pairing {
@@ -10,6 +10,7 @@ import ./pairing {
 }
 import ./passes { LaneMeter, Pass, find_all, is_plowed_by_move, times_in_passes, times_in_trails }
 import ./period { Period }
+import ./repeats { Identical }
 import ./shortfall { Evidence, OtherPass, Reason }
 import ./spans { Span, covers, length_of, times_covered }
 import ./tolerances { Tolerances }

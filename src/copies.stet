@@ -1,6 +1,6 @@
 // Finds the copied rows that bill nothing new, so that they can be kept from competing for passes.
-// A copy has an earlier row's truck, road, direction, stretch and times. It may be honest, since a
-// row's times can take in several trips, so the only way to tell is to try the sheet without it.
+// The only way to tell is to try the sheet without them. repeats.stet says what a copy is, and what
+// pairing does about those that remain.
 part of audit
 
 fn needless_copies(
@@ -13,36 +13,29 @@ fn needless_copies(
   var found = Set<Size>()
   for group in pairing.groups(claims, passes) {
     rows = group.claims.map(at => claims[at])
-    if copies_in(rows).is_empty() { continue }
+    sets = repeats.identical_rows(List.filled_by(rows.size, at => Size(at)), rows)
+    if sets.is_empty() { continue }
     own = group.passes.map(at => passes[at])
     storm = Storm(network, trails, rows, own, Set(), tolerances)
-    found.extend(storm.needless_copies().map(at => group.claims[at]))
+    found.extend(storm.to_leave_out(sets).map(at => group.claims[at]))
   }
 
   found
 }
 
-// The copies of each row that has any, in sheet order. The rows are all for one truck.
-fn copies_in(rows: [Claim]) -> List<List<Size>> {
-  all = List.filled_by(rows.size, at => Size(at))
-  identical = pairing.alike(all, at => (rows[at].place, rows[at].span, rows[at].period))
-  identical.map(set => copy set[1..])
-}
-
 // The storm has just one truck's rows and passes on one road.
-fn Storm.needless_copies(self) -> List<Size> {
+fn Storm.to_leave_out(self, sets: [Identical]) -> List<Size> {
   if @supports_all() { return [] }
 
-  copies = copies_in(@claims)
   spells = @spells()
-  suspects = copies.map(set => set[set.size - 1]).sorted()
+  suspects = sets.map(set => set.rows[set.rows.size - 1]).sorted()
   for row in suspects.reversed() {
     if may_balance(spells, @claims[row], @tolerances) and @adds_up_without([row]) { return [row] }
   }
 
   // There may be several, as when a whole sheet is sent twice. Trying each choice would take too
   // long, so guess from what's spare without any copies.
-  all = copies.flat_map(set => set).sorted()
+  all = sets.flat_map(set => copy set.copies()).sorted()
   if all.size == 1 { return [] }
   bare = @without(all)
   var guesses: List<List<Size>> = [bare.surplus(all), bare.idle(all)]

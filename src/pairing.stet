@@ -11,6 +11,7 @@ import ./claims { Claim }
 import ./network { RoadId }
 import ./passes { Pass }
 import ./period { Period }
+import ./repeats { Identical }
 import ./spans { Span, covers, length_of, times_covered }
 import ./tolerances { Tolerances }
 import ./trips

@@ -1,5 +1,5 @@
-// Keeps a broken trip together. Twins are rows for the same truck, road, direction and stretch, and
-// are always listed in the order of the sheet.
+// Keeps a broken trip together when twins compete for its pieces. repeats.stet says what twins and
+// copies are, and what has been done about copies before this.
 part of pairing
 
 // Mends what the rounds gave to the group's twins.
@@ -13,53 +13,32 @@ fn Pairing.keep_trips_together(
   proved require @is_fitting(claims, passes, tolerances.slack)
   claim @is_fitting(claims, passes, tolerances.slack)
 
-  all_twins = alike(group.claims, row => (claims[row].place, claims[row].span))
+  all_twins = repeats.twins(group.claims, claims)
   if all_twins.is_empty() { return }
 
-  var copies = Set<Size>(), scraps = Set<Size>()
+  var barred = Barred {}
   for twins in all_twins {
     @deal_trips(twins, group, claims, passes, tolerances)
-    for identical in alike(twins, row => claims[row].period) {
-      [trip] = @trips_for(identical, group, claims, passes, tolerances) else continue
-
-      // One trip is billed again and again, so the first row chooses as if it were alone.
-      first = identical[0]
-      @release(identical, claims, passes, tolerances)
-      @fill(Group { claims: [first], passes: trip }, claims, passes, tolerances)
-
-      // It passes over a piece that adds only noise, and would be blamed if a copy then held that.
-      wanted = unsupported(claims[first], passes, @passes_of[first])
-      scraps.extend(trip.filter(pass => gain_from(passes[pass], wanted) > 0))
-      copies.extend(identical[1..])
+    for set in repeats.identical_rows(twins, claims) {
+      [trip] = @trips_for(set.rows, group, claims, passes, tolerances) else continue
+      @let_original_choose(set, trip, edit barred, claims, passes, tolerances)
     }
   }
 
-  for_any = Group {
-    claims: group.claims,
-    passes: group.passes.filter(pass => not scraps.has(pass)),
-  }
-
-  for_others = Group {
-    claims: group.claims.filter(row => not copies.has(row)),
-    passes: scraps.keys(),
-  }
-
-  // This ends, since a row only loses length to an earlier one.
-  loop {
-    @fill(for_any, claims, passes, tolerances)
-    @fill(for_others, claims, passes, tolerances)
-    var is_settled = true
-    for twins in all_twins {
-      if @hand_back(twins, claims, passes, tolerances) { is_settled = false }
-    }
-
-    if is_settled { return }
-  }
+  @refill(barred.allowed_in(group), all_twins, claims, passes, tolerances)
 }
 
-// The sets of two or more rows that have one key.
-pub fn alike<K: Key + Copy>(rows: [Size], key: fn(Size) -> K) -> List<List<Size>> {
-  rows.group_by(key).values().filter(set => set.size > 1)
+// None of these copies may have any of these pieces. An original passes over a piece that would add
+// only noise to it, and would be blamed for that stretch if a copy then held the piece.
+data Barred { copies: Set<Size> = Set(), pieces: Set<Size> = Set() }
+
+// Any of the group's rows may have a pass that isn't barred. A barred piece may still go to a row
+// that isn't one of the copies.
+fn Barred.allowed_in(self, group: Group) -> [Group; 2] {
+  [
+    Group { claims: group.claims, passes: group.passes.filter(pass => not @pieces.has(pass)) },
+    Group { claims: group.claims.filter(row => not @copies.has(row)), passes: @pieces.keys() },
+  ]
 }
 
 // The trips that these twins hold or could have, without any pieces that other rows hold.
@@ -115,6 +94,52 @@ fn Pairing.deal_trips(
   @release(twins, claims, passes, tolerances)
   for offer in chosen {
     @fill(Group { claims: [offer.holder], passes: found[offer.pass] }, claims, passes, tolerances)
+  }
+}
+
+// The identical rows all bill this one trip, so their original chooses as if it were alone.
+fn Pairing.let_original_choose(
+  edit self,
+  set: Identical,
+  trip: [Size],
+  edit barred: Barred,
+  claims: [Claim],
+  passes: [Pass],
+  tolerances: Tolerances,
+) {
+  proved require @is_fitting(claims, passes, tolerances.slack)
+  claim @is_fitting(claims, passes, tolerances.slack)
+
+  original = set.original()
+  @release(set.rows, claims, passes, tolerances)
+  @fill(Group { claims: [original], passes: trip }, claims, passes, tolerances)
+
+  wanted = unsupported(claims[original], passes, @passes_of[original])
+  barred.pieces.extend(trip.filter(pass => gain_from(passes[pass], wanted) > 0))
+  barred.copies.extend(set.copies())
+}
+
+// Gives out the passes that are now free, and hands passes back to earlier twins, until none moves.
+fn Pairing.refill(
+  edit self,
+  allowed: [Group],
+  all_twins: [List<Size>],
+  claims: [Claim],
+  passes: [Pass],
+  tolerances: Tolerances,
+) {
+  proved require @is_fitting(claims, passes, tolerances.slack)
+  claim @is_fitting(claims, passes, tolerances.slack)
+
+  // This ends, since a row only loses length to an earlier one.
+  loop {
+    for group in allowed { @fill(group, claims, passes, tolerances) }
+    var is_settled = true
+    for twins in all_twins {
+      if @hand_back(twins, claims, passes, tolerances) { is_settled = false }
+    }
+
+    if is_settled { return }
   }
 }
 
