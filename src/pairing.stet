@@ -6,7 +6,7 @@
 // that bill the same stretch, and twins.stet puts those back together.
 part twins
 
-import graph
+import ./assignment { Offer }
 import ./claims { Claim }
 import ./network { RoadId }
 import ./passes { Pass }
@@ -144,9 +144,9 @@ fn Pairing.fill(edit self, group: Group, claims: [Claim], passes: [Pass], tolera
   loop {
     invariant @is_fitting(claims, passes, tolerances.slack)
 
-    chosen = choose(@offers(group, claims, passes, tolerances))
+    chosen = assignment.choose(@offers(group, claims, passes, tolerances))
     if chosen.is_empty() { break }
-    for offer in chosen { @give(offer.pass, offer.holder) }
+    for offer in chosen { @give(offer.work, offer.holder) }
   }
 }
 
@@ -164,10 +164,7 @@ fn mistiming(driven: Period, billed: Claim) -> Duration {
   max(max(billed.period.start - middle, middle - billed.period.end), 0s)
 }
 
-// A free pass would add `gain` meters to a claim. Its middle is `mistimed` outside the claim's
-// times.
-data Offer { holder: Size, pass: Size, gain: Int, mistimed: Duration }
-
+// Offers each free pass to each claim that it would add more than noise to.
 fn Pairing.offers(
   self,
   group: Group,
@@ -176,9 +173,9 @@ fn Pairing.offers(
   tolerances: Tolerances,
 ) -> List<Offer> {
   claim every offer in result {
-    offer.pass < passes.size
+    offer.work < passes.size
       and offer.holder < claims.size
-      and is_as_claimed(passes[offer.pass], claims[offer.holder], tolerances.slack)
+      and is_as_claimed(passes[offer.work], claims[offer.holder], tolerances.slack)
   }
 
   free = group.passes.filter(pass => @claim_of[pass] is none)
@@ -191,49 +188,11 @@ fn Pairing.offers(
       if not can_support(passes[pass], billed, tolerances) { continue }
       gain = gain_from(passes[pass], wanted)
       mistimed = mistiming(passes[pass].period, billed)
-      if gain > noise { offers.push(Offer { holder, pass, gain, mistimed }) }
+      if gain > noise { offers.push(Offer { holder, work: pass, gain, mistimed }) }
     }
   }
 
   offers
-}
-
-// A score has three digits, in these bases. Length counts first, then how well the times agree, and
-// then that the earlier row of the sheet gets the longer pass.
-const gain_steps = 10_000
-const timing_steps = 100
-const row_steps = 1000
-const top_score = (gain_steps + 1) * timing_steps * row_steps
-
-// Returns the offers with the best total score that use no claim or pass twice.
-fn choose(offers: [Offer]) -> List<Offer> {
-  claim every offer in result { offers.has(offer) }
-
-  best_gain = offers.map(offer => offer.gain).max() else return []
-  rows = numbered(offers.map(offer => offer.holder))
-  columns = numbered(offers.map(offer => offer.pass))
-  var costs = List.filled(rows.size * columns.size, u32(top_score))
-  for offer in offers {
-    row = rows[offer.holder]
-    gain = (offer.gain * gain_steps).ceil_div(best_gain)
-    timing = 10m * (timing_steps - 1) / (10m + offer.mistimed)
-    order = (rows.size - 1 - row) * row_steps * gain / (rows.size * gain_steps)
-    score = (gain * timing_steps + timing) * row_steps + order
-    costs[row * columns.size + columns[offer.pass]] = u32(top_score - score)
-  }
-
-  assigned = graph.min_cost_assignment(rows.size, columns.size, costs)
-  offers.filter(offer => assigned[rows[offer.holder]] == u32(columns[offer.pass]))
-}
-
-// Numbers the different ids from 0, in the order that they first appear.
-fn numbered(ids: [Size]) -> Map<Size, Size> {
-  var numbers = Map<Size, Size>()
-  for id in ids {
-    if not numbers.has(id) { numbers[id] = numbers.size }
-  }
-
-  numbers
 }
 
 // This meter of the pass is one that the claim gets from it. Where a claim's passes overlap, the

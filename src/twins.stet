@@ -74,7 +74,6 @@ fn Pairing.deal_trips(
   found = @trips_for(twins, group, claims, passes, tolerances)
   if found.all(trip => trip.size == 1) { return }
 
-  // In these offers, a whole trip stands for the pass.
   var offers = List<Offer>()
   for holder in twins {
     billed = claims[holder]
@@ -83,17 +82,17 @@ fn Pairing.deal_trips(
       (some(first), some(last)) = (suited.first(), suited.last()) else continue
       driven = Period { start: passes[first].period.start, end: passes[last].period.end }
       gain = supported(billed, passes, suited)
-      offers.push(Offer { holder, pass: at, gain, mistimed: mistiming(driven, billed) })
+      offers.push(Offer { holder, work: at, gain, mistimed: mistiming(driven, billed) })
     }
   }
 
-  chosen = choose(offers)
+  chosen = assignment.choose(offers)
   now = twins.sum(row => supported(claims[row], passes, @passes_of[row]))
   if chosen.sum(offer => offer.gain) <= now + noise_in(claims[twins[0]].span, tolerances) { return }
 
   @release(twins, claims, passes, tolerances)
   for offer in chosen {
-    @fill(Group { claims: [offer.holder], passes: found[offer.pass] }, claims, passes, tolerances)
+    @fill(Group { claims: [offer.holder], passes: found[offer.work] }, claims, passes, tolerances)
   }
 }
 
