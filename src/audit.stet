@@ -6,7 +6,8 @@ import ./claims { Claim }
 import ./gaps { Gap, has_long_gap }
 import ./network { Network, RoadId }
 import ./pairing {
-  Pairing, can_support, counts_toward, is_as_claimed, is_plowed, meters_plowed, pair, unsupported,
+  Coverage, Pairing, can_support, counts_toward, coverage, is_as_claimed, is_plowed, meters_plowed,
+  pair,
 }
 import ./passes { LaneMeter, Pass, find_all, is_plowed_by_move, times_in_passes, times_in_trails }
 import ./period { Period }
@@ -61,15 +62,15 @@ pub fn audit(
     }
   }
 
-  // Nothing is supported without a pass, and only a pass that is as claimed will do.
-  claim every finding in result.findings { finding.supported == 0 or finding.passes.size > 0 }
+  // Only a pass that is as claimed supports a claim.
   claim every at, finding in result.findings {
     every pass in finding.passes {
       pass < result.passes.size and is_as_claimed(result.passes[pass], claims[at], tolerances.slack)
     }
   }
 
-  // The supported length is just what those passes plowed of the claimed stretch.
+  // The supported length is just what those passes plowed of the claimed stretch, so nothing is
+  // supported without a pass.
   claim every at, finding in result.findings {
     finding.supported == meters_plowed(claims[at].span, result.passes, finding.passes)
   }
@@ -255,7 +256,6 @@ fn Storm.new(
 fn Storm.judge(self, billed: Claim, held: [Size], excused: [List<Span>]) -> Finding {
   claim result.passes
     == if billed.place is :mapped(_) and @trails.has(billed.truck) { held } else { [] }
-  claim result.supported == 0 or result.passes.size > 0
   claim result.supported == meters_plowed(billed.span, @passes, result.passes)
   claim adds_up(result, billed)
   claim is_fair(result, @tolerances)
@@ -301,7 +301,6 @@ fn uncheckable(billed: Claim, reason: Reason) -> Finding {
 
 fn weigh(evidence: Evidence, billed: Claim, passes: [Pass], held: [Size]) -> Finding {
   claim result.passes == held
-  claim result.supported == 0 or result.passes.size > 0
   claim result.supported == meters_plowed(billed.span, passes, held)
   claim adds_up(result, billed)
   claim is_fair(result, evidence.tolerances)
@@ -310,8 +309,7 @@ fn weigh(evidence: Evidence, billed: Claim, passes: [Pass], held: [Size]) -> Fin
   }
 
   claimed = billed.span.length()
-  missing = unsupported(billed, passes, held)
-  supported = claimed - spans.total(missing)
+  Coverage { supported, missing } = coverage(billed, passes, held)
   shortfall = evidence.explain(missing)
   on_map = min(billed.span.high, evidence.road.length) - billed.span.low
   is_all_undone = supported == 0 and shortfall.undone == on_map

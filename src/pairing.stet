@@ -85,6 +85,17 @@ pub fn unsupported(billed: Claim, passes: [Pass], held: [Size]) -> List<Span> {
   missing
 }
 
+// A claim's stretch, divided into the meters that some passes support and the parts that they miss.
+pub data Coverage { supported: Int, missing: List<Span> }
+
+pub fn coverage(billed: Claim, passes: [Pass], held: [Size]) -> Coverage {
+  claim result.supported == meters_plowed(billed.span, passes, held)
+  claim result.supported + length_of(result.missing) == billed.span.length()
+
+  missing = unsupported(billed, passes, held)
+  Coverage { supported: billed.span.length() - spans.total(missing), missing }
+}
+
 pub spec fn Pairing.is_fitting(self, claims: [Claim], passes: [Pass], slack: Duration) -> Bool {
   @passes_of.size == claims.size and every holder, held in @passes_of {
     every pass in held {

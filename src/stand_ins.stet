@@ -2,9 +2,8 @@
 import ./audit { Audit }
 import ./claims { Claim }
 import ./network { RoadId }
-import ./pairing { is_as_claimed, meters_plowed, unsupported }
+import ./pairing { coverage, is_as_claimed, meters_plowed }
 import ./passes { Pass }
-import ./spans
 import ./tolerances { Tolerances }
 
 const max_time_apart = 2h
@@ -91,11 +90,9 @@ fn fits(passes: [Pass], at: Size, billed: Claim, tolerances: Tolerances) -> Bool
         >= tolerances.enough * billed.span.length())
 
   pass = passes[at]
-  claimed = billed.span.length()
   pass.period.time_apart(billed.period) <= max_time_apart
     and pass.truck == billed.truck
     and billed.place is :mapped(site)
     and site.includes(pass.road, pass.direction)
-    and (claimed - spans.total(unsupported(billed, passes, [at]))) * 100
-      >= claimed * tolerances.enough
+    and coverage(billed, passes, [at]).supported * 100 >= billed.span.length() * tolerances.enough
 }

@@ -81,13 +81,13 @@ fn Pairing.deal_trips(
       suited = trip.filter(pass => can_support(passes[pass], billed, tolerances))
       (some(first), some(last)) = (suited.first(), suited.last()) else continue
       driven = Period { start: passes[first].period.start, end: passes[last].period.end }
-      gain = supported(billed, passes, suited)
+      gain = coverage(billed, passes, suited).supported
       offers.push(Offer { holder, work: at, gain, mistimed: mistiming(driven, billed) })
     }
   }
 
   chosen = assignment.choose(offers)
-  now = twins.sum(row => supported(claims[row], passes, @passes_of[row]))
+  now = twins.sum(row => coverage(claims[row], passes, @passes_of[row]).supported)
   if chosen.sum(offer => offer.gain) <= now + noise_in(claims[twins[0]].span, tolerances) { return }
 
   @release(twins, claims, passes, tolerances)
@@ -140,10 +140,6 @@ fn Pairing.refill(
 
     if is_settled { return }
   }
-}
-
-fn supported(billed: Claim, passes: [Pass], held: [Size]) -> Int {
-  billed.span.length() - spans.total(unsupported(billed, passes, held))
 }
 
 fn Pairing.release(
