@@ -117,8 +117,7 @@ pub fn audit(
   left_out = needless_copies(network, trails, claims, passes, tolerances)
   storm = Storm(network, trails, claims, passes, left_out, tolerances)
   excused = storm.excused()
-  findings =
-    List.filled_by(claims.size, at => storm.judge(claims[at], storm.pairing.passes_of[at], excused))
+  findings = List.filled_by(claims.size, row => storm.judge(row, excused))
   prove every at, finding in findings { finding.passes == storm.pairing.passes_of[at] }
   spec spare = storm.spare
   done = Audit { findings, unclaimed: storm.unclaimed(), passes }
@@ -253,39 +252,42 @@ fn Storm.new(
   }
 }
 
-fn Storm.judge(self, billed: Claim, held: [Size], excused: [List<Span>]) -> Finding {
+fn Storm.judge(self, row: Size, excused: [List<Span>]) -> Finding {
   claim result.passes
-    == if billed.place is :mapped(_) and @trails.has(billed.truck) { held } else { [] }
-  claim result.supported == meters_plowed(billed.span, @passes, result.passes)
-  claim adds_up(result, billed)
+    == if @claims[row].place is :mapped(_) and @trails.has(@claims[row].truck) {
+      @pairing.passes_of[row]
+    } else {
+      []
+    }
+
+  claim result.supported == meters_plowed(@claims[row].span, @passes, result.passes)
+  claim adds_up(result, @claims[row])
   claim is_fair(result, @tolerances)
-  claim if is_unwatched(billed, @trails, @tolerances) { accuses_nobody(result) }
+  claim if is_unwatched(@claims[row], @trails, @tolerances) { accuses_nobody(result) }
 
-  site = match billed.place {
-    :mapped(found) => found
-    :unmapped(why) => return uncheckable(billed, :unmapped(why))
-  }
+  (billed, held) = (@claims[row], @pairing.passes_of[row])
+  if billed.place is :unmapped(why) { return uncheckable(billed, :unmapped(why)) }
+  evidence = @evidence(row) else return uncheckable(billed, :gap(Gap { after: none, before: none }))
 
-  trail = @trails.get(billed.truck)
-    else return uncheckable(billed, :gap(Gap { after: none, before: none }))
-  evidence = Evidence {
+  // At first only spare plowing is in doubt. A claim that isn't contradicted even so needs no
+  // excuse, and has reasons of its own to give.
+  others = @other_passes(row, in_doubt: @spare)
+  finding = weigh(evidence, others, billed, @passes, held)
+  if finding.contradicted == 0 or others.is_empty() { return finding }
+  weigh(evidence, @other_passes(row, in_doubt: excused), billed, @passes, held)
+}
+
+// There's none if the row isn't on the map, or its truck has no positions.
+fn Storm.evidence(self, row: Size) -> Evidence? {
+  :mapped(site) = @claims[row].place else return none
+  trail = try @trails.get(@claims[row].truck)
+  Evidence {
     trail,
     road: @network.roads[site.road],
     site,
-    window: @window(billed, held),
-    other_passes: @other_passes(billed, held, @spare),
+    window: @window(row),
     tolerances: @tolerances,
   }
-
-  // A claim that isn't contradicted needs no excuse, and has reasons of its own to give.
-  finding = weigh(evidence, billed, @passes, held)
-  if finding.contradicted == 0 or evidence.other_passes.is_empty() { return finding }
-  weigh(
-    Evidence { ..evidence, other_passes: @other_passes(billed, held, excused) },
-    billed,
-    @passes,
-    held,
-  )
 }
 
 fn uncheckable(billed: Claim, reason: Reason) -> Finding {
@@ -299,7 +301,13 @@ fn uncheckable(billed: Claim, reason: Reason) -> Finding {
   }
 }
 
-fn weigh(evidence: Evidence, billed: Claim, passes: [Pass], held: [Size]) -> Finding {
+fn weigh(
+  evidence: Evidence,
+  others: [OtherPass],
+  billed: Claim,
+  passes: [Pass],
+  held: [Size],
+) -> Finding {
   claim result.passes == held
   claim result.supported == meters_plowed(billed.span, passes, held)
   claim adds_up(result, billed)
@@ -310,7 +318,7 @@ fn weigh(evidence: Evidence, billed: Claim, passes: [Pass], held: [Size]) -> Fin
 
   claimed = billed.span.length()
   Coverage { supported, missing } = coverage(billed, passes, held)
-  shortfall = evidence.explain(missing)
+  shortfall = evidence.explain(missing, others)
   on_map = min(billed.span.high, evidence.road.length) - billed.span.low
   is_all_undone = supported == 0 and shortfall.undone == on_map
   falls_short = is_all_undone or shortfall.undone > evidence.tolerances.length_error()
@@ -355,12 +363,12 @@ fn blindness(evidence: Evidence, span: Span) -> Reason? {
 
 // The time in which work would count for a claim. Its own passes may run past its times, and a gap
 // that cuts one of them short mustn't count against it either.
-fn Storm.window(self, billed: Claim, held: [Size]) -> Period {
-  claim result.start <= billed.period.start - @tolerances.slack
-  claim result.end >= billed.period.end + @tolerances.slack
+fn Storm.window(self, row: Size) -> Period {
+  claim result.start <= @claims[row].period.start - @tolerances.slack
+  claim result.end >= @claims[row].period.end + @tolerances.slack
 
-  var period = billed.period
-  for pass in held {
+  var period = @claims[row].period
+  for pass in @pairing.passes_of[row] {
     period.start = min(period.start, @passes[pass].period.start)
     period.end = max(period.end, @passes[pass].period.end)
   }
@@ -369,17 +377,19 @@ fn Storm.window(self, billed: Claim, held: [Size]) -> Period {
 }
 
 // The passes that are as claimed, but aren't the claim's own.
-fn Storm.suited(self, billed: Claim, held: [Size]) -> List<Size> {
+fn Storm.suited(self, row: Size) -> List<Size> {
+  (billed, held) = (@claims[row], @pairing.passes_of[row])
   :mapped(site) = billed.place else return []
   on_road = @passes_on.get((billed.truck, site.road)) else return []
   on_road.filter(pass => can_support(@passes[pass], billed, @tolerances) and not held.has(pass))
 }
 
-fn Storm.other_passes(self, billed: Claim, held: [Size], spare: [List<Span>]) -> List<OtherPass> {
-  @suited(billed, held).map(pass => OtherPass {
+// `in_doubt` has some stretches for each of the passes.
+fn Storm.other_passes(self, row: Size, in_doubt: [List<Span>]) -> List<OtherPass> {
+  @suited(row).map(pass => OtherPass {
     holder: @pairing.claim_of[pass].map(holder => @claims[holder].id),
     plowed: @passes[pass].plowed,
-    spare: spare[pass],
+    in_doubt: in_doubt[pass],
   })
 }
 
@@ -388,16 +398,14 @@ fn Storm.other_passes(self, billed: Claim, held: [Size], spare: [List<Span>]) ->
 // plowed unseen, or in a pass that is itself excused there.
 fn Storm.excused(self) -> List<List<Span>> {
   passes_of = @pairing.passes_of
-  others_of = List.filled_by(@claims.size, at => @suited(@claims[at], passes_of[at]))
+  others_of = List.filled_by(@claims.size, at => @suited(at))
   contested = Set.of(others_of.flat_map(others => others))
   holders = List
     .filled_by(@claims.size, at => at)
     .filter(at => passes_of[at].any(pass => contested.has(pass)))
 
   var excused = copy @spare
-  for at in holders {
-    _ = @excuse(edit excused, passes_of[at], @unseen(@claims[at], passes_of[at]))
-  }
+  for at in holders { _ = @excuse(edit excused, passes_of[at], @unseen(at)) }
 
   loop {
     var is_settled = true
@@ -440,19 +448,11 @@ fn Storm.may_be_misheld(self, excused: [List<Span>], pass: Size, stretch: Span) 
 
 // The parts of a claim's stretch that its truck may have plowed without that showing in any pass,
 // as in a long gap or with its blade unreported.
-fn Storm.unseen(self, billed: Claim, held: [Size]) -> List<Span> {
-  :mapped(site) = billed.place else panic("a claim that has a pass is on the map")
-  evidence = Evidence {
-    trail: @trails[billed.truck],
-    road: @network.roads[site.road],
-    site,
-    window: @window(billed, held),
-    other_passes: [],
-    tolerances: @tolerances,
-  }
-
-  if blindness(evidence, billed.span) is not none { return [billed.span] }
-  spans.outside([billed.span], evidence.undone([billed.span]))
+fn Storm.unseen(self, row: Size) -> List<Span> {
+  evidence = @evidence(row) else panic("a row that has a pass is on the map, and has a trail")
+  stretch = @claims[row].span
+  if blindness(evidence, stretch) is not none { return [stretch] }
+  spans.outside([stretch], evidence.undone([stretch]))
 }
 
 // Scraps that noise could account for are left out, unless they're most of a short road.

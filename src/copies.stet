@@ -57,7 +57,7 @@ fn Storm.supports_all(self) -> Bool {
   rows = List.filled_by(@claims.size, at => Size(at)).filter(at => not @left_out.has(at))
   if rows.any(at => @pairing.passes_of[at].is_empty()) { return false }
   excused = @excused()
-  rows.all(at => @judge(@claims[at], @pairing.passes_of[at], excused).verdict is :supported)
+  rows.all(at => @judge(at, excused).verdict is :supported)
 }
 
 // The rest of these rows, once the first of them have billed about as many meters as are spare.
@@ -79,7 +79,7 @@ fn Storm.idle(self, rows: [Size]) -> List<Size> {
   for row in rows.sorted_by(at => -@claims[at].span.length()) {
     billed = @claims[row]
     var wanted: List<Span> = [billed.span]
-    for pass in @suited(billed, []) {
+    for pass in @suited(row) {
       (wanted, spare[pass]) =
         (spans.outside(wanted, spare[pass]), spans.outside(spare[pass], wanted))
     }

@@ -28,8 +28,9 @@ pub type Reason =
   | other_direction
   | elsewhere
 
-// A pass that suits the claim but isn't its own. `spare` is what it may have plowed for no claim.
-pub data OtherPass { holder: Text?, plowed: List<Span>, spare: List<Span> }
+// A pass that suits the claim but isn't its own. What's `in_doubt` of its plowing may have been
+// done for this claim after all, and so can't count against it.
+pub data OtherPass { holder: Text?, plowed: List<Span>, in_doubt: List<Span> }
 
 // What's known of a claim's truck, on its road and at its time.
 pub data Evidence {
@@ -37,7 +38,6 @@ pub data Evidence {
   road: read Road,
   site: Site,
   window: Period,
-  other_passes: List<OtherPass>,
   tolerances: Tolerances,
 }
 
@@ -45,21 +45,21 @@ pub data Evidence {
 // instead. `doubts` explain the rest.
 pub data Shortfall { undone: Int, faults: List<Reason>, doubts: List<Reason> }
 
-pub fn Evidence.explain(self, missing: [Span]) -> Shortfall {
+pub fn Evidence.explain(self, missing: [Span], others: [OtherPass]) -> Shortfall {
   claim 0 <= result.undone <= length_of(missing)
 
   moves = @moves()
-  doubted = @remove_doubts(missing, moves)
+  doubted = @remove_doubts(missing, moves, others)
   Shortfall {
     undone: spans.total(doubted.left),
-    faults: @faults(doubted.left, moves),
+    faults: @faults(doubted.left, moves, others),
     doubts: doubted.reasons,
   }
 }
 
 // The parts of these stretches that the route leaves no room for.
 pub fn Evidence.undone(self, missing: [Span]) -> List<Span> {
-  @remove_doubts(missing, @moves()).left
+  @remove_doubts(missing, @moves(), []).left
 }
 
 fn Evidence.moves(self) -> List<Move> {
@@ -85,18 +85,15 @@ fn Evidence.account(self, edit tally: Tally, reason: Reason, stretches: [Span]) 
   }
 }
 
-fn Evidence.remove_doubts(self, missing: [Span], moves: [Move]) -> Tally {
+fn Evidence.remove_doubts(self, missing: [Span], moves: [Move], others: [OtherPass]) -> Tally {
   claim length_of(result.left) <= length_of(missing)
 
   var tally = Tally { left: missing }
   off_map = spans.outside(missing, [Span { low: 0, high: @road.length }])
   @account(edit tally, :unmapped(:past_the_end), off_map)
-  for pass in @other_passes {
-    @account(
-      edit tally,
-      if pass.holder is some(id) { :shared_pass(id) } else { :too_short },
-      pass.spare,
-    )
+  for pass in others {
+    reason: Reason = if pass.holder is some(id) { :shared_pass(id) } else { :too_short }
+    @account(edit tally, reason, pass.in_doubt)
   }
 
   @account(edit tally, :blade_unsure, @driven(moves, :unsure))
@@ -140,9 +137,9 @@ fn Evidence.could_hide(self, span: Span, hops: [Hop], counts: fn(Blade) -> Bool)
   blind_spots.fits_between_positions(hops, @road, span, @site.direction, @tolerances, counts)
 }
 
-fn Evidence.faults(self, undone: [Span], moves: [Move]) -> List<Reason> {
+fn Evidence.faults(self, undone: [Span], moves: [Move], others: [OtherPass]) -> List<Reason> {
   var tally = Tally { left: undone }
-  for pass in @other_passes {
+  for pass in others {
     if pass.holder is some(id) { @account(edit tally, :already_billed(id), pass.plowed) }
   }
 

@@ -10,9 +10,8 @@ fn explained(positions: [Position], other_passes: [OtherPass] = []) -> Shortfall
     road: map.roads[road_id("main")],
     site: Site { road: road_id("main"), direction: :forward },
     window: seconds(0, 600),
-    other_passes,
     tolerances: Tolerances {},
-  }.explain([Span { low: 300, high: 1500 }])
+  }.explain([Span { low: 300, high: 1500 }], other_passes)
 }
 
 fn eastward(north: Int) -> List<(Int, Int)> { List.filled_by(5, at => (300 + 300 * at, north)) }
@@ -44,7 +43,7 @@ test "another claim's pass counts against this one only where that claim bills i
   other = OtherPass {
     holder: "C0",
     plowed: [Span { low: 300, high: 1500 }],
-    spare: [Span { low: 1200, high: 1500 }],
+    in_doubt: [Span { low: 1200, high: 1500 }],
   }
 
   expect explained(drive(:down, eastward(0)), [other])
