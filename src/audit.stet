@@ -115,12 +115,12 @@ pub fn audit(
 
   passes = find_all(trails)
   left_out = needless_copies(network, trails, claims, passes, tolerances)
-  storm = Storm(network, trails, claims, passes, left_out, tolerances)
-  excused = storm.excused()
-  findings = List.filled_by(claims.size, row => storm.judge(row, excused))
-  prove every at, finding in findings { finding.passes == storm.pairing.passes_of[at] }
-  spec spare = storm.spare
-  done = Audit { findings, unclaimed: storm.unclaimed(), passes }
+  ledger = Ledger(network, trails, claims, passes, left_out, tolerances)
+  excused = ledger.excused()
+  findings = List.filled_by(claims.size, row => ledger.judge(row, excused))
+  prove every at, finding in findings { finding.passes == ledger.pairing.passes_of[at] }
+  spec spare = ledger.spare
+  done = Audit { findings, unclaimed: ledger.unclaimed(), passes }
   proof spare_fits_length(done, claims, spare)
   done
 }
@@ -212,8 +212,9 @@ pub spec fn is_unwatched(billed: Claim, trails: Map<Text, Trail>, tolerances: To
   has_long_gap(trail.positions, billed.period.widened(tolerances.slack), tolerances.max_gap)
 }
 
-// All that is known once the passes are paired.
-data Storm {
+// Some rows and passes once they're paired, with the map and the trails to judge them by. `spare`
+// is what each pass plowed for no row.
+data Ledger {
   network: read Network,
   trails: read Map<Text, Trail>,
   claims: [Claim],
@@ -221,25 +222,27 @@ data Storm {
   passes_on: Map<(Text, RoadId), List<Size>>,  // by truck and road
   spare: List<List<Span>>,
   pairing: Pairing,
-  left_out: Set<Size>,  // the rows that were kept from getting any pass
   tolerances: Tolerances,
 }
 
-fn Storm.new(
+// The rows that are `left_out` get no pass.
+fn Ledger.new(
   network: Network,
   trails: Map<Text, Trail>,
   claims: [Claim],
   passes: [Pass],
-  take left_out: Set<Size>,
+  left_out: Set<Size>,
   tolerances: Tolerances,
-) -> Storm {
+) -> Ledger {
+  from network, trails, claims, passes
+
   pairing = pair(claims, passes, tolerances, left_out)
   var passes_on = Map<(Text, RoadId), List<Size>>()
   for at, pass in passes {
     passes_on.get_or_insert((pass.truck, pass.road), []).push(at)
   }
 
-  Storm {
+  Ledger {
     network,
     trails,
     claims,
@@ -247,12 +250,11 @@ fn Storm.new(
     passes_on,
     spare: pairing.spare(claims, passes),
     pairing,
-    left_out,
     tolerances,
   }
 }
 
-fn Storm.judge(self, row: Size, excused: [List<Span>]) -> Finding {
+fn Ledger.judge(self, row: Size, excused: [List<Span>]) -> Finding {
   claim result.passes
     == if @claims[row].place is :mapped(_) and @trails.has(@claims[row].truck) {
       @pairing.passes_of[row]
@@ -278,7 +280,7 @@ fn Storm.judge(self, row: Size, excused: [List<Span>]) -> Finding {
 }
 
 // There's none if the row isn't on the map, or its truck has no positions.
-fn Storm.evidence(self, row: Size) -> Evidence? {
+fn Ledger.evidence(self, row: Size) -> Evidence? {
   :mapped(site) = @claims[row].place else return none
   trail = try @trails.get(@claims[row].truck)
   Evidence {
@@ -363,7 +365,7 @@ fn blindness(evidence: Evidence, span: Span) -> Reason? {
 
 // The time in which work would count for a claim. Its own passes may run past its times, and a gap
 // that cuts one of them short mustn't count against it either.
-fn Storm.window(self, row: Size) -> Period {
+fn Ledger.window(self, row: Size) -> Period {
   claim result.start <= @claims[row].period.start - @tolerances.slack
   claim result.end >= @claims[row].period.end + @tolerances.slack
 
@@ -377,7 +379,7 @@ fn Storm.window(self, row: Size) -> Period {
 }
 
 // The passes that are as claimed, but aren't the claim's own.
-fn Storm.suited(self, row: Size) -> List<Size> {
+fn Ledger.suited(self, row: Size) -> List<Size> {
   (billed, held) = (@claims[row], @pairing.passes_of[row])
   :mapped(site) = billed.place else return []
   on_road = @passes_on.get((billed.truck, site.road)) else return []
@@ -385,7 +387,7 @@ fn Storm.suited(self, row: Size) -> List<Size> {
 }
 
 // `in_doubt` has some stretches for each of the passes.
-fn Storm.other_passes(self, row: Size, in_doubt: [List<Span>]) -> List<OtherPass> {
+fn Ledger.other_passes(self, row: Size, in_doubt: [List<Span>]) -> List<OtherPass> {
   @suited(row).map(pass => OtherPass {
     holder: @pairing.claim_of[pass].map(holder => @claims[holder].id),
     plowed: @passes[pass].plowed,
@@ -396,7 +398,7 @@ fn Storm.other_passes(self, row: Size, in_doubt: [List<Span>]) -> List<OtherPass
 // For each pass, the stretches that may really be another row's, and so don't show that the other
 // row bills them twice. They are those that are spare, and those that the pass's claim may have
 // plowed unseen, or in a pass that is itself excused there.
-fn Storm.excused(self) -> List<List<Span>> {
+fn Ledger.excused(self) -> List<List<Span>> {
   passes_of = @pairing.passes_of
   others_of = List.filled_by(@claims.size, at => @suited(at))
   contested = Set.of(others_of.flat_map(others => others))
@@ -427,7 +429,7 @@ fn Storm.excused(self) -> List<List<Span>> {
 }
 
 // Excuses what these passes plowed of the stretches, and returns whether any of that is new.
-fn Storm.excuse(self, edit excused: [List<Span>], held: [Size], stretches: [Span]) -> Bool {
+fn Ledger.excuse(self, edit excused: [List<Span>], held: [Size], stretches: [Span]) -> Bool {
   var is_new = false
   for pass in held {
     added = spans.outside(spans.inside(@passes[pass].plowed, stretches), excused[pass])
@@ -439,7 +441,7 @@ fn Storm.excuse(self, edit excused: [List<Span>], held: [Size], stretches: [Span
 }
 
 // The pass touches the stretch, and went to a claim that may have plowed none of it.
-fn Storm.may_be_misheld(self, excused: [List<Span>], pass: Size, stretch: Span) -> Bool {
+fn Ledger.may_be_misheld(self, excused: [List<Span>], pass: Size, stretch: Span) -> Bool {
   plowed = @passes[pass].plowed
   @pairing.claim_of[pass] is not none
     and spans.total(excused[pass]) == spans.total(plowed)
@@ -448,7 +450,7 @@ fn Storm.may_be_misheld(self, excused: [List<Span>], pass: Size, stretch: Span) 
 
 // The parts of a claim's stretch that its truck may have plowed without that showing in any pass,
 // as in a long gap or with its blade unreported.
-fn Storm.unseen(self, row: Size) -> List<Span> {
+fn Ledger.unseen(self, row: Size) -> List<Span> {
   evidence = @evidence(row) else panic("a row that has a pass is on the map, and has a trail")
   stretch = @claims[row].span
   if blindness(evidence, stretch) is not none { return [stretch] }
@@ -456,7 +458,7 @@ fn Storm.unseen(self, row: Size) -> List<Span> {
 }
 
 // Scraps that noise could account for are left out, unless they're most of a short road.
-fn Storm.unclaimed(self) -> List<Unclaimed> {
+fn Ledger.unclaimed(self) -> List<Unclaimed> {
   claim every at in 1..result.size { result[at - 1].pass < result[at].pass }
   claim every work in result { work.pass < @spare.size and work.plowed == @spare[work.pass] }
   claim every at, plowed in @spare {

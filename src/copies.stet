@@ -16,55 +16,65 @@ fn needless_copies(
     sets = repeats.identical_rows(List.filled_by(rows.size, at => Size(at)), rows)
     if sets.is_empty() { continue }
     own = group.passes.map(at => passes[at])
-    storm = Storm(network, trails, rows, own, Set(), tolerances)
-    found.extend(storm.to_leave_out(sets).map(at => group.claims[at]))
+    sheet = RoadSheet { network, trails, rows, passes: own, tolerances }
+    found.extend(sheet.to_leave_out(sets).map(at => group.claims[at]))
   }
 
   found
 }
 
-// The storm has just one truck's rows and passes on one road.
-fn Storm.to_leave_out(self, sets: [Identical]) -> List<Size> {
-  if @supports_all() { return [] }
+// One truck's rows and passes on one road. No others compete with them, so they're tried alone.
+data RoadSheet {
+  network: read Network,
+  trails: read Map<Text, Trail>,
+  rows: [Claim],
+  passes: [Pass],
+  tolerances: Tolerances,
+}
+
+// The copies that the other rows add up without, if any are found.
+fn RoadSheet.to_leave_out(self, sets: [Identical]) -> List<Size> {
+  if supports_all_but(@paired_without([]), []) { return [] }
 
   spells = @spells()
   suspects = sets.map(set => set.rows[set.rows.size - 1]).sorted()
   for row in suspects.reversed() {
-    if may_balance(spells, @claims[row], @tolerances) and @adds_up_without([row]) { return [row] }
+    if may_balance(spells, @rows[row], @tolerances) and @adds_up_without([row]) { return [row] }
   }
 
   // There may be several, as when a whole sheet is sent twice. Trying each choice would take too
   // long, so guess from what's spare without any copies.
   all = sets.flat_map(set => copy set.copies()).sorted()
   if all.size == 1 { return [] }
-  bare = @without(all)
-  var guesses: List<List<Size>> = [bare.surplus(all), bare.idle(all)]
+  bare = @paired_without(all)
+  var guesses: List<List<Size>> = [surplus(bare, all), idle(bare, all)]
   guesses.dedup()
   copy guesses.first_where(rows => rows.size > 1 and @adds_up_without(rows)) else []
 }
 
-fn Storm.without(self, rows: [Size]) -> Storm {
-  Storm(@network, @trails, @claims, @passes, Set.of(rows), @tolerances)
+fn RoadSheet.paired_without(self, left_out: [Size]) -> Ledger {
+  Ledger(@network, @trails, @rows, @passes, Set.of(left_out), @tolerances)
 }
 
 // Without these rows, all the others are supported, and no plowing is unclaimed.
-fn Storm.adds_up_without(self, rows: [Size]) -> Bool {
-  rest = @without(rows)
-  rest.unclaimed().is_empty() and rest.supports_all()
+fn RoadSheet.adds_up_without(self, left_out: [Size]) -> Bool {
+  rest = @paired_without(left_out)
+  rest.unclaimed().is_empty() and supports_all_but(rest, left_out)
 }
 
-fn Storm.supports_all(self) -> Bool {
-  rows = List.filled_by(@claims.size, at => Size(at)).filter(at => not @left_out.has(at))
-  if rows.any(at => @pairing.passes_of[at].is_empty()) { return false }
-  excused = @excused()
-  rows.all(at => @judge(at, excused).verdict is :supported)
+fn supports_all_but(ledger: Ledger, left_out: [Size]) -> Bool {
+  skipped = Set.of(left_out)
+  rows = List.filled_by(ledger.claims.size, at => Size(at)).filter(row => not skipped.has(row))
+  if rows.any(row => ledger.pairing.passes_of[row].is_empty()) { return false }
+  excused = ledger.excused()
+  rows.all(row => ledger.judge(row, excused).verdict is :supported)
 }
 
 // The rest of these rows, once the first of them have billed about as many meters as are spare.
-fn Storm.surplus(self, rows: [Size]) -> List<Size> {
-  var left = @spare.sum(plowed => spans.total(plowed))
+fn surplus(ledger: Ledger, rows: [Size]) -> List<Size> {
+  var left = ledger.spare.sum(plowed => spans.total(plowed))
   for at, row in rows {
-    length = @claims[row].span.length()
+    length = ledger.claims[row].span.length()
     if 2 * left <= length { return copy rows[at..] }
     left -= length
   }
@@ -74,28 +84,28 @@ fn Storm.surplus(self, rows: [Size]) -> List<Size> {
 
 // Shares out the spare plowing among the rows that it suits, longest first, and returns those that
 // get at most half of their stretch.
-fn Storm.idle(self, rows: [Size]) -> List<Size> {
-  var spare = copy @spare, idle = List<Size>()
-  for row in rows.sorted_by(at => -@claims[at].span.length()) {
-    billed = @claims[row]
+fn idle(ledger: Ledger, rows: [Size]) -> List<Size> {
+  var spare = copy ledger.spare, found = List<Size>()
+  for row in rows.sorted_by(at => -ledger.claims[at].span.length()) {
+    billed = ledger.claims[row]
     var wanted: List<Span> = [billed.span]
-    for pass in @suited(row) {
+    for pass in ledger.suited(row) {
       (wanted, spare[pass]) =
         (spans.outside(wanted, spare[pass]), spans.outside(spare[pass], wanted))
     }
 
-    if 2 * spans.total(wanted) >= billed.span.length() { idle.push(row) }
+    if 2 * spans.total(wanted) >= billed.span.length() { found.push(row) }
   }
 
-  idle.sorted()
+  found.sorted()
 }
 
 // Counts the rows and passes that follow on from each other in time, and their meters. A row can
 // only get the passes of its own spell.
 data Spell { period: Period, rows: Int = 0, claimed: Int = 0, passes: Int = 0, plowed: Int = 0 }
 
-fn Storm.spells(self) -> List<Spell> {
-  of_rows = @claims.map(each => {
+fn RoadSheet.spells(self) -> List<Spell> {
+  of_rows = @rows.map(each => {
     Spell { period: each.period.widened(@tolerances.slack), rows: 1, claimed: each.span.length() }
   })
 
