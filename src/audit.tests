@@ -2,8 +2,11 @@ import ./fixtures {
   along_ring, around_ring, at_second, claim_on, drive, line, on_main, place, seconds, town,
   trails_of,
 }
+import ./gaps { Gap }
 import ./network { Direction }
 import ./positions { Blade, Position }
+import ./shortfall { Reason }
+import ./verdicts { Verdict }
 
 // Drives east along Main from 0 to 2400, in four minutes.
 fn along_main(blade: Blade = :down) -> List<Position> {

@@ -1,9 +1,21 @@
 // Finds the copied rows that bill nothing new, so that they can be kept from competing for passes.
 // The only way to tell is to try the sheet without them. repeats.stet says what a copy is, and what
 // pairing does about those that remain.
-part of audit
+import ./claims { Claim }
+import ./excuses
+import ./ledger { Ledger }
+import ./network { Network }
+import ./pairing
+import ./passes { Pass }
+import ./period { Period }
+import ./repeats { Identical }
+import ./spans { Span }
+import ./tolerances { Tolerances }
+import ./trail { Trail }
+import ./unclaimed
+import ./verdicts
 
-fn needless_copies(
+pub fn needless(
   network: Network,
   trails: Map<Text, Trail>,
   claims: [Claim],
@@ -59,15 +71,15 @@ fn RoadSheet.paired_without(self, left_out: [Size]) -> Ledger {
 // Without these rows, all the others are supported, and no plowing is unclaimed.
 fn RoadSheet.adds_up_without(self, left_out: [Size]) -> Bool {
   rest = @paired_without(left_out)
-  rest.unclaimed().is_empty() and supports_all_but(rest, left_out)
+  unclaimed.list(rest).is_empty() and supports_all_but(rest, left_out)
 }
 
 fn supports_all_but(ledger: Ledger, left_out: [Size]) -> Bool {
   skipped = Set.of(left_out)
   rows = List.filled_by(ledger.claims.size, at => Size(at)).filter(row => not skipped.has(row))
   if rows.any(row => ledger.pairing.passes_of[row].is_empty()) { return false }
-  excused = ledger.excused()
-  rows.all(row => ledger.judge(row, excused).verdict is :supported)
+  excused = excuses.spread(ledger)
+  rows.all(row => verdicts.judge(ledger, row, excused).verdict is :supported)
 }
 
 // The rest of these rows, once the first of them have billed about as many meters as are spare.

@@ -1,11 +1,12 @@
 // Cuts a storm's results down to what one report shows. Contractors can bill the same pass, so the
 // results must be worked out from everyone's claims first.
-import ./audit { Audit, Finding }
+import ./audit { Audit }
 import ./claims { Claim }
 import ./names { Names }
 import ./rates { Rates }
 import ./rulings { Ruling }
 import ./shortfall { Reason }
+import ./verdicts { Finding }
 
 // `claims` are those that are shown, and `rows` are their indexes in the whole sheet. With no
 // `contractor`, everything is shown.

@@ -1,7 +1,7 @@
 // Words an audit for the dispatcher, as tables to read or as a sheet.
 import csv
 import unicode { Align }
-import ./audit { Audit, Finding, Unclaimed, Verdict }
+import ./audit { Audit }
 import ./claims { Claim }
 import ./gaps { Gap }
 import ./network { Network }
@@ -9,6 +9,8 @@ import ./period { stamp }
 import ./shortfall { Reason }
 import ./spans { Span }
 import ./totals
+import ./unclaimed { Unclaimed }
+import ./verdicts { Finding, Verdict }
 
 pub fn as_text(network: Network, claims: [Claim], audit: Audit) -> Text {
   sections: List<Text> = [

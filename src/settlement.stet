@@ -1,5 +1,5 @@
 // Turns an audit's findings into money: what to pay, hold and refuse of each claim.
-import ./audit { Audit, Finding, accuses_nobody, adds_up, is_unwatched }
+import ./audit { Audit }
 import ./claims { Claim }
 import ./excerpt { are_rows_of }
 import ./network { Network }
@@ -8,6 +8,7 @@ import ./rulings { Decision, Ruling }
 import ./stand_ins
 import ./tolerances { Tolerances }
 import ./trail { Trail }
+import ./verdicts { Finding, accuses_nobody, adds_up, is_unwatched }
 
 pub data Split { price: Money, pay: Money, hold: Money, refuse: Money }
 

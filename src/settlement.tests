@@ -1,7 +1,7 @@
 import server/scenarios
-import ./audit { Verdict }
 import ./equator { Log, at_midnight, falling_silent, two_roads }
 import ./main { payment_columns, printed, storm }
+import ./verdicts { Verdict }
 
 // The cents that are paid, held and refused of the supported, contradicted and unchecked meters. By
 // default, a meter costs a cent.

@@ -62,6 +62,15 @@ pub fn Evidence.undone(self, missing: [Span]) -> List<Span> {
   @remove_doubts(missing, @moves(), []).left
 }
 
+// Returns why the positions can't show that any of the stretch was skipped, if they can't.
+pub fn Evidence.blindness(self, span: Span) -> Reason? {
+  if gaps.first_gap(@trail.positions, @window, @tolerances.max_gap) is some(gap) {
+    return :gap(gap)
+  }
+
+  :lost(try blind_spots.lost_near(@trail, @road, span, @window, @tolerances))
+}
+
 fn Evidence.moves(self) -> List<Move> {
   @trail.routes.flat_map(
     each => each.moves_during(@window).filter(move => move.step.road == @site.road)

@@ -1,9 +1,10 @@
 import server/scenarios
-import ./audit { Finding, Unclaimed, Verdict }
 import ./equator { flat_rate, plowing_before, times, two_roads }
 import ./fixtures { claim_on, road_id, seconds }
 import ./main { printed, storm }
 import ./spans { Span }
+import ./unclaimed { Unclaimed }
+import ./verdicts { Finding, Verdict }
 
 const hour = 3600
 
