@@ -117,24 +117,30 @@ fn Hop.elapsed(self) -> Duration { @to.time - @from.time }
 
 fn Hop.blade(self) -> Blade { blade_throughout([@from, @to]) }
 
-// No truck could have gone that far in the time.
-pub fn Hop.is_jump(self, tolerances: Tolerances) -> Bool {
-  @length() > tolerances.reach(@elapsed())
+// Hops in which a truck could have gone that far, and those in which none could.
+pub data Hops { drives: List<Hop> = [], jumps: List<Hop> = [] }
+
+pub fn Hops.all(self) -> List<Hop> { @drives + @jumps }
+
+fn Hops.add(edit self, hop: Hop, tolerances: Tolerances) {
+  if not 0s < hop.elapsed() <= tolerances.max_gap { return }
+  if tolerances.is_jump(hop.length(), hop.elapsed()) { @jumps.push(hop) } else { @drives.push(hop) }
 }
 
 // Each pair of positions in a row, and the pair around each stray, since a stray says nothing. Long
 // gaps are left out.
-pub fn hops_during(trail: Trail, window: Period, tolerances: Tolerances) -> List<Hop> {
+pub fn hops_during(trail: Trail, window: Period, tolerances: Tolerances) -> Hops {
   positions = gaps.around(trail.positions, window)
-  var hops = List<Hop>()
+  var hops = Hops {}
   for at in 1..positions.size {
-    hops.push(Hop { from: positions[at - 1], to: positions[at] })
+    hops.add(Hop { from: positions[at - 1], to: positions[at] }, tolerances)
   }
 
   for stray in trail.strays {
     if not window.overlaps(stray.period) { continue }
-    hops.push(Hop { from: trail.positions[stray.first - 1], to: trail.positions[stray.last + 1] })
+    around = Hop { from: trail.positions[stray.first - 1], to: trail.positions[stray.last + 1] }
+    hops.add(around, tolerances)
   }
 
-  hops.filter(hop => 0s < hop.elapsed() <= tolerances.max_gap)
+  hops
 }

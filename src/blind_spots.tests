@@ -15,7 +15,7 @@ fn is_lost_near(id: Str, positions: [Position], window: Period = seconds(0, 600)
 fn could_hide(id: Str, low: Size, high: Size, places: [(Int, Int)]) -> Bool {
   trail = trails_of(drive(:up, places))["T1"]
   fits_between_positions(
-    hops_during(trail, seconds(0, 600), Tolerances {}),
+    hops_during(trail, seconds(0, 600), Tolerances {}).all(),
     town().roads[road_id(id)],
     Span { low, high },
     none,
@@ -76,6 +76,6 @@ test "a truck could circle a ring unseen only if it moves on it, with time for o
     ("north", (0, 600), (600, 600), 120, false),
   )
   trail = trails_of(drive(:down, [from]) + drive(:down, [to], start: elapsed))["T1"]
-  hops = hops_during(trail, seconds(0, 600), Tolerances {})
+  hops = hops_during(trail, seconds(0, 600), Tolerances {}).all()
   expect could_circle(hops, town().roads[road_id(id)], Tolerances {}) == expected
 }

@@ -1,7 +1,10 @@
 // What a claim comes to when its truck seems to go further than any truck could.
 import server/scenarios
+import ./blind_spots { hops_during }
 import ./equator { Log, highway, road, times }
+import ./fixtures { drive, seconds, trails_of }
 import ./main { rows_of, storm }
+import ./tolerances { Tolerances }
 
 test "a stretch that a stuck tracker jumps over isn't called short" with scenarios {
   var log = Log((0, 0))
@@ -33,4 +36,15 @@ test "a claim that's enough seen is supported if a jump hides the rest, but not 
     "gap,Acme,partial,100.00,1200.00,1050.00,150.00,0.00,"
       + "no positions from 2027-01-05T00:10:00Z to 2027-01-05T00:14:30Z",
   ]
+}
+
+test "a jump between sightings is 50 m longer than one between positions" {
+  // In 30 seconds, a truck can seem to go 1102 m. These places are off the map, so the trail
+  // breaks.
+  (east, expected) =
+    each((1100, (0, false)), (1105, (1, false)), (1150, (1, false)), (1155, (1, true)))
+  trail = trails_of(drive(:down, [(0, -500), (east, -500)]))["T1"]
+  hops = hops_during(trail, seconds(0, 30), Tolerances {})
+  expect (hops.jumps.size, trail.breaks[0].from.jumps_to(trail.breaks[0].to, Tolerances {}))
+    == expected
 }

@@ -33,10 +33,12 @@ const rival_margin = 5.0
 // wild, the truck was parked elsewhere, so no route goes through it.
 pub data Sighting { first: Size, last: Size, point: Point, period: Period, is_wild: Bool = false }
 
-// No truck could have gone from this sighting to the later one in the time between them.
+// No truck could have gone from this sighting to the later one in the time between them. That time
+// runs from this one's last position, which may be up to a radius from its point. So two sightings
+// get that much more leeway than two positions do.
 pub fn Sighting.jumps_to(self, later: Sighting, tolerances: Tolerances) -> Bool {
-  @point.distance(later.point)
-    > tolerances.reach(later.period.start - @period.end) + tolerances.radius()
+  elapsed = later.period.start - @period.end
+  tolerances.is_jump(@point.distance(later.point), elapsed, leeway: tolerances.radius())
 }
 
 // A stuck tracker repeats one place, then jumps to another and carries on from there. That hides a

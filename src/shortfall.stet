@@ -111,24 +111,28 @@ fn Evidence.remove_doubts(self, missing: [Span], moves: [Move], others: [OtherPa
   )
   @account(edit tally, :rival_route, rivals.map(each => each.span))
 
-  if tally.left.is_empty() { return tally }
+  if not tally.left.is_empty() { @account_for_hops(edit tally, moves) }
+  tally
+}
+
+// A stretch that a drive between two positions could hide is short. One that takes a jump to hide
+// is not, so it's put down to that jump.
+fn Evidence.account_for_hops(self, edit tally: Tally, moves: [Move]) {
+  claim length_of(tally.left) <= length_of(old tally.left)
 
   hops = blind_spots.hops_during(@trail, @window, @tolerances)
-  hidden = @hidden(tally.left, moves, hops)
-  jumps = hops.filter(hop => hop.is_jump(@tolerances))
-  if jumps.is_empty() {
-    @account(edit tally, :between_positions, hidden)
-    return tally
+  stretches = tally.left
+  @account(edit tally, :between_positions, @hidden(stretches, moves, hops.drives))
+  if @jump_to_blame(tally.left, moves, hops.jumps) is some(time) {
+    @account(edit tally, :lost(time), @hidden(stretches, moves, hops.all()))
   }
+}
 
-  // An impossible jump hides a stretch too, but not because that's short.
-  short = @hidden(tally.left, moves, hops.filter(hop => not hop.is_jump(@tolerances)))
-  @account(edit tally, :between_positions, short)
-
-  // If no jump passes over the stretches, the first still hides the truck's real pace.
-  jump = jumps.first_where(hop => not @hidden(tally.left, moves, [hop]).is_empty()) else jumps[0]
-  @account(edit tally, :lost(jump.from.time), hidden)
-  tally
+// When the first jump that passes over the stretches began. If none does, the first of all is
+// named, since it still hides the truck's real pace.
+fn Evidence.jump_to_blame(self, stretches: [Span], moves: [Move], jumps: [Hop]) -> Moment? {
+  passing = jumps.first_where(jump => not @hidden(stretches, moves, [jump]).is_empty())
+  (passing else jumps.first())?.from.time
 }
 
 // The stretches that could have been plowed between two positions. A blade can go down and up again

@@ -28,3 +28,8 @@ const max_speed = 33.4
 pub fn Tolerances.reach(self, elapsed: Duration) -> F64 {
   max_speed * elapsed.float_seconds() + F64(@length_error())
 }
+
+// No truck could have gone this many meters in the time, even if they're overstated by `leeway`.
+pub fn Tolerances.is_jump(self, distance: F64, elapsed: Duration, leeway: F64 = 0.0) -> Bool {
+  distance > @reach(elapsed) + leeway
+}
