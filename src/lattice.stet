@@ -6,9 +6,10 @@
 // corners, for turning around, and for each sighting that it ignores as a stray. It may also pay to
 // break off and begin again, since a truck can leave a road where the map has no way off it.
 import graph
-import ./geo { Point }
-import ./period { Period }
+import ./geo
+import ./period
 import ./road_graph { Candidate, RoadGraph, Spot }
+import ./sightings { Sighting }
 import ./tolerances { Tolerances }
 
 const corner_cost = 1.0
@@ -28,18 +29,6 @@ const max_detour_cost = 8.0
 
 // A route that costs at most this much more than the best one can't be ruled out.
 const rival_margin = 5.0
-
-// The positions from index `first` to `last`, which all put the truck at about one point. If it's
-// wild, the truck was parked elsewhere, so no route goes through it.
-pub data Sighting { first: Size, last: Size, point: Point, period: Period, is_wild: Bool = false }
-
-// No truck could have gone from this sighting to the later one in the time between them. That time
-// runs from this one's last position, which may be up to a radius from its point. So two sightings
-// get that much more leeway than two positions do.
-pub fn Sighting.jumps_to(self, later: Sighting, tolerances: Tolerances) -> Bool {
-  elapsed = later.period.start - @period.end
-  tolerances.is_jump(@point.distance(later.point), elapsed, leeway: tolerances.radius())
-}
 
 // A stuck tracker repeats one place, then jumps to another and carries on from there. That hides a
 // long gap, so a route mustn't pass over the jump as it would a stray, which jumps back.

@@ -1,16 +1,15 @@
 // Fits each truck's positions to the roads.
-import graph
 import parallel
-import ./geo
-import ./lattice { Lattice, Leg, Sighting, follows_closely }
+import ./lattice { Lattice }
+import ./moves { moves_of }
 import ./network { Direction, Network, RoadId }
-import ./period { Period, share_grows, share_of }
-import ./positions { Blade, Position, blade_throughout, is_in_order }
+import ./period { Period }
+import ./positions { Position, is_in_order }
 import ./road_graph { RoadGraph }
-import ./route { Move, Route, cut_at, is_drivable, is_driven_during }
+import ./route { Move, Route, is_drivable, is_driven_during }
+import ./sightings { Sighting, sightings_of }
 import ./spans { Span }
 import ./tolerances { Tolerances }
-import ./wild
 
 // Positions and routes are in order of time. One route ends and another begins at a long gap, and
 // wherever the positions fit no legal drive, or only one on roads that they plainly aren't on.
@@ -168,123 +167,4 @@ fn departures(move: Move, best: [Route]) -> List<Rival> {
     .filter(each => each.step.road == road and each.step.direction == direction)
   left = spans.outside([move.step.span()], same_way.map(each => each.step.span()))
   left.map(span => Rival { road, direction, span, period: move.period })
-}
-
-// Each sighting is a run of the positions, and has their times. The runs are in order.
-spec fn are_runs_of(sightings: [Sighting], positions: [Position]) -> Bool {
-  every at, each in sightings {
-    each.first <= each.last < positions.size
-      and each.period.start == positions[each.first].time
-      and each.period.end == positions[each.last].time
-      and every earlier in 0..at { sightings[earlier].last < each.first }
-  }
-}
-
-// Groups positions that are too close together to show movement. Otherwise the noise around a
-// parked truck would look like driving back and forth. Positions with one time are grouped too,
-// however far apart they are, since nothing says in which order the truck passed them.
-fn sightings_of(positions: [Position], tolerances: Tolerances) -> List<Sighting> {
-  claim are_runs_of(result, positions)
-
-  var sightings = List<Sighting>()
-  for at, position in positions {
-    if edit sightings.last() is some(open)
-        and position.time - open.period.end <= tolerances.max_gap
-        and (position.time == open.period.end
-          or position.point.distance(open.point) <= tolerances.radius()) {
-      open.last = at
-      open.period.end = position.time
-    } else {
-      period = Period { start: position.time, end: position.time }
-      sightings.push(Sighting { first: at, last: at, point: position.point, period })
-    }
-  }
-
-  sightings.map(each => Sighting {
-    ..each,
-    is_wild: each.period.duration() == 0s
-      and wild.stands_around(positions[..each.first], positions[each.last + 1..], tolerances),
-  })
-}
-
-// The moves along a leg, timed as if the truck kept a steady speed. Those of no length are kept,
-// since a connector that rounds to 0 meters may be all that joins two roads.
-fn moves_of(
-  roads: RoadGraph,
-  edit search: graph.Search,
-  positions: [Position],
-  sightings: [Sighting],
-  leg: Leg,
-  tolerances: Tolerances,
-) -> List<Move> {
-  spec before = sightings[leg.from]
-  spec after = sightings[leg.to]
-  claim if before.period.end <= after.period.start {
-    is_driven_during(result, before.period.end, after.period.start)
-  }
-
-  claim every move in result {
-    move.blade is not :down or every at, position in positions {
-      if before.last <= at <= after.first { position.blade is :down }
-    }
-  }
-
-  (from, to) = (sightings[leg.from], sightings[leg.to])
-  whole = Period { start: from.period.end, end: to.period.start }
-
-  way = roads.way(edit search, leg.start, leg.end) else panic("the lattice found this way")
-  settled = blade_settles_after(positions[from.first..=from.last])
-  steps = cut_at(way, settled)
-  length = steps.sum(step => step.span().length())
-
-  // One stray position is noise. With more, the truck may really have been off this road. And it
-  // was parked around a wild one, though noise can make that look like a lap of one-way roads.
-  strays = to.first - from.last - 1
-  is_doubtful =
-    strays > 1 or (sightings[leg.from + 1].is_wild and length > tolerances.length_error())
-  blade: Blade = if is_doubtful { :unsure } else { blade_between(positions, from, to) }
-
-  is_seen_on_road = steps.all(step => step.road == steps[0].road)
-  var moves = List<Move>(), driven = 0, start = whole.start
-  for step in steps {
-    invariant driven >= 0 and every move in moves { move.blade == blade or move.blade is :unsure }
-    invariant if whole.start <= whole.end {
-      is_driven_during(moves, whole.start, start)
-        and start <= whole.end
-        and (start - whole.start).micros() == share_of(whole.duration().micros(), driven, length)
-    }
-
-    proof share_grows(whole.duration().micros(), driven, driven + step.span().length(), length)
-    is_settled = driven >= settled
-    driven += step.span().length()
-    end = whole.moment_at(driven, length)
-    moves.push(Move {
-      step,
-      period: Period { start, end },
-      blade: if is_settled { blade } else { :unsure },
-      is_seen_on_road,
-    })
-
-    start = end
-  }
-
-  moves
-}
-
-// Any position with the time of either end may have come between the two sightings.
-fn blade_between(positions: [Position], from: Sighting, to: Sighting) -> Blade {
-  first = from.first
-    + positions[from.first..from.last].partition_point(each => each.time < from.period.end)
-  last = to.first
-    + positions[to.first + 1..=to.last].partition_point(each => each.time <= to.period.start)
-  blade_throughout(positions[first..=last])
-}
-
-// How many meters from a sighting's first position the blade took the state that it has at the
-// last. A leg starts at the first, and the truck may have been creeping on since then.
-fn blade_settles_after(run: [Position]) -> Int {
-  last = run[run.size - 1]
-  changed = run.last_where(each => each.blade != last.blade) else return 0
-  settled = run.first_where(each => each.time > changed.time) else last
-  geo.rounded(run[0].point.distance(settled.point))
 }

@@ -2,6 +2,7 @@ import server/scenarios
 import ./equator { Log, times, with_frontage }
 import ./fixtures { Sketch, drive, line, on_main, place, road_id, town }
 import ./main { printed, rows_of, storm }
+import ./positions { Blade }
 
 // Describes each route, joining the moves that carry on along one road.
 fn fitted(positions: [Position], map: Network = town()) -> List<Text> {
