@@ -43,6 +43,11 @@ fn was_stuck(sightings: [Sighting], tolerances: Tolerances) -> Bool {
 // to have been driven: one route ends at `start`, and the next begins at `end`.
 pub data Leg { from: Size, to: Size, start: Spot, end: Spot, is_break: Bool }
 
+// The same leg, in a list that has this many more sightings at its start.
+pub fn Leg.shifted(self, count: Size) -> Leg {
+  Leg { ..self, from: @from + count, to: @to + count }
+}
+
 // A way to reach a state from an earlier one. `start` is the earlier state's spot, turned around if
 // the truck turned there. `cost` is that of the whole route so far.
 data Arrival { layer: Size, state: Size, start: Spot, cost: F64, is_break: Bool = false }

@@ -1,13 +1,14 @@
 // Fits each truck's positions to the roads.
+import graph
 import parallel
-import ./lattice { Lattice }
+import ./chains { Chain, Choice }
 import ./moves { moves_of }
 import ./network { Direction, Network, RoadId }
 import ./period { Period }
 import ./positions { Position, is_in_order }
 import ./road_graph { RoadGraph }
 import ./route { Move, Route, is_drivable, is_driven_during }
-import ./sightings { Sighting, sightings_of }
+import ./sightings { Sighting, are_runs_of, sightings_of }
 import ./spans { Span }
 import ./tolerances { Tolerances }
 
@@ -93,69 +94,87 @@ fn fit(roads: RoadGraph, positions: [Position], tolerances: Tolerances) -> Trail
   claim every route in result.routes { is_drivable(roads.network, route.moves) }
 
   sightings = sightings_of(positions, tolerances)
-  var trail = Trail { positions }, search = roads.new_search(), next = 0
-  while next < sightings.size {
-    invariant every route in trail.routes {
-      every later in next..sightings.size { route.period.end <= sightings[later].period.start }
-    }
+  var search = roads.new_search(), routes = List<Route>(), rivals = List<Rival>()
+  Choice { likeliest, plausible } = chains.choose(roads, edit search, sightings, tolerances)
+  for chain in likeliest {
+    routes.push(route_along(roads, edit search, positions, sightings, chain, tolerances))
+  }
 
-    rest = sightings[next..]
-    if next > 0 {
-      trail.breaks.push(Break { from: sightings[next - 1], to: rest[0] })
-    }
-
-    fitted = Lattice(roads, edit search, rest, tolerances)
-    count = fitted.sighting_count()
-    next += max(count, 1)
-    if count == 0 { continue }
-
-    var moves = List<Move>(), first = 0
-    legs = fitted.best_legs()
-    for at, leg in legs {
-      invariant if at > 0 {
-        first <= legs[at - 1].to
-          and is_driven_during(moves, rest[first].period.start, rest[legs[at - 1].to].period.start)
-      } else {
-        first == 0 and moves.is_empty()
-      }
-
-      invariant every move in moves { is_witnessed(move, positions, tolerances.max_gap) }
-      invariant every route in trail.routes { route.period.end <= rest[first].period.start }
-
-      if leg.is_break {
-        trail.routes.push(route_between(roads.network, rest[first], rest[leg.from], moves))
-        for to in leg.from + 1..=leg.to {
-          trail.breaks.push(Break { from: rest[to - 1], to: rest[to] })
-        }
-
-        (moves, first) = ([], leg.to)
-      } else {
-        moves.append(moves_of(roads, edit search, positions, rest, leg, tolerances))
-        trail.strays.extend(rest[leg.from + 1..leg.to])
-      }
-    }
-
-    trail.routes.push(route_between(roads.network, rest[first], rest[count - 1], moves))
-    for leg in fitted.plausible_legs() {
-      for move in moves_of(roads, edit search, positions, rest, leg, tolerances) {
-        if move.blade is not :up { trail.rivals.append(departures(move, trail.routes)) }
-      }
+  for leg in plausible {
+    for move in moves_of(roads, edit search, positions, sightings, leg, tolerances) {
+      if move.blade is not :up { rivals.append(departures(move, routes)) }
     }
   }
 
-  trail
+  Trail {
+    positions,
+    routes,
+    rivals,
+    breaks: breaks_outside(likeliest, sightings),
+    strays: strays_within(likeliest, sightings),
+  }
 }
 
-fn route_between(
-  network: Network,
-  first: Sighting,
-  last: Sighting,
-  take moves: List<Move>,
+fn route_along(
+  roads: RoadGraph,
+  edit search: graph.Search,
+  positions: [Position],
+  sightings: [Sighting],
+  chain: Chain,
+  tolerances: Tolerances,
 ) -> Route {
-  proved require is_driven_during(moves, first.period.start, last.period.end)
+  proved require is_in_order(positions) and are_runs_of(sightings, positions)
+  proved require chain.is_sound(sightings, tolerances.max_gap)
+  claim result.period.start == sightings[chain.first].period.start
+  claim result.period.end == sightings[chain.last].period.end
+  claim every move in result.moves { is_witnessed(move, positions, tolerances.max_gap) }
+  claim is_drivable(roads.network, result.moves)
 
-  period = Period { start: first.period.start, end: last.period.end }
-  Route.checked(network, period, moves) else panic("a fitted route is drivable")
+  period = Period {
+    start: sightings[chain.first].period.start,
+    end: sightings[chain.last].period.end,
+  }
+
+  var moves = List<Move>()
+  for at, leg in chain.legs {
+    invariant if at > 0 {
+      is_driven_during(moves, period.start, sightings[chain.legs[at - 1].to].period.start)
+    } else {
+      moves.is_empty()
+    }
+
+    invariant every move in moves { is_witnessed(move, positions, tolerances.max_gap) }
+
+    moves.append(moves_of(roads, edit search, positions, sightings, leg, tolerances))
+  }
+
+  Route.checked(roads.network, period, moves) else panic("a fitted route is drivable")
+}
+
+// Every two sightings in a row that aren't in one chain, whatever the reason is.
+fn breaks_outside(chains: [Chain], sightings: [Sighting]) -> List<Break> {
+  var is_joined_to_next = List.filled(sightings.size, false)
+  for chain in chains {
+    for at in chain.first..chain.last { is_joined_to_next[at] = true }
+  }
+
+  var breaks = List<Break>()
+  for at in 0..sightings.size - 1 {
+    if not is_joined_to_next[at] {
+      breaks.push(Break { from: sightings[at], to: sightings[at + 1] })
+    }
+  }
+
+  breaks
+}
+
+fn strays_within(chains: [Chain], sightings: [Sighting]) -> List<Sighting> {
+  var strays = List<Sighting>()
+  for chain in chains {
+    for leg in chain.legs { strays.extend(sightings[leg.from + 1..leg.to]) }
+  }
+
+  strays
 }
 
 // The parts of a move that the best routes don't also drive at that time.
