@@ -35,7 +35,7 @@ test "a pass supports its claim, and a second claim for it is contradicted" {
   result = audited(watched(along_main()), [main_claim(), main_claim("C2")])
   expect result.findings[0].outcome() == (:supported, 2400, 0, 0)
   expect result.findings[1].outcome() == (:contradicted, 0, 2400, 0)
-  expect result.findings[1].reasons == [:already_billed("C1")]
+  expect result.findings[1].reasons == [:already_billed(:id("C1"))]
   expect result.unclaimed.is_empty()
 }
 
@@ -172,7 +172,7 @@ test "the second half of a pass that is billed in two rows is neither supported 
   ]
   finding = audited(watched(along_main()), halves).findings[1]
   expect finding.outcome() == (:uncheckable, 0, 0, 1200)
-  expect finding.reasons == [:shared_pass("C1")]
+  expect finding.reasons == [:shared_pass(:id("C1"))]
 }
 
 test "two laps of a ring support two claims, and no third" {
@@ -259,7 +259,7 @@ test "a claim isn't contradicted for losing its pass to one whose own drive may 
   findings = audited(watched(along_main()), claims).findings
   expect findings.map(each => each.outcome())
     == [(:supported, 2400, 0, 0), (:uncheckable, 0, 0, 2400)]
-  expect findings[1].reasons == [:shared_pass("C1")]
+  expect findings[1].reasons == [:shared_pass(:id("C1"))]
 }
 
 test "a claim isn't contradicted for losing its pass to one whose blade wasn't reported" {
@@ -272,7 +272,7 @@ test "a claim isn't contradicted for losing its pass to one whose blade wasn't r
 
 test "a double bill with a gap of its own names both" {
   expect audited(along_main(), [main_claim(), main_claim("C2")]).findings[1].reasons
-    == [:already_billed("C1"), :gap(Gap { after: none, before: at_second(0) })]
+    == [:already_billed(:id("C1")), :gap(Gap { after: none, before: at_second(0) })]
 }
 
 test "a claim isn't contradicted for losing its pass to one that lost its own to a gap" {

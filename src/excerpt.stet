@@ -5,7 +5,7 @@ import ./claims { Claim }
 import ./names { Names }
 import ./rates { Rates }
 import ./rulings { Ruling }
-import ./shortfall { Reason }
+import ./shortfall { Citation, Reason }
 import ./verdicts { Finding }
 
 // `claims` are those that are shown, and `rows` are their indexes in the whole sheet. With no
@@ -54,8 +54,8 @@ pub fn Excerpt.new(billed: [Claim], contractor: Text?) -> Excerpt {
 // it cites.
 spec fn cites_only(reason: Reason, ids: Set<Text>) -> Bool {
   match reason {
-    :shared_pass(cited) | :already_billed(cited) =>
-      cited == "another contractor's claim" or ids.has(cited)
+    :shared_pass(:id(id)) | :already_billed(:id(id)) => ids.has(id)
+    :shared_pass(:another_contractors) | :already_billed(:another_contractors) => true
     :unmapped(_)
       | :gap(_)
       | :lost(_)
@@ -87,15 +87,16 @@ pub fn Excerpt.of_audit(self, take whole: Audit) -> Audit {
   }
 }
 
-// A reason may cite another contractor's claim, whose id may be made from their name.
+// Hides the id of every claim that isn't the contractor's own. Reasons that then say the same are
+// given once.
 fn without_others_ids(finding: Finding, own_ids: Set<Text>) -> Finding {
   claim every reason in result.reasons { cites_only(reason, own_ids) }
 
   var reasons = List<Reason>()
   for reason in finding.reasons {
     reasons.push_unique(match reason {
-      :shared_pass(id) => :shared_pass(citation(id, own_ids))
-      :already_billed(id) => :already_billed(citation(id, own_ids))
+      :shared_pass(cited) => :shared_pass(as_shown(cited, own_ids))
+      :already_billed(cited) => :already_billed(as_shown(cited, own_ids))
       :unmapped(_)
         | :gap(_)
         | :lost(_)
@@ -112,8 +113,8 @@ fn without_others_ids(finding: Finding, own_ids: Set<Text>) -> Finding {
   Finding { ..finding, reasons }
 }
 
-fn citation(id: Str, own_ids: Set<Text>) -> Text {
-  if own_ids.has(id) { id } else { "another contractor's claim" }
+fn as_shown(cited: Citation, own_ids: Set<Text>) -> Citation {
+  if cited is :id(id) and own_ids.has(id) { cited } else { :another_contractors }
 }
 
 // All of a reason goes if it names someone else, since the rest may give their rate or money.
@@ -128,9 +129,7 @@ pub fn Excerpt.of_rulings(
   contractors.retain(name => @contractor != name)
   others = Names(contractors)
   for _, edit ruling in rulings {
-    if others.is_any_in(ruling.reason) {
-      ruling.reason = "the reason is left out, as it names another contractor"
-    }
+    if ruling.reason is some(reason) and others.is_any_in(reason) { ruling.reason = none }
   }
 
   rulings

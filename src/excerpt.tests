@@ -1,5 +1,5 @@
 import server/scenarios { CommandResult }
-import ./equator { Log, plowing_before, road, times, two_roads }
+import ./equator { Log, highway, plowing_before, road, times, two_roads }
 import ./main {
   Files, cells_of, claim_columns, example, example_claims, payment_columns, printed, rows_of, storm,
 }
@@ -256,6 +256,24 @@ test "a contractor's report cites nobody else's claim by its id, whatever that i
     "b3,Birch,supported,100.00,300.00,300.00,0.00,0.00,",
     "b4,Birch,{refused} b3",
   ]
+}
+
+test "two citations that read alike are given once" with scenarios {
+  (contractor, id) = each(("Cole", "c1"), ("Birch", "another contractor's claim"))
+  var log = Log((0, 0))
+  log.drive([(3000, 0), (3000, 600), (3000, 0), (6000, 0)])
+  files = storm(
+    highway([3000]),
+    [log.finished()],
+    [
+      "a1,Acme,T,M,east,0,3,{times(0, 300)}",
+      "{id},{contractor},T,M,east,3,6,{times(420, 720)}",
+      "b1,Birch,T,M,east,2,4,{times(0, 720)}",
+    ],
+  )
+  expect rows_of(files.settle("--csv --contractor Birch")).last()
+    == "b1,Birch,contradicted,100.00,200.00,0.00,0.00,200.00,"
+      + "the pass at that time already supports another contractor's claim"
 }
 
 test "a contractor's notes hide another's claim and name together, and keep their own name"

@@ -6,7 +6,7 @@ import ./claims { Claim }
 import ./gaps { Gap }
 import ./network { Network }
 import ./period { stamp }
-import ./shortfall { Reason }
+import ./shortfall { Citation, Reason }
 import ./spans { Span }
 import ./totals
 import ./unclaimed { Unclaimed }
@@ -155,7 +155,19 @@ fn stretches(parts: [Span]) -> Text {
 }
 
 pub fn reasons(finding: Finding) -> List<Text> {
-  if finding.verdict is :supported { [] } else { finding.reasons.map(describe) }
+  if finding.verdict is :supported { return [] }
+
+  var lines = List<Text>()
+  for reason in finding.reasons {
+    // Two citations read alike if a claim's id is the very words for another contractor's.
+    if reason is :shared_pass(_) | :already_billed(_) {
+      lines.push_unique(describe(reason))
+    } else {
+      lines.push(describe(reason))
+    }
+  }
+
+  lines
 }
 
 fn describe(reason: Reason) -> Text {
@@ -163,15 +175,23 @@ fn describe(reason: Reason) -> Text {
     :unmapped(why) => why.message
     :gap(gap) => describe_gap(gap)
     :lost(time) => "the truck's positions fit no route on the map at {stamp(time)}"
-    :shared_pass(id) => "a stretch was plowed, but in the pass that supports {id}"
+    :shared_pass(cited) =>
+      "a stretch was plowed, but in the pass that supports {describe_claim(cited)}"
     :too_short => "a stretch is too short to tell from GPS noise"
     :blade_unsure => "a stretch was driven, but the positions don't show whether it was plowed"
     :rival_route => "a stretch may have been plowed, but another route fits slightly better"
     :between_positions => "a stretch is short enough to have been plowed between two positions"
-    :already_billed(id) => "the pass at that time already supports {id}"
+    :already_billed(cited) => "the pass at that time already supports {describe_claim(cited)}"
     :blade_up => "the blade was up"
     :other_direction => "the truck plowed in the other direction"
     :elsewhere => "the truck's route leaves out a claimed stretch"
+  }
+}
+
+fn describe_claim(cited: Citation) -> Text {
+  match cited {
+    :id(id) => id
+    :another_contractors => "another contractor's claim"
   }
 }
 

@@ -5,7 +5,9 @@ import ./sheet { Name }
 
 pub type Decision = pay | refuse
 
-pub data Ruling { decision: Decision, reason: Text }
+// Every ruling is read with a `reason`, but a contractor's report drops one that names someone
+// else.
+pub data Ruling { decision: Decision, reason: Text? }
 
 data Row { id: Name, ruling: Text, reason: Name }
 Row is csv.Csv { id as "claim" }

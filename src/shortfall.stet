@@ -10,20 +10,23 @@ import ./spans { Span, length_of }
 import ./tolerances { Tolerances }
 import ./trail { Trail }
 
-// Why some of a claim isn't supported. A Text cites another claim, as a rule by its id.
+// How a reason refers to another claim. A contractor's report gives the ids of only their own.
+pub type Citation = id(Text) | another_contractors
+
+// Why some of a claim isn't supported.
 pub type Reason =
   // The positions can't speak for the claim.
   | unmapped(Unmapped)
   | gap(Gap)
   | lost(Moment)
   // A stretch may have been plowed.
-  | shared_pass(Text)
+  | shared_pass(Citation)
   | too_short
   | blade_unsure
   | rival_route
   | between_positions
   // A stretch wasn't plowed for this claim.
-  | already_billed(Text)
+  | already_billed(Citation)
   | blade_up
   | other_direction
   | elsewhere
@@ -101,7 +104,7 @@ fn Evidence.remove_doubts(self, missing: [Span], moves: [Move], others: [OtherPa
   off_map = spans.outside(missing, [Span { low: 0, high: @road.length }])
   @account(edit tally, :unmapped(:past_the_end), off_map)
   for pass in others {
-    reason: Reason = if pass.holder is some(id) { :shared_pass(id) } else { :too_short }
+    reason: Reason = if pass.holder is some(id) { :shared_pass(:id(id)) } else { :too_short }
     @account(edit tally, reason, pass.in_doubt)
   }
 
@@ -153,7 +156,7 @@ fn Evidence.could_hide(self, span: Span, hops: [Hop], counts: fn(Blade) -> Bool)
 fn Evidence.faults(self, undone: [Span], moves: [Move], others: [OtherPass]) -> List<Reason> {
   var tally = Tally { left: undone }
   for pass in others {
-    if pass.holder is some(id) { @account(edit tally, :already_billed(id), pass.plowed) }
+    if pass.holder is some(id) { @account(edit tally, :already_billed(:id(id)), pass.plowed) }
   }
 
   @account(edit tally, :blade_up, @driven(moves, :up))

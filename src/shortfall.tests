@@ -46,6 +46,9 @@ test "another claim's pass counts against this one only where that claim bills i
     in_doubt: [Span { low: 1200, high: 1500 }],
   }
 
-  expect explained(drive(:down, eastward(0)), [other])
-    == Shortfall { undone: 900, faults: [:already_billed("C0")], doubts: [:shared_pass("C0")] }
+  expect explained(drive(:down, eastward(0)), [other]) == Shortfall {
+    undone: 900,
+    faults: [:already_billed(:id("C0"))],
+    doubts: [:shared_pass(:id("C0"))],
+  }
 }

@@ -80,7 +80,8 @@ fn Statement.notes(self, at: Size) -> List<Text> {
   }
 
   if @payments[at].ruling is some(ruling) {
-    notes.push("ruled {ruling.decision.name}: {ruling.reason}")
+    reason = ruling.reason else "the reason is left out, as it names another contractor"
+    notes.push("ruled {ruling.decision.name}: {reason}")
   }
 
   notes
