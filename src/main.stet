@@ -2,10 +2,11 @@
 import cli
 import io
 import system
-import ./audit
+import ./audit { Audit }
 import ./claims { Claim }
-import ./excerpt { Excerpt }
-import ./positions
+import ./excerpt { Excerpt, are_rows_of }
+import ./network { Network }
+import ./positions { Position, is_in_order }
 import ./rates
 import ./report
 import ./road_file
@@ -15,7 +16,7 @@ import ./settlement
 import ./sheet
 import ./statement { Statement }
 import ./tolerances { Percent, Tolerances }
-import ./trail
+import ./trail { Trail }
 
 const defaults = Tolerances {}
 
@@ -71,8 +72,73 @@ fn load<T: Owned, E: Shown>(file: cli.File, parse: fn(Str) -> T fails E) -> T {
   parse(text) catch e { fail bad_input(file, e) }
 }
 
-fn select(billed: [Claim], claims_file: cli.File, contractor: Text?) -> Excerpt {
-  Excerpt(billed, contractor.map(sheet.as_cell)) catch e { fail bad_input(claims_file, e) }
+// The map, and each truck's positions.
+type Fleet { network: Network, by_truck: Map<Text, List<Position>> }
+  claim every _, track in @by_truck { is_in_order(track) }
+
+fn load_fleet(roads_file: cli.File, positions_file: cli.File) -> Fleet {
+  network = load(roads_file, road_file.parse)
+  Fleet { network, by_truck: load(positions_file, positions.parse) }
+}
+
+fn Fleet.trails(self, tolerances: Tolerances) -> Map<Text, Trail> {
+  trail.fit_all(@network, @by_truck, tolerances)
+}
+
+// What `audit` and `settle` both read. All of the claims are audited, but only some may be `shown`.
+type Storm { fleet: Fleet, billed: List<Claim>, shown: Excerpt }
+  claim are_rows_of(@shown.rows, @billed) and @shown.claims.size == @shown.rows.size
+
+fn load_storm(
+  roads_file: cli.File,
+  positions_file: cli.File,
+  claims_file: cli.File,
+  contractor: Text?,
+) -> Storm {
+  fleet = load_fleet(roads_file, positions_file)
+  billed = load(claims_file, text => claims.parse(text, fleet.network))
+  shown = Excerpt(billed, contractor.map(sheet.as_cell)) catch e { fail bad_input(claims_file, e) }
+  Storm { fleet, billed, shown }
+}
+
+fn Storm.audited(self, tolerances: Tolerances) -> Audit {
+  audit.audit(@fleet.network, @fleet.trails(tolerances), @billed, tolerances)
+}
+
+fn run_routes(fleet: Fleet, tolerances: Tolerances) -> Text {
+  route_file.write(fleet.network, fleet.trails(tolerances))
+}
+
+fn run_audit(storm: Storm, output: Output, tolerances: Tolerances) -> Text {
+  Storm { fleet, shown, .. } = storm
+  found = shown.of_audit(storm.audited(tolerances))
+  if output.csv {
+    report.as_csv(fleet.network, shown.claims, found)
+  } else {
+    report.as_text(fleet.network, shown.claims, found)
+  }
+}
+
+fn run_settle(
+  storm: Storm,
+  rates_file: cli.File,
+  settling: Settling,
+  tolerances: Tolerances,
+) -> Text {
+  Storm { billed, shown, .. } = storm
+  rate_sheet = load(rates_file, rates.parse)
+  per_km = rate_sheet.for_claims(shown.claims) catch e { fail bad_input(rates_file, e) }
+  ruled = if settling.rulings is some(rulings_file) {
+    shown.of_rulings(load(rulings_file, text => rulings.parse(text, billed)), rate_sheet)
+  } else {
+    Map<Text, Ruling>()
+  }
+
+  whole = storm.audited(tolerances)
+  payments = settlement.settle(billed, whole, shown.rows, per_km, ruled, tolerances)
+  found = shown.of_audit(whole)
+  settled = Statement { claims: shown.claims, audit: found, payments }
+  if settling.csv { settled.as_csv() } else { settled.as_text() }
 }
 
 fn run(options: Options) -> Text {
@@ -84,43 +150,15 @@ fn run(options: Options) -> Text {
   }
 
   match options.command {
+    :routes(roads_file, positions_file) =>
+      run_routes(load_fleet(roads_file, positions_file), tolerances)
     :audit(roads_file, positions_file, claims_file, output) => {
-      network = load(roads_file, road_file.parse)
-      by_truck = load(positions_file, positions.parse)
-      billed = load(claims_file, text => claims.parse(text, network))
-      shown = select(billed, claims_file, output.contractor)
-      trails = trail.fit_all(network, by_truck, tolerances)
-      result = shown.of_audit(audit.audit(network, trails, billed, tolerances))
-      if output.csv {
-        report.as_csv(network, shown.claims, result)
-      } else {
-        report.as_text(network, shown.claims, result)
-      }
-    }
-    :routes(roads_file, positions_file) => {
-      network = load(roads_file, road_file.parse)
-      by_truck = load(positions_file, positions.parse)
-      route_file.write(network, trail.fit_all(network, by_truck, tolerances))
+      storm = load_storm(roads_file, positions_file, claims_file, output.contractor)
+      run_audit(storm, output, tolerances)
     }
     :settle(roads_file, positions_file, claims_file, rates_file, settling) => {
-      network = load(roads_file, road_file.parse)
-      by_truck = load(positions_file, positions.parse)
-      billed = load(claims_file, text => claims.parse(text, network))
-      shown = select(billed, claims_file, settling.contractor)
-      rate_sheet = load(rates_file, rates.parse)
-      per_km = rate_sheet.for_claims(shown.claims) catch e { fail bad_input(rates_file, e) }
-      ruled = if settling.rulings is some(rulings_file) {
-        shown.of_rulings(load(rulings_file, text => rulings.parse(text, billed)), rate_sheet)
-      } else {
-        Map<Text, Ruling>()
-      }
-
-      trails = trail.fit_all(network, by_truck, tolerances)
-      result = audit.audit(network, trails, billed, tolerances)
-      payments = settlement.settle(billed, result, shown.rows, per_km, ruled, tolerances)
-      found = shown.of_audit(result)
-      settled = Statement { claims: shown.claims, audit: found, payments }
-      if settling.csv { settled.as_csv() } else { settled.as_text() }
+      storm = load_storm(roads_file, positions_file, claims_file, settling.contractor)
+      run_settle(storm, rates_file, settling, tolerances)
     }
   }
 }
