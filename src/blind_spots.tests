@@ -1,5 +1,7 @@
-import ./fixtures { drive, road_id, seconds, town, trails_of }
+import ./audit { audited, outcome, watched }
+import ./fixtures { around_ring, at_second, claim_on, drive, road_id, seconds, town, trails_of }
 import ./positions { Position }
+import ./verdicts { Verdict }
 
 fn is_lost_near(id: Str, positions: [Position], window: Period = seconds(0, 600)) -> Bool {
   road = town().roads[road_id(id)]
@@ -78,4 +80,22 @@ test "a truck could circle a ring unseen only if it moves on it, with time for o
   trail = trails_of(drive(:down, [from]) + drive(:down, [to], start: elapsed))["T1"]
   hops = hops_during(trail, seconds(0, 600), Tolerances {}).all()
   expect could_circle(hops, town().roads[road_id(id)], Tolerances {}) == expected
+}
+
+test "sparse positions on a ring don't show that it was plowed the other way" {
+  (blade, expected) = each((Blade.down, Verdict.uncheckable), (Blade.up, Verdict.contradicted))
+
+  // Each is 1500 m on from the last, which looks like 900 m back.
+  sparse = List.filled_by(4, at => {
+    Position { ..around_ring(blade, 2)[5 * at], time: at_second(120 * at) }
+  })
+
+  billed = claim_on("ring", 0, 2400, seconds(0, 192))
+  expect audited(watched(sparse), [billed]).findings[0].verdict == expected
+}
+
+test "a truck that drives beside the mapped road isn't accused" {
+  finding = audited(watched(drive(:down, List.filled_by(9, at => (300 * at, -90))))).findings[0]
+  expect outcome(finding) == (:uncheckable, 0, 0, 2400)
+  expect finding.reasons == [:lost(at_second(0))]
 }

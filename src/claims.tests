@@ -1,8 +1,10 @@
 import server/scenarios { CommandResult }
+import ./audit { audited, watched }
 import ./equator { Log, at_midnight, highway, road, times }
-import ./fixtures { Sketch, line, road_id, town }
+import ./fixtures { Sketch, along_ring, at_second, line, road_id, town }
 import ./main { printed, rows_of, storm }
 import ./network { Centerline }
+import ./verdicts { Verdict }
 
 const header = "claim,contractor,truck,start,end,road,direction,from_km,to_km\n"
 const first_cells = "C1,Acme,T1,2027-01-05T03:00:00Z,2027-01-05T03:10:00Z,"
@@ -247,4 +249,21 @@ test "the report says why each claim that doesn't fit the map is impossible to c
     "5 claims: 0 supported, 0 partial, 1 contradicted, 4 impossible to check. "
       + "1 pass has unclaimed work.",
   ])
+}
+
+// In units of 100 m.
+type RingStart = Int where 0 <= it <= 23
+type RingLength = Int where 2 <= it <= 23
+
+test "no honest row for a drive forward around part of a ring is contradicted" (
+  start: RingStart,
+  length: RingLength,
+) {
+  end = if start + length > 24 { start + length - 24 } else { start + length }
+  sheet = "claim,contractor,truck,road,direction,from_km,to_km,start,end\n"
+    + "C1,Acme,T1,ring,{each("forward", "either", "")},{F64(start) / 10.0},{F64(end) / 10.0},"
+    + "{at_second(0)},{at_second(30 * length)}"
+  positions = watched(along_ring(100 * start, 100, length))
+  finding = audited(positions, parse(sheet, town())).findings[0]
+  expect finding.verdict == if start < end { Verdict.supported } else { Verdict.uncheckable }
 }

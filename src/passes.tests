@@ -1,6 +1,9 @@
 import server/scenarios
+import ./audit { audited, outcome, watched }
 import ./equator { highway, times, with_lift }
-import ./fixtures { along_ring, around_ring, at_second, drive, on_main, town, trails_of }
+import ./fixtures {
+  along_ring, around_ring, at_second, claim_on, drive, on_main, seconds, town, trails_of,
+}
 import ./main { rows_of, storm }
 import ./positions { Blade, Position }
 
@@ -149,4 +152,18 @@ test "the stretches on either side of a short lift are one pass, and support one
       + "P1 at 2027-01-05T00:00:00Z,",
     ",,T,M,forward,{times(0, 660)},0.000-1.800,unclaimed,,,,,1.800,P1 at 2027-01-05T00:00:00Z,",
   ]
+}
+
+test "two laps of a ring support two claims, and no third" {
+  laps = [seconds(0, 240), seconds(240, 480), seconds(240, 480)]
+  result = audited(watched(around_ring(:down, 2)), laps.map(lap => claim_on("ring", 0, 2400, lap)))
+  expect result.findings.map(outcome)
+    == [(:supported, 2400, 0, 0), (:supported, 2400, 0, 0), (:contradicted, 0, 2400, 0)]
+  expect result.unclaimed.is_empty()
+}
+
+test "just over six laps, which end between positions, don't support seven claims" {
+  claims = List.filled(7, claim_on("ring", 0, 2400, seconds(0, 1260)))
+  findings = audited(watched(along_ring(2350, 350, 42)), claims).findings
+  expect findings.count(each => each.verdict is :supported) == 6
 }

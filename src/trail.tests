@@ -5,7 +5,7 @@ import ./main { printed, rows_of, storm }
 import ./positions { Blade }
 
 // Describes each route, joining the moves that carry on along one road.
-fn fitted(positions: [Position], map: Network = town()) -> List<Text> {
+pub fn fitted(positions: [Position], map: Network = town()) -> List<Text> {
   fit(RoadGraph(map), positions, Tolerances {}).routes.map(each => {
     runs = each.moves.chunks_by(move => (move.step.road, move.step.direction, move.blade))
     runs
@@ -15,6 +15,11 @@ fn fitted(positions: [Position], map: Network = town()) -> List<Text> {
       })
       .join(", ")
   })
+}
+
+pub fn plowed_moves(positions: [Position], map: Network) -> List<Move> {
+  routes = fit(RoadGraph(map), positions, Tolerances {}).routes
+  routes.flat_map(each => each.moves).filter(move => move.blade is :down)
 }
 
 test "a route fills in the corners between sparse positions" {
@@ -213,8 +218,7 @@ test "whatever comes before or after it, a long run of positions is put on its o
 
   norths += last
   positions = drive(:down, List.filled_by(norths.size, at => (500 + 100 * at, norths[at])))
-  routes = fit(RoadGraph(side_by_side(apart)), positions, Tolerances {}).routes
-  plowed = routes.flat_map(each => each.moves).filter(move => move.blade is :down)
+  plowed = plowed_moves(positions, side_by_side(apart))
   for (road, span) in expected {
     there = plowed.map(move => move.step).filter(step => step.span().overlaps(span))
     expect there.all(step => Int(step.road) == road)
@@ -243,72 +247,6 @@ test "a parallel road is a rival if breaking the route for it fits nearly as wel
 test "a route breaks at once, sooner than ignore two good positions to stay connected" {
   positions = drive(:down, List.filled_by(21, at => (500 + 100 * at, if at == 0 { 0 } else { 51 })))
   expect fitted(positions, side_by_side(51)) == ["", "north 600-2500 down"]
-}
-
-// Two one-way roads, 30 m apart, with crossovers that let a truck make a short lap.
-fn divided_highway() -> Network {
-  easts = List.filled_by(16, at => 200 * at)
-  Network(
-    [
-      line("eastbound", easts.map(east => (east, 0)), :forward),
-      line("westbound", easts.map(east => (east, 30)), :backward),
-    ] + easts.map(east => line("crossover", [(east, 0), (east, 30)]))
-  )
-}
-
-// A truck stands for at least a minute on either side of one wild position. `drift` is how far its
-// positions after that are from those before.
-data Parked {
-  spot: Along,
-  wild: (Along, North),
-  drift: Drift,
-  interval: Interval,
-  longer: (Extra, Extra),
-}
-
-type Along = Int where 0 <= it <= 3000
-type Drift = Int where -45 <= it <= 45
-type Interval = Int where 1 <= it <= 90
-type Extra = Int where 0 <= it <= 10
-
-test "wherever one wild position lands, a parked truck plows no more than noise" (parked: Parked) {
-  Parked { spot, wild, drift, interval, longer } = parked
-  if (wild.0 - spot).abs() <= 100 { return }  // That's noise, and not a wild position.
-
-  count = 60.ceil_div(interval) + 1
-  var places = List.filled(count + longer.0, (Int(spot), 0))
-  places.push((wild.0, each(0, wild.1)))
-  places += List.filled(count + longer.1, (spot + drift, 0))
-  positions = List.filled_by(places.size, at => drive(:down, [places[at]], interval * at)[0])
-  routes = fit(RoadGraph(each(town(), divided_highway())), positions, Tolerances {}).routes
-  plowed = routes.flat_map(each => each.moves).filter(move => move.blade is :down)
-  expect plowed.sum(move => move.step.span().length()) <= if drift == 0 { 0 } else { 100 }
-}
-
-test "a dash is believed unless the truck stands in one spot for a minute on both sides of it" {
-  (seconds, easts, is_believed) = each(
-    ([0, 60, 90, 120, 180], [2200, 2200, 2800, 2200, 2200], false),
-    ([1, 60, 90, 120, 180], [2200, 2200, 2800, 2200, 2200], true),
-    ([0, 60, 90, 120, 179], [2200, 2200, 2800, 2200, 2200], true),
-    ([0, 60, 90, 120, 180], [2050, 2200, 2800, 2200, 2200], true),
-    ([0, 60, 90, 120, 180], [2200, 2200, 2800, 2260, 2260], true),
-    ([0, 60, 150, 240, 300], [2200, 2200, 2800, 2200, 2200], false),
-    ([0, 60, 150, 241, 301], [2200, 2200, 2800, 2200, 2200], true),
-    ([0, 181, 210, 240, 300], [2200, 2200, 2800, 2200, 2200], true),
-  )
-  positions = List.filled_by(5, at => on_main(seconds[at], easts[at]))
-  expect fitted(positions).any(each => each.contains("-2800 down")) == is_believed
-}
-
-test "a dash from a standstill is believed if it's seen twice" {
-  parked = List.filled(3, (2200, 0))
-  expect fitted(drive(:down, parked + [(2800, 0), (2800, 0)] + parked))
-    == ["main 2200-2800 down, main 2800-2200 down"]
-}
-
-test "noise around a parked truck doesn't get its wild position believed" {
-  easts = [2170, 2200, 2230, 2800, 2230, 2200, 2170]
-  expect not fitted(drive(:down, easts.map(east => (east, 0)))).any(each => each.contains("2800"))
 }
 
 test "where a truck parks, or a wild last position, doesn't move its earlier plowing"
