@@ -16,7 +16,7 @@ import ./settlement
 import ./sheet
 import ./statement { Statement }
 import ./tolerances { Percent, Tolerances }
-import ./trail { Trail }
+import ./trail
 
 const defaults = Tolerances {}
 
@@ -81,10 +81,6 @@ fn load_fleet(roads_file: cli.File, positions_file: cli.File) -> Fleet {
   Fleet { network, by_truck: load(positions_file, positions.parse) }
 }
 
-fn Fleet.trails(self, tolerances: Tolerances) -> Map<Text, Trail> {
-  trail.fit_all(@network, @by_truck, tolerances)
-}
-
 // What `audit` and `settle` both read. All of the claims are audited, but only some may be `shown`.
 type Storm { fleet: Fleet, billed: List<Claim>, shown: Excerpt }
   claim are_rows_of(@shown.rows, @billed) and @shown.claims.size == @shown.rows.size
@@ -102,11 +98,14 @@ fn load_storm(
 }
 
 fn Storm.audited(self, tolerances: Tolerances) -> Audit {
-  audit.audit(@fleet.network, @fleet.trails(tolerances), @billed, tolerances)
+  trails = trail.fit_all(@fleet.network, @fleet.by_truck, tolerances)
+  audit.audit(@fleet.network, trails, @billed, tolerances)
 }
 
-fn run_routes(fleet: Fleet, tolerances: Tolerances) -> Text {
-  route_file.write(fleet.network, fleet.trails(tolerances))
+// It takes the fleet, so that the positions are freed before the routes are written out.
+fn run_routes(take fleet: Fleet, tolerances: Tolerances) -> Text {
+  Fleet { network, by_truck } = take fleet
+  route_file.write(network, trail.fit_all(network, by_truck, tolerances))
 }
 
 fn run_audit(storm: Storm, output: Output, tolerances: Tolerances) -> Text {
