@@ -111,6 +111,3 @@ The 50 m and 100 m below are 5 and 10 times `--gps-error`, unless they're said t
 - A rate is written in digits, with at most two after its point. So `40.000`, `4e1` and `$40` are bad.
 - A ruling's word may be in any case, as a direction's may.
 - If `--rulings` is given twice, only the last file is read.
-- A quoted cell may run over several lines, so two ditto marks (`"`) swallow the rows between them.
-- A sheet that's cut short is accepted if its last row still reads, even in the middle of a number.
-- The map's property names must be in lower case.
