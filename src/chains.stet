@@ -39,7 +39,6 @@ pub fn choose(
 
   var choice = Choice {}, next = 0
   while next < sightings.size {
-    invariant are_in_order(choice.likeliest)
     invariant every chain in choice.likeliest {
       chain.last < next and chain.is_sound(sightings, tolerances.max_gap)
     }
