@@ -305,7 +305,7 @@ double bill, strike that row and run the audit again.
 `Acme` does for Acme Paving, and so does a claim's id or an amount that you typed.
 
 **Some sheets are slow.** A county's two-day storm, with 6.6 million positions and 113,000 claims, takes
-about 8 seconds and under 1 GB on four cores, to audit or to settle. slow/county.sh measures that time.
+8 or 9 seconds and under 1 GB on four cores, to audit or to settle. slow/county.sh measures that time.
 But pairing slows down sharply if one truck's claims on one road all overlap in time, and 2,000 of those
 have taken from 1 to 28 seconds. If some are copies, it's done again at least once, and at worst once
 for each copied row.
